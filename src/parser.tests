@@ -1,0 +1,65 @@
+import scan
+import ./rules { Formula, Variable }
+
+const declarations = """
+  kind Address
+  relation alive(person: Person)
+  relation lives_at(person: Person, address: Address)
+  relation parent(parent, child: Person)
+
+  """
+
+fn formula(text: Str) -> Formula {
+  parse("{declarations}condition c: all a, b: Person | {text}").conditions[0].formula
+}
+
+// Returns the column and the message of the mistake in one more line.
+fn mistake(line: Str) -> Text {
+  _ = parse(declarations + line) catch scan.ParseError(e) { return "{e.column}: {e.message}" }
+  "accepted"
+}
+
+test "declarations are kept in order, and Person is built in" {
+  rules = parse(declarations + "condition  lively:  some p: Person # comment\n | alive(p)")
+  expect rules.kinds == ["Person", "Address"]
+  expect rules.relations[1].columns
+    == [Variable { name: "person", kind: 0 }, Variable { name: "address", kind: 1 }]
+  expect rules.conditions[0].text == "some p: Person | alive(p)"
+}
+
+test "operators bind in the documented order" {
+  expect formula("not alive(a) and alive(b) or a = b implies a != b iff alive(a)")
+    == formula("((((not alive(a)) and alive(b)) or a = b) implies a != b) iff alive(a)")
+  expect formula("alive(a) iff a = b implies alive(b) or a != b and alive(a)")
+    == formula("alive(a) iff (a = b implies (alive(b) or (a != b and alive(a))))")
+  expect formula("alive(a) and some c: Person | a = c or b = c")
+    == formula("alive(a) and (some c: Person | (a = c or b = c))")
+}
+
+test "a blank is a variable that the atom alone quantifies" {
+  expect formula("not parent(_, b)") == formula("not (some parent: Person | parent(parent, b))")
+}
+
+test mistake {
+  "kind Person"                                       => "6: the kind `Person` already exists"
+  "relation alive(p: Person)"                         => "10: the relation `alive` already exists"
+  "relation r(p: Town)"                               => "15: no kind `Town` is declared above"
+  "relation r(p, p: Person)"                          => "15: the name `p` is already in use here"
+  "relation r()"                                      => "12: expected a name, but found `)`"
+  "condition c: dead(_)"                              => "14: no relation `dead` is declared above"
+  "condition c: alive(p)"                             => "20: there is no variable `p` here"
+  "condition c: alive(_, _)"                          => "14: `alive` has 1 column, not 2"
+  "condition c: lives_at+(_, _)"                      => "14: `+` needs a relation with two columns of the same kind"
+  "condition c: all p: Person | no p: Person | p = p" => "33: the name `p` is already in use here"
+  "condition c: (all p: Person | p = p) and alive(p)" => "48: there is no variable `p` here"
+  "condition c: all p: Person, h: Address | p = h"    => "46: can't compare Person with Address"
+  "condition c: at 2 p: Person | p = p"               => "17: expected `least` or `most`, but found `2`"
+  "condition c: alive(_) iff alive(_) iff alive(_)"   => "36: a second `iff` needs parentheses"
+  "condition c: alive(_) and"                         => "26: expected a formula, but found the end of the file"
+  "condition c: alive(_) condition c: alive(_)"       => "33: the condition `c` already exists"
+}
+
+expect mistake("condition c: all h: Address | alive(h)")
+  == "37: `h` is of kind Address, but the column `person` holds Person"
+
+expect mistake("condition c: " + "(".repeat(100_000)).ends_with("nested too deeply")

@@ -1,0 +1,38 @@
+// What a rules file declares. The parser has resolved every name, and checked every kind.
+
+pub type KindId = Size      // A position in Rules.kinds.
+pub type RelationId = Size  // A position in Rules.relations.
+
+// A position among the variables in scope, counted from the outermost.
+pub type Slot = Size
+
+// The kind that every registry has.
+pub const person: KindId = 0
+
+// A column, a parameter or a quantified variable.
+pub data Variable { name: Text, kind: KindId }
+
+pub data Relation { name: Text, columns: List<Variable> }
+
+pub type Formula =
+  | fact(relation: RelationId, arguments: List<Slot>)
+  | chain(relation: RelationId, from: Slot, to: Slot)  // Linked by one or more rows.
+  | same(Slot, Slot)
+  | negation(Formula)
+  | all_of(List<Formula>)
+  | any_of(List<Formula>)
+  | equivalent(Formula, Formula)
+  | quantified(Quantifier, Formula)
+
+// Says how many choices of the variables have to satisfy a formula. Every quantifier is such a
+// count: `some` is at least one, and `all` is at most none that satisfy the opposite.
+pub data Quantifier { variables: List<Variable>, at_least: Size = 0, at_most: Size? = none }
+
+// `text` is the formula as its author wrote it.
+pub data Condition { name: Text, text: Text, formula: Formula }
+
+pub data Rules {
+  kinds: List<Text> = ["Person"],
+  relations: List<Relation> = [],
+  conditions: List<Condition> = [],
+}
