@@ -75,7 +75,7 @@ pub fn resolve_row(
     column = columns[at]
     if argument.text == "_" {
       row.arguments.push(scope.size + row.blanks.size)
-      row.blanks.push(column)
+      row.blanks.push(Variable { name: "_", kind: column.kind })
       continue
     }
 

@@ -1,5 +1,5 @@
 import scan
-import ./rules { Formula, Variable }
+import ./rules { Formula, Quantifier, Variable }
 
 const declarations = """
   kind Address
@@ -37,7 +37,9 @@ test "operators bind in the documented order" {
 }
 
 test "a blank is a variable that the atom alone quantifies" {
-  expect formula("not parent(_, b)") == formula("not (some parent: Person | parent(parent, b))")
+  blank = Quantifier { variables: [Variable { name: "_", kind: 0 }], at_least: 1 }
+  expect formula("not parent(_, b)") is :quantified(_, :negation(inner))
+    and inner == :negation(:quantified(blank, :fact(2, [2, 1])))
 }
 
 test mistake {
@@ -63,3 +65,29 @@ expect mistake("condition c: all h: Address | alive(h)")
   == "37: `h` is of kind Address, but the column `person` holds Person"
 
 expect mistake("condition c: " + "(".repeat(100_000)).ends_with("nested too deeply")
+
+test "a change's slots are the parameters, then its own variables, then its blanks" {
+  rules = parse(
+    declarations + """
+      operation evict(p: Person) \{
+        require alive(p)
+        remove lives_at(c, _) for c: Person where some address: Person | parent(address, c)
+        add alive(p)
+      }
+      """
+  )
+  operation = rules.operations[0]
+  expect operation.prerequisites == [:fact(0, [0])]
+  expect operation.changes.map(change => change.effect) == [:remove, :add]
+  expect operation.changes[0].arguments == [1, 2]
+  expect operation.changes[0].filter is :quantified(_, body) and body == :fact(2, [3, 1])
+}
+
+test mistake {
+  "operation o() \{}"                                   => "accepted"
+  "operation o() \{} operation o() \{}"                 => "28: the operation `o` already exists"
+  "operation o() \{ add alive(_) }"                     => "27: `add` needs a variable here. To add many rows, use `for`"
+  "operation o() \{ add alive(p) }"                     => "27: there is no variable `p` here"
+  "operation o() \{ remove alive(_) require alive(_) }" => "33: `require` goes above the changes"
+  "operation o() \{ alive(_) }"                         => "17: expected `require`, `add`, `remove` or `}`, but found `alive`"
+}

@@ -31,8 +31,28 @@ pub data Quantifier { variables: List<Variable>, at_least: Size = 0, at_most: Si
 // `text` is the formula as its author wrote it.
 pub data Condition { name: Text, text: Text, formula: Formula }
 
+pub type Effect = add | remove
+
+// Adds or removes one row for each choice of `variables` that satisfies `filter`. The operation's
+// parameters take the first slots, and the variables follow.
+pub data Change {
+  effect: Effect,
+  relation: RelationId,
+  arguments: List<Slot>,
+  variables: List<Variable>,
+  filter: Formula,
+}
+
+pub data Operation {
+  name: Text,
+  parameters: List<Variable>,
+  prerequisites: List<Formula> = [],
+  changes: List<Change> = [],
+}
+
 pub data Rules {
   kinds: List<Text> = ["Person"],
   relations: List<Relation> = [],
   conditions: List<Condition> = [],
+  operations: List<Operation> = [],
 }
