@@ -4,7 +4,7 @@ import ./rules { Formula, Quantifier, RelationId, Rules, Slot, Variable }
 import ./tokens { Token, Tokens }
 
 // Far more than anyone writes by hand, and far less than would overflow the stack.
-const max_nesting = 1000
+const max_nesting = 500
 
 // A row as it's written. Each `_` in it is a new variable, whose slot follows those in scope.
 pub data RowPattern { arguments: List<Slot>, blanks: List<Variable> }
