@@ -1,0 +1,34 @@
+// Decides whether clauses can all hold. The learner proposes each step, and this checks it, so a
+// slip in the learner can stop the program, but can't give a wrong answer.
+import ./clauses { Clause, all_hold, follows, is_true }
+import ./learner { Learner }
+
+// Returns a value for each variable that makes every clause hold, or none if there are no such.
+pub fn solve(variable_count: Size, given: [Clause]) -> List<Bool>? {
+  claim if result is some(values) { all_hold(given, values) }
+  claim if result is none {
+    every values: [Bool] { not all_hold(given, values) }
+  }
+
+  var learner = Learner(variable_count, given), known: List<Clause> = copy given
+  loop {
+    invariant every values: [Bool] {
+      if all_hold(given, values) { all_hold(known, values) }
+    }
+
+    match take learner.next_step() {
+      :satisfied(values) => {
+        if not given.all(clause => clause.any(literal => is_true(literal, values))) {
+          panic("the learner's solution leaves a clause false")
+        }
+
+        return values
+      }
+      :learned(clause, reasons) => {
+        if not follows(clause, known, reasons) { panic("a learned clause doesn't follow") }
+        if clause.is_empty() { return none }
+        known.push(clause)
+      }
+    }
+  }
+}
