@@ -1,0 +1,48 @@
+// Works a wire out by fixing every input, and checks that it then has just one value.
+fn Circuit.value(edit self, wire: Wire, inputs: [Bool]) -> Bool {
+  pins =
+    List.filled_by(inputs.size, at => if inputs[at] { @input(at) } else { opposite(@input(at)) })
+  is_high = @all_of(pins + [wire])
+  is_low = @all_of(pins + [opposite(wire)])
+  result = @satisfy(is_high) is not none
+  expect result == (@satisfy(is_low) is none)
+  result
+}
+
+// A constant, one of three inputs, or its opposite.
+type SmallWire = Int where 0 <= it < 8
+type SmallCount = Int where 0 <= it < 6
+
+test "each gate gives the value of its name" (
+  drawn: List<SmallWire>,
+  inputs: [Bool; 3],
+  count: SmallCount,
+) {
+  var circuit = Circuit(3)
+  wires: List<Wire> = drawn.map(wire => Size(wire))
+  values = [false, inputs[0], inputs[1], inputs[2]]
+  high_count = wires.count(wire => values[wire / 2] == (wire % 2 == 0))
+
+  all = circuit.all_of(wires)
+  one = circuit.any_of(wires)
+  enough = circuit.at_least(count, wires)
+  agree = circuit.equivalent(one, enough)
+  expect circuit.value(all, inputs) == (high_count == wires.size)
+  expect circuit.value(one, inputs) == (high_count > 0)
+  expect circuit.value(enough, inputs) == (high_count >= count)
+  expect circuit.value(agree, inputs) == ((high_count > 0) == (high_count >= count))
+}
+
+test "equal gates are shared, and a contradiction is folded" {
+  var circuit = Circuit(2)
+  (a, b) = (circuit.input(0), circuit.input(1))
+  gate = circuit.all_of([a, b])
+  expect circuit.all_of([b, high, a, b]) == gate
+  expect circuit.all_of([a, b, opposite(a)]) == low
+}
+
+test "a solution is the inputs' values" {
+  var circuit = Circuit(3)
+  goal = circuit.all_of([circuit.input(0), opposite(circuit.input(1)), circuit.input(2)])
+  expect circuit.satisfy(goal) is some(values) and values == [true, false, true]
+}
