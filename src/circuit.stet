@@ -1,5 +1,5 @@
 // Boolean circuits of AND gates. Constants are folded, and equal gates are shared.
-import ./clauses { Clause, Literal, is_positive, opposite, positive, variable_of }
+import ./clauses { Clause, Literal, is_positive, is_true, opposite, positive, variable_of }
 import ./solver
 
 // The output of an input or a gate, or its opposite. Variable 0 is always false, the inputs come
@@ -9,18 +9,19 @@ pub type Wire = Literal
 pub const low: Wire = 0
 pub const high: Wire = 1
 
-pub type Circuit { input_count: Size, gates: Set<List<Wire>> = Set() }
+pub type Circuit { input_count: Size = 0, gates: Set<List<Wire>> = Set() }
 
-pub fn Circuit.new(input_count: Size) -> Circuit { Circuit { input_count } }
+pub fn Circuit.new() -> Circuit { Circuit {} }
 
 pub fn constant(value: Bool) -> Wire {
   if value { high } else { low }
 }
 
-pub fn Circuit.input(self, number: Size) -> Wire {
-  require number < @input_count
+pub fn Circuit.new_input(edit self) -> Wire {
+  require @gates.is_empty()
 
-  positive(1 + number)
+  @input_count += 1
+  positive(@input_count)
 }
 
 fn Circuit.first_gate(self) -> Size { 1 + @input_count }
@@ -71,8 +72,8 @@ pub fn Circuit.at_least(edit self, count: Size, wires: [Wire]) -> Wire {
   reached[count]
 }
 
-// Returns a value for each input that makes `goal` high, or none if there are no such values.
-pub fn Circuit.satisfy(self, goal: Wire) -> List<Bool>? {
+// Returns the inputs that are high in some setting that makes `goal` high, or none if none does.
+pub fn Circuit.satisfy(self, goal: Wire) -> Set<Wire>? {
   if goal == low { return none }
 
   // Only the gates that feed the goal get clauses, and they're numbered as they're found.
@@ -92,7 +93,8 @@ pub fn Circuit.satisfy(self, goal: Wire) -> List<Bool>? {
   }
 
   values = try solver.solve(@first_gate() + needed.size, given)
-  copy values[1..@first_gate()]
+  inputs = List.filled_by(@input_count, at => positive(1 + at))
+  Set.of(inputs.filter(input => is_true(input, values)))
 }
 
 fn Circuit.renumber(self, wire: Wire, edit needed: Set<Size>) -> Literal {

@@ -1,7 +1,12 @@
+fn with_three_inputs() -> (Circuit, List<Wire>) {
+  var circuit = Circuit()
+  inputs = List.filled_by(3, _ => circuit.new_input())
+  (circuit, inputs)
+}
+
 // Works a wire out by fixing every input, and checks that it then has just one value.
 fn Circuit.value(edit self, wire: Wire, inputs: [Bool]) -> Bool {
-  pins =
-    List.filled_by(inputs.size, at => if inputs[at] { @input(at) } else { opposite(@input(at)) })
+  pins: List<Wire> = List.filled_by(inputs.size, at => positive(1 + at) + Int(not inputs[at]))
   is_high = @all_of(pins + [wire])
   is_low = @all_of(pins + [opposite(wire)])
   result = @satisfy(is_high) is not none
@@ -18,7 +23,7 @@ test "each gate gives the value of its name" (
   inputs: [Bool; 3],
   count: SmallCount,
 ) {
-  var circuit = Circuit(3)
+  var (circuit, _) = with_three_inputs()
   wires: List<Wire> = drawn.map(wire => Size(wire))
   values = [false, inputs[0], inputs[1], inputs[2]]
   high_count = wires.count(wire => values[wire / 2] == (wire % 2 == 0))
@@ -34,15 +39,15 @@ test "each gate gives the value of its name" (
 }
 
 test "equal gates are shared, and a contradiction is folded" {
-  var circuit = Circuit(2)
-  (a, b) = (circuit.input(0), circuit.input(1))
+  var (circuit, inputs) = with_three_inputs()
+  (a, b) = (inputs[0], inputs[1])
   gate = circuit.all_of([a, b])
   expect circuit.all_of([b, high, a, b]) == gate
   expect circuit.all_of([a, b, opposite(a)]) == low
 }
 
-test "a solution is the inputs' values" {
-  var circuit = Circuit(3)
-  goal = circuit.all_of([circuit.input(0), opposite(circuit.input(1)), circuit.input(2)])
-  expect circuit.satisfy(goal) is some(values) and values == [true, false, true]
+test "a solution is the inputs that are high" {
+  var (circuit, inputs) = with_three_inputs()
+  goal = circuit.all_of([inputs[0], opposite(inputs[1]), inputs[2]])
+  expect circuit.satisfy(goal) == Set.of([inputs[0], inputs[2]])
 }

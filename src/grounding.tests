@@ -1,0 +1,32 @@
+import random
+import ./random_rules { random_rules }
+
+test "a circuit agrees with the plain meaning, before and after an operation" (seed: u32) {
+  var rng = random.new(seed)
+  rules = random_rules(edit rng)
+  operation = rules.operations[0]
+  sizes: List<Size> = [1 + rng.below(4), 1 + rng.below(2)]
+  arguments: Row = operation.parameters.map(parameter => Size(rng.below(sizes[parameter.kind])))
+
+  // With every row known, each wire folds to a constant.
+  (_, unknown) = unknown_world(rules, sizes)
+  inputs = unknown.tables.flat_map(rows => rows.values())
+  high_inputs = Set.of(inputs.filter(_ => rng.below(3) == 0))
+  before = unknown.with_inputs(high_inputs)
+  var circuit = Circuit(), known = copy unknown
+  for edit rows in known.tables {
+    for row in rows.keys() { rows[row] = constant(high_inputs.has(wire_of(rows, row))) }
+  }
+
+  after = before.updated(operation, arguments)
+  var known_after = known.updated(edit circuit, operation, arguments)
+  for relation, rows in known_after.tables {
+    for row, wire in rows { expect wire == constant(after.tables[relation].has(row)) }
+  }
+
+  for condition in rules.conditions {
+    formula = condition.formula
+    expect known.ground(edit circuit, formula, []) == constant(before.satisfies(formula, []))
+    expect known_after.ground(edit circuit, formula, []) == constant(after.satisfies(formula, []))
+  }
+}
