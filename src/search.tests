@@ -1,0 +1,93 @@
+import random
+import ./parser
+import ./random_rules { random_rules }
+import ./world { Row, World }
+
+fn every_world(rules: Rules, sizes: [Size]) -> List<World> {
+  var worlds: List<World> = [World { sizes, tables: rules.relations.map(_ => Set<Row>()) }]
+  for at, relation in rules.relations {
+    for row in choices(relation.columns, sizes) {
+      var with_row = copy worlds
+      for edit world in with_row { world.tables[at].add(row) }
+      worlds.append(with_row)
+    }
+  }
+
+  worlds
+}
+
+// Tries every world and every argument. Returns whether the operation is ever permitted, and the
+// first sizes at which each condition breaks.
+fn try_everything(rules: Rules, limits: [Size; 2]) -> (Bool, List<List<Size>?>) {
+  operation = rules.operations[0]
+  var is_permitted = false, first: List<List<Size>?> = rules.conditions.map(_ => none)
+  for people in 0..=limits[0] {
+    for addresses in 0..=limits[1] {
+      for before in every_world(rules, [people, addresses]) {
+        if not before.is_valid(rules) { continue }
+        for arguments in choices(operation.parameters, before.sizes) {
+          if not before.permits(operation, arguments) { continue }
+          is_permitted = true
+          after = before.updated(operation, arguments)
+          for at, condition in rules.conditions {
+            if first[at] is none and not after.satisfies(condition.formula, []) {
+              first[at] = before.sizes
+            }
+          }
+        }
+      }
+    }
+  }
+
+  (is_permitted, first)
+}
+
+fn first_sizes(finding: Finding) -> List<List<Size>?> {
+  finding.counterexamples.map(found => found.map(example => copy example.before.sizes))
+}
+
+fn check_source(source: Str, limits: [Size]) -> Finding {
+  rules = parser.parse(source)
+  check(rules, rules.operations[0], limits)
+}
+
+test "the search agrees with trying every world" (seed: u32) {
+  set_time_limit(120s)
+  var rng = random.new(seed)
+  rules = random_rules(edit rng)
+  finding = check(rules, rules.operations[0], [2, 1])
+  expect (finding.is_ever_permitted, first_sizes(finding)) == try_everything(rules, [2, 1])
+}
+
+test "a fault that needs five people is found at five, and not before" {
+  source = """
+    relation guardian(guardian, ward: Person)
+    condition few_wards: all g: Person | at most 3 w: Person | guardian(g, w)
+    condition not_own: no p: Person | guardian(p, p)
+    operation appoint(g, w: Person) \{ require g != w add guardian(g, w) }
+    """
+  expect first_sizes(check_source(source, [4])) == [none, none]
+  expect first_sizes(check_source(source, [each(5, 6)])) == [[5], none]
+}
+
+test "a fault that only a small world has is found under a larger limit" {
+  source = """
+    relation on_duty(person: Person)
+    condition covered: on_duty(_)
+    operation relieve(p: Person) \{
+      remove on_duty(p)
+      add on_duty(other) for other: Person where other != p
+    }
+    """
+  expect first_sizes(check_source(source, [4])) == [[1]]
+}
+
+test "an operation that no valid world permits is told apart from a safe one" {
+  source = """
+    relation alive(person: Person)
+    condition all_alive: all p: Person | alive(p)
+    operation revive(p: Person) \{ require not alive(p) add alive(p) }
+    """
+  expect not check_source(source, [3]).is_ever_permitted
+  expect check_source(source.replace("not ", ""), [3]).is_ever_permitted
+}
