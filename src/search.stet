@@ -2,9 +2,9 @@
 import ./clauses { opposite }
 import ./counterexample { Counterexample, replay }
 import ./grounding { unknown_world }
+import ./renamings { distinct_arguments, in_standard_order }
 import ./rules { Operation, Rules }
 import ./tuples
-import ./world { choices }
 
 pub data Finding {
   // The most individuals of each kind that were tried.
@@ -36,9 +36,10 @@ pub fn check(rules: Rules, operation: Operation, limits: [Size]) -> Finding {
 fn check_size(rules: Rules, operation: Operation, sizes: [Size], edit finding: Finding) {
   var (circuit, before) = unknown_world(rules, sizes)
   valid = rules.conditions.map(condition => before.ground(edit circuit, condition.formula, []))
-  for arguments in choices(operation.parameters, sizes) {
+  for arguments in distinct_arguments(operation.parameters, sizes) {
     permitted = before.ground_all(edit circuit, operation.prerequisites, arguments)
-    start = valid + [permitted]
+    ordered = in_standard_order(edit circuit, rules, before, operation.parameters, arguments)
+    start = valid + [permitted, ordered]
     if not finding.is_ever_permitted {
       can_start = circuit.all_of(start)
       if circuit.satisfy(can_start) is none { continue }

@@ -1,7 +1,7 @@
 import random
 import ./parser
 import ./random_rules { random_rules }
-import ./world { Row, World }
+import ./world { Row, World, choices }
 
 fn every_world(rules: Rules, sizes: [Size]) -> List<World> {
   var worlds: List<World> = [World { sizes, tables: rules.relations.map(_ => Set<Row>()) }]
