@@ -24,6 +24,8 @@ pub fn Circuit.new_input(edit self) -> Wire {
   positive(@input_count)
 }
 
+fn Circuit.inputs(self) -> List<Wire> { List.filled_by(@input_count, at => positive(1 + at)) }
+
 fn Circuit.first_gate(self) -> Size { 1 + @input_count }
 
 pub fn Circuit.all_of(edit self, wires: [Wire]) -> Wire {
@@ -93,8 +95,17 @@ pub fn Circuit.satisfy(self, goal: Wire) -> Set<Wire>? {
   }
 
   values = try solver.solve(@first_gate() + needed.size, given)
-  inputs = List.filled_by(@input_count, at => positive(1 + at))
-  Set.of(inputs.filter(input => is_true(input, values)))
+  Set.of(@inputs().filter(input => is_true(input, values)))
+}
+
+// Given inputs that make `goal` high, returns some of them that do so and have no subset that does.
+pub fn Circuit.shrink(edit self, goal: Wire, take high_inputs: Set<Wire>) -> Set<Wire> {
+  loop {
+    others_stay_low = @inputs().filter(input => not high_inputs.has(input)).map(opposite)
+    one_goes_low = @any_of(high_inputs.map(opposite))
+    smaller = @all_of(others_stay_low + [one_goes_low, goal])
+    high_inputs = @satisfy(smaller) else return high_inputs
+  }
 }
 
 fn Circuit.renumber(self, wire: Wire, edit needed: Set<Size>) -> Literal {

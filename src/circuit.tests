@@ -51,3 +51,10 @@ test "a solution is the inputs that are high" {
   goal = circuit.all_of([inputs[0], opposite(inputs[1]), inputs[2]])
   expect circuit.satisfy(goal) == Set.of([inputs[0], inputs[2]])
 }
+
+test "shrinking drops inputs that can only go together" {
+  var (circuit, inputs) = with_three_inputs()
+  pair = circuit.equivalent(inputs[0], inputs[1])
+  goal = circuit.all_of([pair, inputs[2]])
+  expect circuit.shrink(goal, Set.of(inputs)) == Set.of([inputs[2]])
+}

@@ -39,9 +39,9 @@ fn check_size(rules: Rules, operation: Operation, sizes: [Size], edit finding: F
   for arguments in distinct_arguments(operation.parameters, sizes) {
     permitted = before.ground_all(edit circuit, operation.prerequisites, arguments)
     ordered = in_standard_order(edit circuit, rules, before, operation.parameters, arguments)
-    start = valid + [permitted, ordered]
+    start = valid + [permitted]
     if not finding.is_ever_permitted {
-      can_start = circuit.all_of(start)
+      can_start = circuit.all_of(start + [ordered])
       if circuit.satisfy(can_start) is none { continue }
       finding.is_ever_permitted = true
     }
@@ -53,15 +53,12 @@ fn check_size(rules: Rules, operation: Operation, sizes: [Size], edit finding: F
       // If the operation doesn't touch what the condition reads, this is the wire that's in
       // `valid`, and the goal folds to false with no search.
       kept = after.ground(edit circuit, condition.formula, [])
-      goal = circuit.all_of(start + [opposite(kept)])
+      breaks = circuit.all_of(start + [opposite(kept)])
+      goal = circuit.all_of([breaks, ordered])
       rows = circuit.satisfy(goal) else continue
-      finding.counterexamples[at] = replay(
-        rules,
-        operation,
-        arguments,
-        condition,
-        before.with_inputs(rows),
-      ) else panic("the search found a counterexample that doesn't replay")
+      world = before.with_inputs(circuit.shrink(breaks, rows))
+      finding.counterexamples[at] = replay(rules, operation, arguments, condition, world)
+        else panic("the search found a counterexample that doesn't replay")
     }
   }
 }

@@ -91,3 +91,18 @@ test "an operation that no valid world permits is told apart from a safe one" {
   expect not check_source(source, [3]).is_ever_permitted
   expect check_source(source.replace("not ", ""), [3]).is_ever_permitted
 }
+
+test "no row of a counterexample can be left out" (seed: u32) {
+  var rng = random.new(seed)
+  rules = random_rules(edit rng)
+  for found in check(rules, rules.operations[0], [4, 2]).counterexamples {
+    example = found else continue
+    for relation, rows in example.before.tables {
+      for row in rows {
+        var smaller = copy example.before
+        smaller.tables[relation].swap_remove(row)
+        expect replay(rules, example.operation, example.arguments, example.broken, smaller) is none
+      }
+    }
+  }
+}
