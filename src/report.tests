@@ -1,0 +1,67 @@
+import ./parser
+import ./search
+
+const registry = """
+  kind Address
+  relation alive(person: Person)
+  relation lives_at(person: Person, address: Address)
+  relation listed(address: Address)
+  condition housed: all p: Person | alive(p) implies lives_at(p, _)
+  condition only_listed: no h: Address | lives_at(_, h) and not listed(h)
+  relation unused(person: Person)
+
+  """
+
+fn report_on(operation: Str, limits: [Size]) -> Text {
+  rules = parser.parse(registry + operation)
+  describe(rules, rules.operations[0], search.check(rules, rules.operations[0], limits))
+}
+
+test "a counterexample shows every table before and after" {
+  move = """
+    operation move(p: Person, to: Address) \{
+      require alive(p)
+      remove lives_at(p, _)
+      add lives_at(p, to)
+    }
+    """
+  expect report_on(move, [3, 2]) == """
+    BROKEN    move breaks only_listed in a world of 1 person and 2 Address records
+
+      Operation  move(p = Person1, to = Address1)
+      Condition  no h: Address | lives_at(_, h) and not listed(h)
+      Fails for  h = Address1
+
+      alive (unchanged)
+        BEFORE   |  AFTER
+        person   |  person
+        Person1  |  Person1
+
+      lives_at
+        BEFORE             |  AFTER
+        person   address   |  person   address
+                           |  Person1  Address1  (added)
+        Person1  Address2  |                     (removed)
+
+      listed (unchanged)
+        BEFORE    |  AFTER
+        address   |  address
+        Address2  |  Address2
+
+      Empty before and after: unused
+
+              move keeps the other condition in every world of up to 3 people and 2 Address records
+
+    """
+}
+
+test "a clean result states the size of every kind" {
+  expect report_on("kind Passport operation list(h: Address) \{ add listed(h) }", [5, 1, 2])
+    == "CLEAN     list keeps both conditions in every world of up to 5 people, "
+      + "1 Address record and 2 Passport records\n"
+}
+
+test "an operation that can't run isn't called clean" {
+  expect report_on("operation pair(a, b: Person) \{ require a != b }", [1, 2])
+    == "UNTESTED  pair can't run in any valid world of up to 1 person and 2 Address records\n"
+}
