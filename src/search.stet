@@ -35,13 +35,13 @@ pub fn check(rules: Rules, operation: Operation, limits: [Size]) -> Finding {
 
 fn check_size(rules: Rules, operation: Operation, sizes: [Size], edit finding: Finding) {
   var (circuit, before) = unknown_world(rules, sizes)
-  valid = rules.conditions.map(condition => before.ground(edit circuit, condition.formula, []))
+  held = rules.conditions.map(condition => before.ground(edit circuit, condition.formula, []))
+  valid = circuit.all_of(held)
   for arguments in distinct_arguments(operation.parameters, sizes) {
     permitted = before.ground_all(edit circuit, operation.prerequisites, arguments)
     ordered = in_standard_order(edit circuit, rules, before, operation.parameters, arguments)
-    start = valid + [permitted]
     if not finding.is_ever_permitted {
-      can_start = circuit.all_of(start + [ordered])
+      can_start = circuit.all_of([valid, permitted, ordered])
       if circuit.satisfy(can_start) is none { continue }
       finding.is_ever_permitted = true
     }
@@ -50,10 +50,10 @@ fn check_size(rules: Rules, operation: Operation, sizes: [Size], edit finding: F
     for at, condition in rules.conditions {
       if finding.counterexamples[at] is not none { continue }
 
-      // If the operation doesn't touch what the condition reads, this is the wire that's in
-      // `valid`, and the goal folds to false with no search.
       kept = after.ground(edit circuit, condition.formula, [])
-      breaks = circuit.all_of(start + [opposite(kept)])
+      if kept == held[at] { continue }  // The operation touches no row that the condition reads.
+
+      breaks = circuit.all_of([valid, permitted, opposite(kept)])
       goal = circuit.all_of([breaks, ordered])
       rows = circuit.satisfy(goal) else continue
       world = before.with_inputs(circuit.shrink(breaks, rows))
