@@ -1,0 +1,85 @@
+// These tests run the real main on a simulated machine.
+import server/scenarios { CommandResult, run_command }
+
+const registry: [u8] = embed "../examples/registry.rules"
+const drafts: [u8] = embed "../examples/drafts.rules"
+
+const tiny = """
+  kind Address
+  relation lives_at(person: Person, address: Address)
+  condition one_home: all p: Person | at most 1 h: Address | lives_at(p, h)
+  operation leave(p: Person) \{ remove lives_at(p, _) }
+  operation share(a, b: Person) \{ require a != b }
+
+  """
+
+fn with_tool(scene: fn()) {
+  faulty = tiny + "operation move(p: Person, h: Address) \{ add lives_at(p, h) }"
+  files: [(Str, [u8])] = [
+    ("registry", registry),
+    ("drafts", drafts),
+    ("tiny", tiny),
+    ("faulty", faulty),
+    ("typo", "relation alive(p: Person)\ncondition c: alvie(_)"),
+    ("empty", ""),
+    ("idle", "relation alive(p: Person) condition c: alive(_)"),
+    ("binary", [0xff]),
+  ]
+  scenarios.run(main, autostart: false, files: files, scene)
+}
+
+fn refusal(message: Str) -> CommandResult { CommandResult { exit_code: 2, stderr: "{message}\n" } }
+
+fn verdict_lines(result: CommandResult) -> List<Text> {
+  lines = result.stdout.lines().filter(line => not line.is_empty() and not line.starts_with(" "))
+  lines.map(line => "{line}")
+}
+
+test "a clean run states its size, and exits with 0" with scenarios {
+  with_tool(() => {
+    size = "in every world of up to 4 people and 3 Address records"
+    expect run_command("tiny") == CommandResult {
+      stdout: "CLEAN     leave keeps the condition {size}\nCLEAN     share keeps the condition {size}\n",
+    }
+  })
+}
+
+test "the example registry is clean" with scenarios {
+  with_tool(() => {
+    result = run_command("registry --people 3")
+    expect result.exit_code == 0
+    expect verdict_lines(result).count(line => line.starts_with("CLEAN")) == 6
+  })
+}
+
+test "each faulty draft is caught at its smallest size, and the run exits with 1" with scenarios {
+  with_tool(() => {
+    result = run_command("drafts")
+    expect result.exit_code == 1
+    expect verdict_lines(result) == [
+      "BROKEN    marry breaks one_spouse in a world of 3 people",
+      "CLEAN     divorce keeps all 4 conditions in every world of up to 4 people",
+      "BROKEN    register_death breaks marriage_is_mutual in a world of 2 people",
+      "BROKEN    appoint_guardian breaks no_guardianship_cycle in a world of 3 people",
+    ]
+  })
+}
+
+test "an operation that can't run exits with 3, unless another is broken" with scenarios {
+  with_tool(() => {
+    expect run_command("tiny --people 1").exit_code == 3
+    expect run_command("faulty --people 1").exit_code == 1
+  })
+}
+
+test "a mistake in the file or the command exits with 2, and clears nothing" with scenarios {
+  with_tool(() => {
+    expect run_command("typo") == refusal("typo:2:14: no relation `alvie` is declared above")
+    expect run_command("empty") == refusal("regcheck: the file has no conditions to check")
+    expect run_command("idle") == refusal("regcheck: the file has no operations to check")
+    expect run_command("missing") == refusal("regcheck: missing: no such file or folder")
+    expect run_command("binary").exit_code == 2
+    expect run_command("tiny --people -1").exit_code == 2
+    expect run_command("").exit_code == 2
+  })
+}
