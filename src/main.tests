@@ -83,3 +83,35 @@ test "a mistake in the file or the command exits with 2, and clears nothing" wit
     expect run_command("").exit_code == 2
   })
 }
+
+test "--up-to sets how many of another kind are tried, and the result says so" with scenarios {
+  with_tool(() => {
+    expect run_command("faulty --operation move --people 2 --up-to Address=1") == CommandResult {
+      stdout: "CLEAN     move keeps the condition in every world of up to 2 people and 1 Address record\n",
+    }
+
+    expect verdict_lines(run_command("faulty --operation move --up-to Address=2"))
+      == ["BROKEN    move breaks one_home in a world of 1 person and 2 Address records"]
+  })
+}
+
+test "the largest limits are accepted, and the search stops once everything is broken"
+    with scenarios {
+  with_tool(() => {
+    expect run_command("faulty --operation move --people 72057594037927935").exit_code == 1
+    expect run_command("faulty --operation move --people 72057594037927936").exit_code == 2
+  })
+}
+
+test "an option that names nothing in the file is refused" with scenarios {
+  with_tool(() => {
+    expect run_command("tiny --operation leave --operation lave")
+      == refusal("regcheck: the file has no operation `lave`")
+    expect run_command("tiny --up-to Town=2") == refusal("regcheck: the file has no kind `Town`")
+    expect run_command("tiny --up-to Person=2")
+      == refusal("regcheck: use --people for the number of people")
+    setting = each("Address", "Address=", "Address=-1", "Address=x")
+    expect run_command("tiny --up-to {setting}")
+      == refusal("regcheck: --up-to takes KIND=N, not `{setting}`")
+  })
+}
