@@ -88,9 +88,11 @@ fn count_fits(edit circuit: Circuit, quantifier: Quantifier, wires: [Wire]) -> W
 }
 
 // Warshall's algorithm: each round also allows chains that pass through one more individual.
+// An operation's arguments have the lowest numbers, so they go last. The closures from before and
+// after it then share the gates of the earlier rounds, which makes them far easier to compare.
 fn closure(edit circuit: Circuit, links: Table) -> Table {
   var chains = copy links
-  for middle in 0..links.size.isqrt() {
+  for middle in reverse 0..links.size.isqrt() {
     for row, _ in links {
       through =
         circuit.all_of([wire_of(chains, [row[0], middle]), wire_of(chains, [middle, row[1]])])
