@@ -10,6 +10,13 @@ pub type ClauseId = Size
 pub type Step =
   | satisfied(values: List<Bool>)
   | learned(Clause, reasons: List<ClauseId>)  // An empty clause means that there's no solution.
+  | forgot(List<ClauseId>)                    // These won't be given as reasons again.
+
+const first_capacity = 2000
+const capacity_growth = 150  // With ever more room, the search has to end.
+
+// `glue` is how many levels a learned clause spanned. Those with the least are the most useful.
+data Lesson { clause: ClauseId, glue: Size }
 
 type Truth = open | yes | no
 
@@ -31,6 +38,8 @@ pub type Learner {
   level_starts: List<Size> = [],   // Where each guess is in the trail.
   propagated: Size = 0,            // How much of the trail has had its consequences drawn.
   contradicted: ClauseId? = none,  // A given clause that was false as soon as it was added.
+  lessons: List<Lesson> = [],      // The learned clauses that may be forgotten.
+  capacity: Int = first_capacity,  // How many of those to keep.
 }
 
 pub fn Learner.new(variable_count: Size, given: [Clause]) -> Learner {
@@ -63,6 +72,7 @@ pub fn Learner.new(variable_count: Size, given: [Clause]) -> Learner {
 
 pub fn Learner.next_step(edit self) -> Step {
   if @contradicted is some(conflict) { return @learn_from(conflict) }
+  if @lessons.size > @capacity { return :forgot(@restart()) }
 
   loop {
     if @propagate() is some(conflict) { return @learn_from(conflict) }
@@ -164,10 +174,29 @@ fn Learner.learn_from(edit self, conflict: ClauseId) -> Step {
   var clause = @analyze(conflict)
   clause.sort_by(literal => -@origin(literal).level)
   reasons = @reasons_for(clause, conflict)
+  glue = Set.of(clause.map(literal => @origin(literal).level)).size
   @backtrack(if clause is [_, second, ..] { @origin(second).level } else { 0 })
   id = @store(clause)
   @assign(clause[0], id)
+  if glue > 2 { @lessons.push(Lesson { clause: id, glue }) }
   :learned(clause, reasons)
+}
+
+// Takes back every guess, and forgets the less useful half of the learned clauses, apart from any
+// that's a literal's reason. Restarting more often than this makes counting arguments far slower.
+fn Learner.restart(edit self) -> List<ClauseId> {
+  @backtrack(0)
+  in_use = Set.of(@trail.filter_map(literal => @origin(literal).reason))
+  @lessons.sort_by(lesson => (lesson.glue, -lesson.clause))
+  worse = @lessons.split_off(@lessons.size / 2)
+  forgotten = worse.map(lesson => lesson.clause).filter(id => not in_use.has(id))
+  for id in forgotten { @clauses[id] = [] }
+  for edit watches in @watches {
+    watches.retain(watch => not @clauses[watch.clause].is_empty())
+  }
+
+  @capacity += capacity_growth
+  forgotten
 }
 
 // Replaces the conflict's literals by their reasons until only one is of the current level.

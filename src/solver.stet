@@ -29,6 +29,16 @@ pub fn solve(variable_count: Size, given: [Clause]) -> List<Bool>? {
         if clause.is_empty() { return none }
         known.push(clause)
       }
+      :forgot(ids) => for id in ids {
+        invariant every values: [Bool] {
+          if all_hold(given, values) { all_hold(known, values) }
+        }
+
+        known[id] = always_true()
+      }
     }
   }
 }
+
+// Takes the place of a forgotten clause, so that the others keep their numbers.
+fn always_true() -> Clause { [0, 1] }

@@ -48,3 +48,18 @@ test "pigeons fit only if there are enough holes" {
 
 expect solve(0, []) is not none
 expect solve(0, [[]]) is none
+
+test "a long search forgets clauses, and its steps still check" {
+  set_time_limit(120s)
+  given = pigeonholes(8, 7)
+  var learner = Learner(56, given)
+  loop {
+    match learner.next_step() {
+      :forgot(_) => break
+      :learned(clause, _) => expect not clause.is_empty()
+      :satisfied(_) => panic("eight pigeons don't fit")
+    }
+  }
+
+  expect solve(56, given) is none
+}
