@@ -1,0 +1,288 @@
+#!/usr/bin/env python3
+"""Compares the built program with a brute-force checker, on random rules.
+
+This shares nothing with the program. It makes each formula's text and meaning together, tries every
+world and every argument with no pruning, and replays each counterexample from its printed tables.
+
+A set of worlds is an integer with one bit for each world, so one `&` handles all of them at once.
+A meaning is a function from a State and the variables' values to such a set.
+"""
+import os
+import random
+import re
+import subprocess
+import sys
+from collections import Counter
+from functools import lru_cache, reduce
+from itertools import product
+from operator import and_, or_
+
+P, A = "Person", "Address"
+COLUMNS = {"alive": (P,), "knows": (P, P), "lives_at": (P, A), "moved": (A, P, A)}
+
+# The relations to use, and the most people and addresses. Each has up to 2^20 worlds.
+SETUPS = [
+    (["knows"], 4, 0),
+    (["alive", "knows"], 4, 0),
+    (["alive", "lives_at"], 4, 3),
+    (["alive", "knows", "lives_at"], 3, 2),
+    (["alive", "moved"], 3, 2),
+]
+
+
+class State:
+    def __init__(self, sizes, facts, everything):
+        self.sizes, self.facts, self.everything = sizes, facts, everything
+        self.known_chains = None
+
+    def opposite(self, worlds):
+        return self.everything ^ worlds
+
+    def choices(self, variables):
+        for values in product(*(range(self.sizes[kind]) for kind in variables.values())):
+            yield dict(zip(variables, values))
+
+    def chains(self):
+        if self.known_chains is None:
+            people = range(self.sizes[P])
+            found = {pair: 0 for pair in product(people, people)}
+            for _ in people:
+                found = {
+                    (a, b): reduce(
+                        or_,
+                        (found[a, m] & self.facts["knows", (m, b)] for m in people),
+                        self.facts["knows", (a, b)],
+                    )
+                    for a, b in found
+                }
+            self.known_chains = found
+        return self.known_chains
+
+
+def possible_rows(relations, sizes):
+    return [
+        (name, row)
+        for name in relations
+        for row in product(*(range(sizes[kind]) for kind in COLUMNS[name]))
+    ]
+
+
+@lru_cache(maxsize=None)
+def every_world(relations, people, addresses):
+    sizes, facts, count = {P: people, A: addresses}, {}, 1
+    for fact in possible_rows(relations, sizes):
+        facts = {known: worlds | worlds << count for known, worlds in facts.items()}
+        facts[fact] = ((1 << count) - 1) << count
+        count *= 2
+    return State(sizes, facts, (1 << count) - 1)
+
+
+def matches(arguments, values, row):
+    return all(name == "_" or values[name] == cell for name, cell in zip(arguments, row))
+
+
+class RandomRules:
+    def __init__(self, seed):
+        self.rng = rng = random.Random(seed)
+        relations, self.people, self.addresses = rng.choice(SETUPS)
+        self.relations = tuple(relations)
+        self.conditions = [self.quantified({}, 3) for _ in range(rng.randint(1, 3))]
+        self.parameters = self.variables({}, rng.randint(0, 3))
+        self.prerequisites = [self.formula(self.parameters, 1) for _ in range(rng.randint(0, 2))]
+        self.changes = [self.change() for _ in range(rng.randint(1, 3))]
+
+    def variables(self, scope, count):
+        kinds = [P, P, A] if self.addresses else [P]
+        return {f"v{len(scope) + n}": self.rng.choice(kinds) for n in range(count)}
+
+    def row(self, scope):
+        name = self.rng.choice(self.relations)
+        return name, [
+            self.rng.choice([v for v in scope if scope[v] == kind] * 4 + ["_"])
+            for kind in COLUMNS[name]
+        ]
+
+    def atom(self, scope):
+        people = [v for v in scope if scope[v] == P]
+        if people and self.rng.random() < 0.3:
+            a, b = self.rng.choice(people), self.rng.choice(people)
+            if "knows" in self.relations and self.rng.random() < 0.6:
+                return f"knows+({a}, {b})", lambda s, e: s.chains()[e[a], e[b]]
+            if self.rng.random() < 0.5:
+                return f"{a} = {b}", lambda s, e: s.everything if e[a] == e[b] else 0
+            return f"{a} != {b}", lambda s, e: 0 if e[a] == e[b] else s.everything
+
+        name, arguments = self.row(scope)
+        return f"{name}({', '.join(arguments)})", lambda s, e: reduce(
+            or_, (w for (n, row), w in s.facts.items() if n == name and matches(arguments, e, row)), 0
+        )
+
+    def formula(self, scope, depth):
+        draw = self.rng.random()
+        if depth == 0 or draw < 0.25:
+            return self.atom(scope)
+        if draw < 0.45 and len(scope) < 4:
+            return self.quantified(scope, depth)
+
+        left_text, left = self.formula(scope, depth - 1)
+        if draw < 0.55:
+            return f"not {left_text}", lambda s, e: s.opposite(left(s, e))
+
+        right_text, right = self.formula(scope, depth - 1)
+        word, meaning = self.rng.choice([
+            ("and", lambda s, e: left(s, e) & right(s, e)),
+            ("or", lambda s, e: left(s, e) | right(s, e)),
+            ("implies", lambda s, e: s.opposite(left(s, e)) | right(s, e)),
+            ("iff", lambda s, e: s.opposite(left(s, e) ^ right(s, e))),
+        ])
+        return f"({left_text} {word} {right_text})", meaning
+
+    def quantified(self, scope, depth):
+        variables = self.variables(scope, self.rng.randint(1, 2))
+        text, body = self.formula({**scope, **variables}, depth - 1)
+        n = self.rng.randint(0, 3)
+        word, accepts = self.rng.choice([
+            ("all", lambda count, total: count == total),
+            ("all", lambda count, total: count == total),
+            ("no", lambda count, total: count == 0),
+            ("some", lambda count, total: count > 0),
+            (f"at most {n}", lambda count, total: count <= n),
+            (f"at most {n}", lambda count, total: count <= n),
+            (f"at least {n}", lambda count, total: count >= n),
+            (f"exactly {n}", lambda count, total: count == n),
+        ])
+
+        def meaning(state, values):
+            by_count = [state.everything]
+            for choice in state.choices(variables):
+                true = body(state, {**values, **choice})
+                false = state.opposite(true)
+                by_count = [a & false | b & true for a, b in zip(by_count + [0], [0] + by_count)]
+            total = len(by_count) - 1
+            return reduce(or_, (w for count, w in enumerate(by_count) if accepts(count, total)), 0)
+
+        return f"({word} {declare(variables)} | {text})", meaning
+
+    def change(self):
+        variables = self.variables(self.parameters, self.rng.choice([0, 0, 1]))
+        scope = {**self.parameters, **variables}
+        name, arguments = self.row(scope)
+        effect = "remove" if "_" in arguments or self.rng.random() < 0.3 else "add"
+        text, where = f"{effect} {name}({', '.join(arguments)})", lambda s, e: s.everything
+        if variables:
+            text += f" for {declare(variables)}"
+        if self.rng.random() < 0.4:
+            where_text, where = self.formula(scope, 1)
+            text += f" where {where_text}"
+        return text, effect, name, arguments, variables, where
+
+    def source(self):
+        lines = ["kind Address"]
+        for name in self.relations:
+            columns = {f"c{n}": kind for n, kind in enumerate(COLUMNS[name])}
+            lines.append(f"relation {name}({declare(columns)})")
+        lines += [f"condition c{n}: {text}" for n, (text, _) in enumerate(self.conditions)]
+        lines.append(f"operation o({declare(self.parameters)}) {{")
+        lines += [f"  require {text}" for text, _ in self.prerequisites]
+        lines += [f"  {change[0]}" for change in self.changes]
+        return "\n".join(lines + ["}\n"])
+
+    def valid(self, state):
+        return reduce(and_, (meaning(state, {}) for _, meaning in self.conditions))
+
+    def permitted(self, state, values):
+        return reduce(and_, (m(state, values) for _, m in self.prerequisites), state.everything)
+
+    def updated(self, state, values):
+        touched = {"add": Counter(), "remove": Counter()}
+        for _, effect, name, arguments, variables, where in self.changes:
+            for choice in state.choices(variables):
+                scope = {**values, **choice}
+                applies = where(state, scope)
+                for fact in state.facts:
+                    if fact[0] == name and matches(arguments, scope, fact[1]):
+                        touched[effect][fact] |= applies
+        facts = {
+            fact: worlds & state.opposite(touched["remove"][fact]) | touched["add"][fact]
+            for fact, worlds in state.facts.items()
+        }
+        return State(state.sizes, facts, state.everything)
+
+
+def declare(variables):
+    return ", ".join(f"{name}: {kind}" for name, kind in variables.items())
+
+
+def brute_force(rules):
+    """Returns whether the operation can ever run, and the first sizes that break each condition."""
+    can_run, broken = False, {}
+    for sizes in product(range(rules.people + 1), range(rules.addresses + 1)):
+        before = every_world(rules.relations, *sizes)
+        valid = rules.valid(before)
+        for values in before.choices(rules.parameters):
+            start = valid and valid & rules.permitted(before, values)
+            if not start:
+                continue
+            can_run, after = True, rules.updated(before, values)
+            for n, (_, meaning) in enumerate(rules.conditions):
+                if n not in broken and start & after.opposite(meaning(after, {})):
+                    broken[n] = sizes
+    return can_run, broken
+
+
+def individuals(text):
+    return tuple(int(number) - 1 for number in re.findall(r"(?:Person|Address)(\d+)", text))
+
+
+def replay(rules, block):
+    """Checks one printed counterexample, and returns its condition and its sizes."""
+    header = re.match(r"o breaks c(\d) in a world of (\d) \w+ and (\d) Address", block)
+    condition, people, addresses = map(int, header.groups())
+    sizes = {P: people, A: addresses}
+    before = dict.fromkeys(possible_rows(rules.relations, sizes), 0)
+    after = dict(before)
+    for name, lines in re.findall(r"^  (\w+).*\n    BEFORE.*\n.*\n((?:    .*\n)+)", block, re.M):
+        for line in lines.splitlines():
+            for facts, side in zip((before, after), line.split("|")):
+                if individuals(side):
+                    assert (name, individuals(side)) in facts, "a row is outside the world"
+                    facts[name, individuals(side)] = 1
+
+    values = dict(zip(rules.parameters, individuals(re.search(r"Operation .*", block)[0])))
+    state = State(sizes, before, 1)
+    assert rules.valid(state) and rules.permitted(state, values), "it starts from a forbidden state"
+    assert rules.updated(state, values).facts == after, "AFTER isn't what the operation makes"
+    assert not rules.conditions[condition][1](State(sizes, after, 1), {}), "the condition holds"
+    return condition, (people, addresses)
+
+
+def compare(rules):
+    """Returns the verdict that the program and brute force agree on."""
+    with open("case.rules", "w") as file:
+        file.write(rules.source())
+    options = [f"--people={rules.people}", f"--up-to=Address={rules.addresses}"]
+    run = subprocess.run([os.environ["PROGRAM"], "case.rules", *options], capture_output=True, text=True)
+    can_run, broken = brute_force(rules)
+    verdict, code = ("BROKEN", 1) if broken else ("CLEAN", 0) if can_run else ("UNTESTED", 3)
+    assert (run.returncode, run.stderr) == (code, ""), f"expected {verdict}, but got {run}"
+    assert run.stdout.startswith(verdict), run.stdout
+    assert dict(replay(rules, block) for block in run.stdout.split("BROKEN    ")[1:]) == broken
+    if len(broken) < len(rules.conditions):
+        assert f"up to {rules.people} people and {rules.addresses} Address records\n" in run.stdout
+    return verdict
+
+
+def main():
+    verdicts = Counter()
+    for seed in range(int(sys.argv[1]) if len(sys.argv) > 1 else 400):
+        rules = RandomRules(seed)
+        try:
+            verdicts[compare(rules)] += 1
+        except AssertionError:
+            print(f"seed {seed}:\n{rules.source()}", file=sys.stderr)
+            raise
+    print(dict(verdicts))
+    assert len(verdicts) == 3 and min(verdicts.values()) >= 20, "too few of some verdict"
+
+
+main()
