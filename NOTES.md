@@ -17,3 +17,17 @@
 5. A clean result is true: pruning and skipping renamings never hide a counterexample of that size
    or a smaller one.
 6. The tables that I read are the states that were checked.
+
+## Other rules that a user would notice
+- "Up to" includes zero, for people and for every other kind.
+- Among counterexamples with equally few people, the one shown has the fewest of the first declared
+  kind, then of the second, and so on.
+- A file with no condition or no operation is refused, since it would pass without testing anything.
+- Conditions that contradict each other make every operation UNTESTED.
+- Operations are reported in the file's order, each as soon as it's finished.
+- If `--up-to` names a kind twice, the last one counts.
+- Names may use any letters, such as õ and š, with digits and `_`. A variable can't reuse the name of
+  one that's in scope.
+- `a implies b implies c` groups to the right, and two `iff`s in a row need parentheses.
+- A formula that's nested more than 500 deep is refused, so that it can't overflow the stack.
+- Only the first mistake in a file is reported, with its line and column.
