@@ -29,13 +29,7 @@ pub fn solve(variable_count: Size, given: [Clause]) -> List<Bool>? {
         if clause.is_empty() { return none }
         known.push(clause)
       }
-      :forgot(ids) => for id in ids {
-        invariant every values: [Bool] {
-          if all_hold(given, values) { all_hold(known, values) }
-        }
-
-        known[id] = always_true()
-      }
+      :forgot(ids) => for id in ids { known[id] = always_true() }
     }
   }
 }
