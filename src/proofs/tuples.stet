@@ -1,0 +1,78 @@
+// A tuple is read as a number whose digits each have their own base. That's its rank.
+part of tuples
+
+pub spec fn product(bounds: [Size]) -> Int {
+  claim result >= 0
+
+  last = bounds.last() else return 1
+  product(bounds[..bounds.size - 1]) * last
+}
+
+pub spec fn rank(tuple: [Size], bounds: [Size]) -> Int {
+  claim if is_below(tuple, bounds) { 0 <= result < product(bounds) }
+
+  if bounds.size == 0 or tuple.size != bounds.size { return 0 }
+  end = bounds.size - 1
+  rank(tuple[..end], bounds[..end]) * bounds[end] + tuple[end]
+}
+
+spec fn tuple_at(position: Int, bounds: [Size]) -> [Size] {
+  require 0 <= position < product(bounds)
+  decreases bounds.size
+  claim is_below(result, bounds) and rank(result, bounds) == position
+
+  last = bounds.last() else return []
+  tuple_at(position / last, bounds[..bounds.size - 1]) + [Size(position % last)]
+}
+
+proof fn ranks_differ(a: [Size], b: [Size], bounds: [Size]) {
+  require is_below(a, bounds), is_below(b, bounds), rank(a, bounds) == rank(b, bounds)
+  claim a == b
+
+  if bounds.size > 0 {
+    end = bounds.size - 1
+    prove rank(a[..end], bounds[..end]) == rank(b[..end], bounds[..end])
+    ranks_differ(a[..end], b[..end], bounds[..end])
+  }
+}
+
+pub proof fn none_is_left_out(tuple: [Size], bounds: [Size]) {
+  require is_below(tuple, bounds)
+  claim all_below(bounds)[rank(tuple, bounds)] == tuple
+
+  ranks_differ(all_below(bounds)[rank(tuple, bounds)], tuple, bounds)
+}
+
+proof fn zeros_come_first(zeros: [Size], bounds: [Size]) {
+  require every digit in zeros { digit == 0 }
+  claim rank(zeros, bounds) == 0
+  claim if bounds.has(0) { product(bounds) == 0 }
+
+  if bounds.size > 0 {
+    zeros_come_first(zeros[..max(zeros.size - 1, 0)], bounds[..bounds.size - 1])
+  }
+}
+
+proof fn largest_comes_last(tuple: [Size], bounds: [Size]) {
+  require tuple.size == bounds.size, every at in 0..bounds.size { tuple[at] + 1 == bounds[at] }
+  claim rank(tuple, bounds) + 1 == product(bounds)
+
+  if bounds.size > 0 {
+    largest_comes_last(tuple[..bounds.size - 1], bounds[..bounds.size - 1])
+  }
+}
+
+proof fn carrying_adds_one(tuple: [Size], next: [Size], bounds: [Size], at: Int) {
+  require tuple.size == bounds.size, next.size == bounds.size, 0 <= at < bounds.size
+  require every i in 0..at { next[i] == tuple[i] }
+  require next[at] == tuple[at] + 1
+  require every i in at + 1..bounds.size { next[i] == 0 and tuple[i] + 1 == bounds[i] }
+  claim rank(next, bounds) == rank(tuple, bounds) + 1
+
+  end = bounds.size - 1
+  if at < end {
+    carrying_adds_one(tuple[..end], next[..end], bounds[..end], at)
+  } else {
+    prove next[..end] == tuple[..end]
+  }
+}
