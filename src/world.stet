@@ -1,5 +1,6 @@
-// What formulas and operations mean, worked out in the plainest way on one complete world.
-// The search has its own, faster account of them, and this one is what checks it.
+// Works out formulas and operations in the plainest way, on one complete world.
+// The search has its own, faster account of them, and this one is what replays its answers.
+import ./meaning { Fact, State, bounds_for, chains_grow, chains_stay_within, fact_for, link }
 import ./rules { Change, Formula, Operation, RelationId, Rules, Variable }
 import ./tuples
 
@@ -10,13 +11,27 @@ pub type Row = List<Individual>
 // `sizes` has the number of individuals of each kind, and `tables` has the rows of each relation.
 pub data World { sizes: List<Size>, tables: List<Set<Row>> }
 
+spec fn lists(tables: [Set<Row>], fact: Fact) -> Bool {
+  tables.get(fact.relation) is some(rows) and rows.has(fact.row)
+}
+
+pub spec fn World.stands_for(self, state: State) -> Bool {
+  state.sizes == @sizes and every fact: Fact { state.has(fact) == lists(@tables, fact) }
+}
+
 // Returns every way to choose an individual for each variable.
 pub fn choices(variables: [Variable], sizes: [Size]) -> tuples.Tuples {
+  claim result.bounds == bounds_for(variables, sizes) and result.position() == 0
+
   tuples.below(variables.map(variable => sizes[variable.kind]))
 }
 
 // `values` has an individual for each variable that's in scope.
 pub fn World.satisfies(self, formula: Formula, values: [Individual]) -> Bool {
+  claim every state: State {
+    if @stands_for(state) { result == state.satisfies(formula, values) }
+  }
+
   match formula {
     :fact(relation, arguments) => @tables[relation].has(arguments.map(slot => values[slot]))
     :chain(relation, from, to) => @reachable(relation, values[from]).has(values[to])
@@ -28,6 +43,14 @@ pub fn World.satisfies(self, formula: Formula, values: [Individual]) -> Bool {
     :quantified(quantifier, body) => {
       var count = 0
       for choice in choices(quantifier.variables, @sizes) {
+        invariant _rest.bounds == bounds_for(quantifier.variables, @sizes)
+        invariant every state: State {
+          done = tuples.all_below(_rest.bounds)[.._rest.position()]
+          if @stands_for(state) {
+            count == done.count(each => state.satisfies(body, values + each))
+          }
+        }
+
         if @satisfies(body, values + choice) { count += 1 }
       }
 
@@ -38,11 +61,53 @@ pub fn World.satisfies(self, formula: Formula, values: [Individual]) -> Bool {
 
 // Returns whoever is one or more rows away from `start`.
 fn World.reachable(self, relation: RelationId, start: Individual) -> Set<Individual> {
+  claim every state: State, to: Individual {
+    if @stands_for(state) { result.has(to) == state.has_chain(relation, start, to) }
+  }
+
+  links = @tables[relation]
   var reached = Set<Individual>(), waiting: List<Individual> = [start]
   while waiting.pop() is some(from) {
-    for row in @tables[relation] {
-      if row[0] == from and reached.add(row[1]) { waiting.push(row[1]) }
+    invariant every each in waiting { each == start or reached.has(each) }
+    invariant every state: State, to: Individual {
+      if @stands_for(state) and reached.has(to) { state.has_chain(relation, start, to) }
     }
+
+    invariant every a: Individual, b: Individual {
+      if (a == start or reached.has(a)) and lists(@tables, link(relation, a, b)) {
+        reached.has(b) or waiting.has(a)
+      }
+    }
+
+    for row in links {
+      invariant from == start or reached.has(from)
+      invariant every each in waiting { each == start or reached.has(each) }
+      invariant every state: State, to: Individual {
+        if @stands_for(state) and reached.has(to) { state.has_chain(relation, start, to) }
+      }
+
+      invariant every a: Individual, b: Individual {
+        if (a == start or reached.has(a)) and lists(@tables, link(relation, a, b)) {
+          reached.has(b) or waiting.has(a) or (a == from and _rest.has([a, b]))
+        }
+      }
+
+      [first, to] = row else continue
+      prove lists(@tables, link(relation, first, to))
+      prove every state: State {
+        if @stands_for(state) and first == from { state.has_chain(relation, start, to) }
+      } by {
+        chains_grow(state, relation, start)
+      }
+
+      if first == from and reached.add(to) { waiting.push(to) }
+    }
+  }
+
+  prove every state: State, to: Individual {
+    if @stands_for(state) and state.has_chain(relation, start, to) { reached.has(to) }
+  } by {
+    chains_stay_within(state, relation, start, each => reached.has(each))
   }
 
   reached
@@ -64,6 +129,9 @@ pub fn World.permits(self, operation: Operation, arguments: [Individual]) -> Boo
 // a row that's both removed and added stays.
 pub fn World.updated(self, operation: Operation, arguments: [Individual]) -> World {
   claim result.sizes == @sizes and result.tables.size == @tables.size
+  claim every state: State {
+    if @stands_for(state) { result.stands_for(state.updated(operation, arguments)) }
+  }
 
   // Relations that the operation doesn't mention stay exactly as they were.
   claim every relation in 0..@tables.size {
@@ -73,13 +141,24 @@ pub fn World.updated(self, operation: Operation, arguments: [Individual]) -> Wor
   }
 
   var tables = copy @tables
-  for change in operation.changes {
+  for at, change in operation.changes {
+    invariant every state: State, fact: Fact {
+      is_removed = state.affects(:remove, operation.changes[..at], arguments, fact)
+      if @stands_for(state) { lists(tables, fact) == (state.has(fact) and not is_removed) }
+    }
+
     if change.effect == :remove {
       tables[change.relation].remove_all(@rows_of(change, arguments))
     }
   }
 
-  for change in operation.changes {
+  spec kept = tables
+  for at, change in operation.changes {
+    invariant every state: State, fact: Fact {
+      is_added = state.affects(:add, operation.changes[..at], arguments, fact)
+      if @stands_for(state) { lists(tables, fact) == (lists(kept, fact) or is_added) }
+    }
+
     if change.effect == :add { tables[change.relation].add_all(@rows_of(change, arguments)) }
   }
 
@@ -87,8 +166,26 @@ pub fn World.updated(self, operation: Operation, arguments: [Individual]) -> Wor
 }
 
 fn World.rows_of(self, change: Change, arguments: [Individual]) -> Set<Row> {
+  claim every state: State, fact: Fact {
+    if @stands_for(state) {
+      state.selects(change, arguments, fact)
+        == (fact.relation == change.relation and result.has(fact.row))
+    }
+  }
+
   var rows = Set<Row>()
   for choice in choices(change.variables, @sizes) {
+    invariant _rest.bounds == bounds_for(change.variables, @sizes)
+    invariant every state: State, fact: Fact {
+      if @stands_for(state) {
+        (fact.relation == change.relation and rows.has(fact.row))
+          == any each in tuples.all_below(_rest.bounds)[.._rest.position()] {
+            state.satisfies(change.filter, arguments + each)
+              and fact_for(change.relation, change.arguments, arguments + each) == fact
+          }
+      }
+    }
+
     values = arguments + choice
     if @satisfies(change.filter, values) { rows.add(change.arguments.map(slot => values[slot])) }
   }
