@@ -1,5 +1,6 @@
 // The only way to make a Counterexample is to replay it, so no slip in the search can report a
 // false one.
+import ./meaning { bounds_for }
 import ./rules { Condition, Operation, Rules, Variable }
 import ./world { Individual, World, choices }
 
@@ -7,52 +8,65 @@ pub type Counterexample {
   pub readonly rules: Rules,
   pub readonly operation: Operation,
   pub readonly arguments: List<Individual>,
-  pub readonly broken: Condition,
+  pub readonly broken_at: Size,  // A position in rules.conditions.
   pub readonly before: World,
   pub readonly after: World,
 }
-  claim every condition in @rules.conditions { @before.satisfies(condition.formula, []) }
-  claim every formula in @operation.prerequisites { @before.satisfies(formula, @arguments) }
-  claim identical(@after, @before.updated(@operation, @arguments))
-  claim not @after.satisfies(@broken.formula, [])
+  claim @broken_at < @rules.conditions.size
+  claim @before.tables.size == @rules.relations.size and @after.tables.size == @before.tables.size
+  // It starts in a possible state that meets every condition and the prerequisites.
+  claim @before.state().allows(@rules, @operation, @arguments)
+  // It ends in the state that the operation makes, which breaks the named condition.
+  claim @after.stands_for(@before.state().updated(@operation, @arguments))
+  claim not @before.state().keeps(@rules.conditions[@broken_at], @operation, @arguments)
 
 // Returns none unless `before` is valid, permits the operation, and is left breaking the condition.
 pub fn replay(
   rules: Rules,
   operation: Operation,
   arguments: [Individual],
-  broken: Condition,
+  broken_at: Size,
   before: World,
 ) -> Counterexample? {
-  if not fits(arguments, operation.parameters, before) { return none }
-  for relation, rows in before.tables {
-    if not rows.all(row => fits(row, rules.relations[relation].columns, before)) { return none }
+  require broken_at < rules.conditions.size
+  claim (result is not none)
+    == (before.state().allows(rules, operation, arguments)
+      and not before.state().keeps(rules.conditions[broken_at], operation, arguments))
+  claim if result is some(found) {
+    found.rules == rules
+      and found.operation == operation
+      and found.arguments == arguments
+      and found.broken_at == broken_at
+      and identical(found.before, before)
   }
 
-  if not before.is_valid(rules) or not before.permits(operation, arguments) { return none }
+  if not before.allows(rules, operation, arguments) { return none }
 
   after = before.updated(operation, arguments)
-  if after.satisfies(broken.formula, []) { return none }
-  Counterexample { rules, operation, arguments, broken, before, after }
+  if after.satisfies(rules.conditions[broken_at].formula, []) { return none }
+  Counterexample { rules, operation, arguments, broken_at, before, after }
 }
 
-// Tests that there's one individual for each variable, and that the world has them all.
-fn fits(individuals: [Individual], variables: [Variable], world: World) -> Bool {
-  if individuals.size != variables.size { return false }
-  for at, variable in variables {
-    if individuals[at] >= world.sizes[variable.kind] { return false }
-  }
-
-  true
-}
+pub fn Counterexample.broken(self) -> read Condition { @rules.conditions[@broken_at] }
 
 // If the broken condition starts with `all` or `no`, returns its variables, and a choice of them
 // for which it fails.
 pub fn Counterexample.culprits(self) -> (List<Variable>, List<Individual>)? {
-  :quantified(quantifier, body) = @broken.formula else return none
+  claim if result is some((variables, choice)) {
+    after = @before.state().updated(@operation, @arguments)
+    @rules.conditions[@broken_at].formula is :quantified(quantifier, forbidden)
+      and quantifier.variables == variables
+      and quantifier.at_most == 0
+      and after.choices(variables).has(choice)
+      and after.satisfies(forbidden, choice)
+  }
+
+  :quantified(quantifier, body) = @broken().formula else return none
   if quantifier.at_most != 0 { return none }
 
   for choice in choices(quantifier.variables, @after.sizes) {
+    invariant _rest.bounds == bounds_for(quantifier.variables, @after.sizes)
+
     if @after.satisfies(body, choice) { return (quantifier.variables, choice) }
   }
 

@@ -12,7 +12,7 @@ const source = """
 fn adopt(arguments: List<Individual>, rows: List<Row>, condition: Size) -> Counterexample? {
   rules = parser.parse(source)
   before = World { sizes: [3], tables: [Set.of(rows)] }
-  replay(rules, rules.operations[0], arguments, rules.conditions[condition], before)
+  replay(rules, rules.operations[0], arguments, condition, before)
 }
 
 test "a real counterexample is accepted, and names who breaks the condition" {

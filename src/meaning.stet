@@ -2,7 +2,7 @@
 // The evaluator in ./world and the circuits in ./grounding are each proved to agree with it.
 part proofs/meaning
 
-import ./rules { Change, Effect, Formula, Operation, RelationId, Rules, Slot, Variable }
+import ./rules { Change, Condition, Effect, Formula, Operation, RelationId, Rules, Slot, Variable }
 import ./tuples { all_below, is_below }
 import ./world { Individual }
 
@@ -131,4 +131,14 @@ pub spec fn State.updated(self, operation: Operation, arguments: [Individual]) -
 
   kept = @facts.filter(fact => not @affects(:remove, operation.changes, arguments, fact))
   State { sizes: @sizes, facts: kept + @added_by(operation.changes, arguments) }
+}
+
+// Whether the condition holds once the operation has run.
+pub spec fn State.keeps(
+  self,
+  condition: Condition,
+  operation: Operation,
+  arguments: [Individual],
+) -> Bool {
+  @updated(operation, arguments).satisfies(condition.formula, [])
 }

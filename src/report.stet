@@ -61,11 +61,11 @@ fn population(rules: Rules, sizes: [Size]) -> Text {
 fn counterexample_text(example: Counterexample) -> Text {
   (rules, name) = (example.rules, example.operation.name)
   size = population(rules, example.before.sizes)
-  var text = "BROKEN    {name} breaks {example.broken.name} in a world of {size}\n\n"
+  var text = "BROKEN    {name} breaks {example.broken().name} in a world of {size}\n\n"
   text.add(
     "  Operation  {name}({bindings(rules, example.operation.parameters, example.arguments)})\n"
   )
-  text.add("  Condition  {example.broken.text}\n")
+  text.add("  Condition  {example.broken().text}\n")
   if example.culprits() is some((variables, choice)) {
     text.add("  Fails for  {bindings(rules, variables, choice)}\n")
   }

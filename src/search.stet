@@ -57,7 +57,7 @@ fn check_size(rules: Rules, operation: Operation, sizes: [Size], edit finding: F
       goal = circuit.all_of([breaks, ordered])
       rows = circuit.satisfy(goal) else continue
       world = before.with_inputs(circuit.shrink(breaks, rows))
-      finding.counterexamples[at] = replay(rules, operation, arguments, condition, world)
+      finding.counterexamples[at] = replay(rules, operation, arguments, at, world)
         else panic("the search found a counterexample that doesn't replay")
     }
   }

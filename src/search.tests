@@ -101,7 +101,8 @@ test "no row of a counterexample can be left out" (seed: u32) {
       for row in rows {
         var smaller = copy example.before
         smaller.tables[relation].swap_remove(row)
-        expect replay(rules, example.operation, example.arguments, example.broken, smaller) is none
+        expect replay(rules, example.operation, example.arguments, example.broken_at, smaller)
+          is none
       }
     }
   }

@@ -19,6 +19,22 @@ pub spec fn World.stands_for(self, state: State) -> Bool {
   state.sizes == @sizes and every fact: Fact { state.has(fact) == lists(@tables, fact) }
 }
 
+pub spec fn World.state(self) -> State {
+  opaque
+
+  claim @stands_for(result)
+
+  State { sizes: @sizes, facts: facts_in(@tables) }
+}
+
+spec fn facts_in(tables: [Set<Row>]) -> [Fact] {
+  claim every fact: Fact { result.has(fact) == lists(tables, fact) }
+
+  rows = tables.last() else return []
+  relation = tables.size - 1
+  facts_in(tables[..relation]) + rows.keys().map(row => Fact { relation, row })
+}
+
 // Returns every way to choose an individual for each variable.
 pub fn choices(variables: [Variable], sizes: [Size]) -> tuples.Tuples {
   claim result.bounds == bounds_for(variables, sizes) and result.position() == 0
@@ -114,15 +130,50 @@ fn World.reachable(self, relation: RelationId, start: Individual) -> Set<Individ
 }
 
 pub fn World.is_valid(self, rules: Rules) -> Bool {
-  claim result == every condition in rules.conditions { @satisfies(condition.formula, []) }
+  claim result == every condition in rules.conditions { @state().satisfies(condition.formula, []) }
 
   rules.conditions.all(condition => @satisfies(condition.formula, []))
 }
 
 pub fn World.permits(self, operation: Operation, arguments: [Individual]) -> Bool {
-  claim result == every formula in operation.prerequisites { @satisfies(formula, arguments) }
+  claim result
+    == every formula in operation.prerequisites { @state().satisfies(formula, arguments) }
 
   operation.prerequisites.all(formula => @satisfies(formula, arguments))
+}
+
+// Tests that this world could exist, meets every condition and permits the operation.
+pub fn World.allows(self, rules: Rules, operation: Operation, arguments: [Individual]) -> Bool {
+  require @tables.size == rules.relations.size
+  claim result == @state().allows(rules, operation, arguments)
+
+  if not @fits(arguments, operation.parameters) { return false }
+  for relation, rows in @tables {
+    invariant every fact in @state().facts {
+      if fact.relation < relation {
+        tuples.is_below(fact.row, bounds_for(rules.relations[fact.relation].columns, @sizes))
+      }
+    }
+
+    for row in rows {
+      prove @state().has(Fact { relation, row })
+      if not @fits(row, rules.relations[relation].columns) { return false }
+    }
+  }
+
+  @is_valid(rules) and @permits(operation, arguments)
+}
+
+// Tests that there's one individual for each variable, and that the world has them all.
+fn World.fits(self, individuals: [Individual], variables: [Variable]) -> Bool {
+  claim result == tuples.is_below(individuals, bounds_for(variables, @sizes))
+
+  if individuals.size != variables.size { return false }
+  for at, variable in variables {
+    if individuals[at] >= @sizes[variable.kind] { return false }
+  }
+
+  true
 }
 
 // Returns the world that the operation leaves. Every change reads the world as it was before, and
