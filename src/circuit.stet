@@ -1,5 +1,5 @@
 // Boolean circuits of AND gates. Constants are folded, and equal gates are shared.
-import ./clauses { Clause, Literal, is_positive, is_true, opposite, positive, variable_of }
+import ./clauses { Clause, Literal, Setting, is_positive, is_true, opposite, positive, variable_of }
 import ./solver
 
 // The output of an input or a gate, or its opposite. Variable 0 is always false, the inputs come
@@ -9,7 +9,33 @@ pub type Wire = Literal
 pub const low: Wire = 0
 pub const high: Wire = 1
 
-pub type Circuit { input_count: Size = 0, gates: Set<List<Wire>> = Set() }
+pub type Circuit { pub readonly input_count: Size = 0, gates: Set<List<Wire>> = Set() }
+  // A gate only reads what comes before it.
+  claim every gate in 0..@gates.size {
+    every wire in @gates.key_at(gate) { wire / 2 <= @input_count + gate }
+  }
+
+// Whether every gate's output is what its operands make it.
+pub spec fn Circuit.agrees(self, setting: Setting) -> Bool {
+  setting.is_true(high) and every gate in 0..@gates.size {
+    setting.is_true(2 * (1 + @input_count + gate)) == all_high(@gates.key_at(gate), setting)
+  }
+}
+
+pub spec fn all_high(wires: [Wire], setting: Setting) -> Bool {
+  every wire in wires { setting.is_true(wire) }
+}
+
+pub spec fn count_high(wires: [Wire], setting: Setting) -> Int {
+  wires.count(wire => setting.is_true(wire))
+}
+
+// Whether this is the earlier circuit with more gates, so that its wires mean what they did.
+pub spec fn Circuit.extends(self, earlier: Circuit) -> Bool {
+  @input_count == earlier.input_count and every setting: Setting {
+    if @agrees(setting) { earlier.agrees(setting) }
+  }
+}
 
 pub fn Circuit.new() -> Circuit { Circuit {} }
 
@@ -29,9 +55,21 @@ fn Circuit.inputs(self) -> List<Wire> { List.filled_by(@input_count, at => posit
 fn Circuit.first_gate(self) -> Size { 1 + @input_count }
 
 pub fn Circuit.all_of(edit self, wires: [Wire]) -> Wire {
+  require every at in 0..wires.size { wires[at] / 2 <= @input_count + @gates.size }
+  claim @extends(old self)
+  claim every setting: Setting {
+    if @agrees(setting) { setting.is_true(result) == all_high(wires, setting) }
+  }
+
   var operands = wires.filter(wire => wire != high)
   operands.sort()
   operands.dedup()
+  prove every wire in operands { wires.has(wire) }
+  prove every wire in wires { wire == high or operands.has(wire) }
+  prove every setting: Setting {
+    if setting.is_true(high) { all_high(operands, setting) == all_high(wires, setting) }
+  }
+
   if operands.has(low) { return low }
   for at in 1..operands.size {
     if operands[at] == opposite(operands[at - 1]) { return low }
@@ -48,24 +86,64 @@ pub fn Circuit.all_of(edit self, wires: [Wire]) -> Wire {
 }
 
 pub fn Circuit.any_of(edit self, wires: [Wire]) -> Wire {
+  claim @extends(old self)
+  claim every setting: Setting {
+    if @agrees(setting) {
+      setting.is_true(result) == any wire in wires { setting.is_true(wire) }
+    }
+  }
+
   opposite(@all_of(wires.map(wire => opposite(wire))))
 }
 
 pub fn Circuit.equivalent(edit self, left: Wire, right: Wire) -> Wire {
+  claim @extends(old self)
+  claim every setting: Setting {
+    if @agrees(setting) {
+      setting.is_true(result) == (setting.is_true(left) == setting.is_true(right))
+    }
+  }
+
   both = @all_of([left, right])
   either = @any_of([left, right])
   @any_of([both, opposite(either)])
 }
 
 pub fn Circuit.at_least(edit self, count: Size, wires: [Wire]) -> Wire {
+  claim @extends(old self)
+  claim every setting: Setting {
+    if @agrees(setting) {
+      setting.is_true(result) == (count_high(wires, setting) >= count)
+    }
+  }
+
   if count == 0 { return high }
   if count == 1 { return @any_of(wires) }
   if count > wires.size { return low }
 
   // reached[n] says that at least n of the wires so far are high.
   var reached = List.filled_by(count + 1, n => constant(n == 0))
-  for wire in wires {
+  for at, wire in wires {
+    invariant @extends(old self) and reached.size == count + 1
+    invariant every setting: Setting {
+      if @agrees(setting) {
+        every i, enough in reached {
+          setting.is_true(enough) == (count_high(wires[..at], setting) >= i)
+        }
+      }
+    }
+
     for n in reverse 1..count + 1 {
+      invariant @extends(old self) and reached.size == count + 1
+      invariant every setting: Setting {
+        seen = count_high(wires[..at], setting)
+        if @agrees(setting) {
+          every i, enough in reached {
+            setting.is_true(enough) == (seen + Int(i >= n and setting.is_true(wire)) >= i)
+          }
+        }
+      }
+
       one_more = @all_of([reached[n - 1], wire])
       reached[n] = @any_of([reached[n], one_more])
     }

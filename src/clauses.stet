@@ -19,26 +19,33 @@ pub fn is_true(literal: Literal, values: [Bool]) -> Bool {
   (values.get(variable_of(literal)) == true) == is_positive(literal)
 }
 
-pub spec fn holds(clause: [Literal], values: [Bool]) -> Bool {
-  any literal in clause { is_true(literal, values) }
+// The same for proofs, which may have any number of variables.
+pub spec data Setting { values: List<Bool> }
+
+pub spec fn Setting.is_true(self, literal: Int) -> Bool {
+  (@values.get(literal / 2) == true) == (literal % 2 == 0)
 }
 
-pub spec fn all_hold(clauses: [Clause], values: [Bool]) -> Bool {
-  every clause in clauses { holds(clause, values) }
+pub spec fn holds(clause: [Literal], setting: Setting) -> Bool {
+  any literal in clause { setting.is_true(literal) }
+}
+
+pub spec fn all_hold(clauses: [Clause], setting: Setting) -> Bool {
+  every clause in clauses { holds(clause, setting) }
 }
 
 // Supposes that `conclusion` is false, and goes through the known clauses at the positions in
 // `reasons`. Each has to force its one remaining literal, until one has none left.
 pub fn follows(conclusion: [Literal], known: [Clause], reasons: [Size]) -> Bool {
-  claim every values: [Bool] {
-    if result and all_hold(known, values) { holds(conclusion, values) }
+  claim every setting: Setting {
+    if result and all_hold(known, setting) { holds(conclusion, setting) }
   }
 
   var false_literals = Set.of(conclusion)
   for reason in reasons {
-    invariant every values: [Bool] {
-      if all_hold(known, values) and not holds(conclusion, values) {
-        every literal in false_literals { not is_true(literal, values) }
+    invariant every setting: Setting {
+      if all_hold(known, setting) and not holds(conclusion, setting) {
+        every literal in false_literals { not setting.is_true(literal) }
       }
     }
 

@@ -1,19 +1,19 @@
 // Decides whether clauses can all hold. The learner proposes each step, and this checks it, so a
 // slip in the learner can stop the program, but can't give a wrong answer.
-import ./clauses { Clause, all_hold, follows, is_true }
+import ./clauses { Clause, Setting, all_hold, follows, is_true }
 import ./learner { Learner }
 
 // Returns a value for each variable that makes every clause hold, or none if there are no such.
 pub fn solve(variable_count: Size, given: [Clause]) -> List<Bool>? {
-  claim if result is some(values) { all_hold(given, values) }
+  claim if result is some(values) { all_hold(given, Setting { values }) }
   claim if result is none {
-    every values: [Bool] { not all_hold(given, values) }
+    every setting: Setting { not all_hold(given, setting) }
   }
 
   var learner = Learner(variable_count, given), known: List<Clause> = copy given
   loop {
-    invariant every values: [Bool] {
-      if all_hold(given, values) { all_hold(known, values) }
+    invariant every setting: Setting {
+      if all_hold(given, setting) { all_hold(known, setting) }
     }
 
     match take learner.next_step() {
