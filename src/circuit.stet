@@ -1,5 +1,9 @@
 // Boolean circuits of AND gates. Constants are folded, and equal gates are shared.
-import ./clauses { Clause, Literal, Setting, is_positive, is_true, opposite, positive, variable_of }
+part proofs/circuit
+
+import ./clauses {
+  Clause, Literal, Setting, all_hold, holds, is_positive, is_true, opposite, positive, variable_of,
+}
 import ./solver
 
 // The output of an input or a gate, or its opposite. Variable 0 is always false, the inputs come
@@ -154,15 +158,34 @@ pub fn Circuit.at_least(edit self, count: Size, wires: [Wire]) -> Wire {
 
 // Returns the inputs that are high in some setting that makes `goal` high, or none if none does.
 pub fn Circuit.satisfy(self, goal: Wire) -> Set<Wire>? {
+  claim if result is none {
+    every setting: Setting {
+      if @agrees(setting) { not setting.is_true(goal) }
+    }
+  }
+
   if goal == low { return none }
 
   // Only the gates that feed the goal get clauses, and they're numbered as they're found.
   var needed = Set<Size>(), given: List<Clause> = [[high]], done = 0
   given.push([@renumber(goal, edit needed)])
   while done < needed.size {
+    invariant @loses_nothing(goal, needed, given)
+
     output = positive(@first_gate() + done)
     var some_operand_is_low: Clause = [output]
-    for wire in @gates.key_at(needed.key_at(done)) {
+    gate = needed.key_at(done)
+    operands = @gates.key_at(gate)
+    for at, wire in operands {
+      invariant done < needed.size and needed.key_at(done) == gate
+      invariant @loses_nothing(goal, needed, given)
+      invariant every setting: Setting, renumbered: Setting {
+        if @is_renumbering(needed, setting, renumbered) {
+          holds(some_operand_is_low, renumbered)
+            == (renumbered.is_true(output) or not all_high(operands[..at], setting))
+        }
+      }
+
       operand = @renumber(wire, edit needed)
       given.push([opposite(output), operand])
       some_operand_is_low.push(opposite(operand))
@@ -172,13 +195,21 @@ pub fn Circuit.satisfy(self, goal: Wire) -> Set<Wire>? {
     done += 1
   }
 
+  prove every setting: Setting {
+    if @agrees(setting) and setting.is_true(goal) { all_hold(given, @renumbered(needed, setting)) }
+  }
+
   values = try solver.solve(@first_gate() + needed.size, given)
   Set.of(@inputs().filter(input => is_true(input, values)))
 }
 
 // Given inputs that make `goal` high, returns some of them that do so and have no subset that does.
 pub fn Circuit.shrink(edit self, goal: Wire, take high_inputs: Set<Wire>) -> Set<Wire> {
+  claim @extends(old self)
+
   loop {
+    invariant @extends(old self)
+
     others_stay_low = @inputs().filter(input => not high_inputs.has(input)).map(opposite)
     one_goes_low = @any_of(high_inputs.map(opposite))
     smaller = @all_of(others_stay_low + [one_goes_low, goal])
@@ -187,6 +218,15 @@ pub fn Circuit.shrink(edit self, goal: Wire, take high_inputs: Set<Wire>) -> Set
 }
 
 fn Circuit.renumber(self, wire: Wire, edit needed: Set<Size>) -> Literal {
+  claim needed.size >= old needed.size
+  claim every at in 0..old needed.size { needed.key_at(at) == (old needed).key_at(at) }
+  claim every setting: Setting, renumbered: Setting {
+    if @is_renumbering(needed, setting, renumbered) {
+      @is_renumbering(old needed, setting, renumbered)
+        and renumbered.is_true(result) == setting.is_true(wire)
+    }
+  }
+
   gate = Size.of(variable_of(wire) - @first_gate()) else return wire
   needed.add(gate)
   output = positive(@first_gate() + (needed.position(gate) else panic("it was just added")))
