@@ -1,7 +1,13 @@
 // Turns formulas and operations into circuits, over a world whose rows aren't known yet.
-import ./circuit { Circuit, Wire, constant }
-import ./clauses { opposite }
-import ./rules { Effect, Formula, Operation, Quantifier, RelationId, Rules }
+part proofs/grounding
+
+import ./circuit { Circuit, Wire, constant, count_high }
+import ./clauses { Setting, opposite }
+import ./meaning {
+  Fact, State, admits, bounds_for, chains_grow, chains_join, chains_stay_within, fact_for, link,
+}
+import ./rules { Effect, Formula, Operation, Quantifier, RelationId, Rules, Variable }
+import ./tuples { all_below }
 import ./world { Individual, Row, World, choices }
 
 // Has every row that a relation could hold, with a wire that says whether it does.
@@ -11,6 +17,40 @@ pub type OpenWorld {
   pub readonly sizes: List<Size>,
   pub readonly tables: List<Table>,
   chains: Map<RelationId, Table> = Map(),  // The transitive closures that have been needed.
+}
+
+pub spec fn is_on(rows: Table, row: [Individual], setting: Setting) -> Bool {
+  rows.get(row) is some(wire) and setting.is_true(wire)
+}
+
+pub spec fn lists(tables: [Table], fact: Fact, setting: Setting) -> Bool {
+  tables.get(fact.relation) is some(rows) and is_on(rows, fact.row, setting)
+}
+
+// Whether the wires that are high in this setting are those of just the state's rows and chains.
+pub spec fn OpenWorld.shows(self, state: State, setting: Setting) -> Bool {
+  state.sizes == @sizes and shows_rows(@tables, state, setting) and every relation: RelationId {
+    if @chains.get(relation) is some(chains) { shows_chains(chains, relation, state, setting) }
+  }
+}
+
+pub spec fn shows_rows(tables: [Table], state: State, setting: Setting) -> Bool {
+  every fact: Fact { state.has(fact) == lists(tables, fact, setting) }
+}
+
+spec fn shows_chains(chains: Table, relation: RelationId, state: State, setting: Setting) -> Bool {
+  every from: Individual, to: Individual {
+    is_on(chains, [from, to], setting) == state.has_chain(relation, from, to)
+  }
+}
+
+// Whether this is the earlier world, perhaps with more closures, whose gates are in the circuit.
+pub spec fn OpenWorld.extends(self, earlier: OpenWorld, circuit: Circuit) -> Bool {
+  @sizes == earlier.sizes
+    and identical(@tables, earlier.tables)
+    and every state: State, setting: Setting {
+      if circuit.agrees(setting) and earlier.shows(state, setting) { @shows(state, setting) }
+    }
 }
 
 // Returns the world in which each possible row is an input of a new circuit.
@@ -43,17 +83,24 @@ pub fn OpenWorld.ground(
   formula: Formula,
   values: [Individual],
 ) -> Wire {
+  claim circuit.extends(old circuit) and @extends(old self, circuit)
+  claim every state: State, setting: Setting {
+    if circuit.agrees(setting) and (old self).shows(state, setting) {
+      setting.is_true(result) == state.satisfies(formula, values)
+    }
+  }
+
   match formula {
     :fact(relation, arguments) => wire_of(@tables[relation], arguments.map(slot => values[slot]))
     :chain(relation, from, to) => {
-      chains = @chains.get_or_insert_by(relation, () => closure(edit circuit, @tables[relation]))
+      chains = @chains.get_or_insert_by(relation, () => closure(edit circuit, @tables, relation))
       wire_of(chains, [values[from], values[to]])
     }
     :same(left, right) => constant(values[left] == values[right])
     :negation(inner) => opposite(@ground(edit circuit, inner, values))
     :all_of(parts) => @ground_all(edit circuit, parts, values)
     :any_of(options) => {
-      wires = options.map(option => @ground(edit circuit, option, values))
+      wires = @ground_each(edit circuit, options, values)
       circuit.any_of(wires)
     }
     :equivalent(left, right) => {
@@ -62,8 +109,7 @@ pub fn OpenWorld.ground(
       circuit.equivalent(left_wire, right_wire)
     }
     :quantified(quantifier, body) => {
-      wires = choices(quantifier.variables, @sizes)
-        .map(choice => @ground(edit circuit, body, values + choice))
+      wires = @ground_for_each_choice(edit circuit, quantifier.variables, body, values)
       count_fits(edit circuit, quantifier, wires)
     }
   }
@@ -75,11 +121,91 @@ pub fn OpenWorld.ground_all(
   formulas: [Formula],
   values: [Individual],
 ) -> Wire {
-  wires = formulas.map(formula => @ground(edit circuit, formula, values))
+  claim circuit.extends(old circuit) and @extends(old self, circuit)
+  claim every state: State, setting: Setting {
+    if circuit.agrees(setting) and (old self).shows(state, setting) {
+      setting.is_true(result) == every formula in formulas { state.satisfies(formula, values) }
+    }
+  }
+
+  wires = @ground_each(edit circuit, formulas, values)
   circuit.all_of(wires)
 }
 
+pub fn OpenWorld.ground_each(
+  edit self,
+  edit circuit: Circuit,
+  formulas: [Formula],
+  values: [Individual],
+) -> List<Wire> {
+  claim result.size == formulas.size
+  claim circuit.extends(old circuit) and @extends(old self, circuit)
+  claim every state: State, setting: Setting {
+    if circuit.agrees(setting) and (old self).shows(state, setting) {
+      every at, formula in formulas {
+        setting.is_true(result[at]) == state.satisfies(formula, values)
+      }
+    }
+  }
+
+  var wires = List<Wire>()
+  for done, formula in formulas {
+    invariant wires.size == done
+    invariant circuit.extends(old circuit) and @extends(old self, circuit)
+    invariant every state: State, setting: Setting {
+      if circuit.agrees(setting) and (old self).shows(state, setting) {
+        every at, wire in wires {
+          setting.is_true(wire) == state.satisfies(formulas[at], values)
+        }
+      }
+    }
+
+    wires.push(@ground(edit circuit, formula, values))
+  }
+
+  wires
+}
+
+fn OpenWorld.ground_for_each_choice(
+  edit self,
+  edit circuit: Circuit,
+  variables: [Variable],
+  body: Formula,
+  values: [Individual],
+) -> List<Wire> {
+  claim circuit.extends(old circuit) and @extends(old self, circuit)
+  claim every state: State, setting: Setting {
+    if circuit.agrees(setting) and (old self).shows(state, setting) {
+      count_high(result, setting)
+        == state.choices(variables).count(choice => state.satisfies(body, values + choice))
+    }
+  }
+
+  var wires = List<Wire>()
+  for choice in choices(variables, @sizes) {
+    invariant _rest.bounds == bounds_for(variables, @sizes)
+    invariant circuit.extends(old circuit) and @extends(old self, circuit)
+    invariant every state: State, setting: Setting {
+      if circuit.agrees(setting) and (old self).shows(state, setting) {
+        count_high(wires, setting)
+          == _rest.done().count(each => state.satisfies(body, values + each))
+      }
+    }
+
+    wires.push(@ground(edit circuit, body, values + choice))
+  }
+
+  wires
+}
+
 fn count_fits(edit circuit: Circuit, quantifier: Quantifier, wires: [Wire]) -> Wire {
+  claim circuit.extends(old circuit)
+  claim every setting: Setting {
+    if circuit.agrees(setting) {
+      setting.is_true(result) == admits(quantifier, count_high(wires, setting))
+    }
+  }
+
   enough = circuit.at_least(quantifier.at_least, wires)
   most = quantifier.at_most else return enough
   if most >= wires.size { return enough }
@@ -90,17 +216,91 @@ fn count_fits(edit circuit: Circuit, quantifier: Quantifier, wires: [Wire]) -> W
 // Warshall's algorithm: each round also allows chains that pass through one more individual.
 // An operation's arguments have the lowest numbers, so they go last. The closures from before and
 // after it then share the gates of the earlier rounds, which makes them far easier to compare.
-fn closure(edit circuit: Circuit, links: Table) -> Table {
-  var chains = copy links
-  for middle in reverse 0..links.size.isqrt() {
-    for row, _ in links {
-      through =
-        circuit.all_of([wire_of(chains, [row[0], middle]), wire_of(chains, [middle, row[1]])])
-      chains[row] = circuit.any_of([wire_of(chains, row), through])
+fn closure(edit circuit: Circuit, tables: [Table], relation: RelationId) -> Table {
+  claim circuit.extends(old circuit)
+  claim every state: State, setting: Setting {
+    if circuit.agrees(setting) and shows_rows(tables, state, setting) {
+      shows_chains(result, relation, state, setting)
     }
   }
 
+  var chains = copy tables[relation]
+  count = chains.size.isqrt()
+  if chains.any((row, _) => row.any(individual => individual >= count)) {
+    panic("a chain's table is a square")
+  }
+
+  for middle in reverse 0..count {
+    invariant circuit.extends(old circuit)
+    invariant every state: State, setting: Setting {
+      if circuit.agrees(setting) and shows_rows(tables, state, setting) {
+        is_part_way(chains, relation, middle, count, state, setting)
+      }
+    }
+
+    spec before = chains
+    pass_through(edit circuit, edit chains, middle, count)
+    prove every state: State, setting: Setting {
+      if circuit.agrees(setting) and shows_rows(tables, state, setting) {
+        is_part_way(chains, relation, middle, count, state, setting)
+      }
+    } by {
+      one_more_round(before, chains, relation, middle, count, state, setting)
+    }
+  }
+
+  prove every state: State, setting: Setting {
+    if circuit.agrees(setting) and shows_rows(tables, state, setting) {
+      shows_chains(chains, relation, state, setting)
+    }
+  } by {
+    the_last_round_ends_it(chains, relation, count, state, setting)
+  }
+
   chains
+}
+
+fn pass_through(edit circuit: Circuit, edit chains: Table, middle: Individual, count: Size) {
+  claim circuit.extends(old circuit)
+  claim every setting: Setting {
+    if circuit.agrees(setting) {
+      has_passed(old chains, chains, middle, count, (count, 0), setting)
+    }
+  }
+
+  for from in 0..count {
+    invariant circuit.extends(old circuit)
+    invariant every setting: Setting {
+      if circuit.agrees(setting) {
+        has_passed(old chains, chains, middle, count, (from, 0), setting)
+      }
+    }
+
+    for to in 0..count {
+      invariant circuit.extends(old circuit)
+      invariant every setting: Setting {
+        if circuit.agrees(setting) {
+          has_passed(old chains, chains, middle, count, (from, to), setting)
+        }
+      }
+
+      through = circuit.all_of([wire_of(chains, [from, middle]), wire_of(chains, [middle, to])])
+      either = circuit.any_of([wire_of(chains, [from, to]), through])
+      spec before = chains
+      chains[[from, to]] = either
+      prove every a: Individual, b: Individual {
+        chains.get([a, b]) == if a == from and b == to { some(either) } else { before.get([a, b]) }
+      }
+
+      prove every setting: Setting {
+        if circuit.agrees(setting) {
+          has_passed(old chains, chains, middle, count, (from, to + 1), setting)
+        }
+      } by {
+        one_more_pair(old chains, before, chains, middle, count, from, to, setting)
+      }
+    }
+  }
 }
 
 // Returns the world that the operation leaves. A row that it doesn't touch keeps its wire.

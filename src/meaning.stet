@@ -2,7 +2,9 @@
 // The evaluator in ./world and the circuits in ./grounding are each proved to agree with it.
 part proofs/meaning
 
-import ./rules { Change, Condition, Effect, Formula, Operation, RelationId, Rules, Slot, Variable }
+import ./rules {
+  Change, Condition, Effect, Formula, Operation, Quantifier, RelationId, Rules, Slot, Variable,
+}
 import ./tuples { all_below, is_below }
 import ./world { Individual }
 
@@ -45,10 +47,13 @@ pub spec fn State.satisfies(self, formula: Formula, values: [Individual]) -> Boo
     :equivalent(left, right) => @satisfies(left, values) == @satisfies(right, values)
     :quantified(quantifier, body) => {
       count = @choices(quantifier.variables).count(choice => @satisfies(body, values + choice))
-      quantifier.at_least <= count
-        and (if quantifier.at_most is some(most) { count <= most } else { true })
+      admits(quantifier, count)
     }
   }
+}
+
+pub spec fn admits(quantifier: Quantifier, count: Int) -> Bool {
+  quantifier.at_least <= count and not (quantifier.at_most is some(most) and count > most)
 }
 
 pub spec data Length { rows: Int }

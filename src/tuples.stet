@@ -25,11 +25,10 @@ pub spec fn Tuples.position(self) -> Int {
   if @upcoming is some(tuple) { rank(tuple, @bounds) } else { product(@bounds) }
 }
 
-pub spec fn Tuples.remaining(self) -> [List<Size>] { all_below(@bounds)[@position()..] }
+pub spec fn Tuples.done(self) -> [List<Size>] { all_below(@bounds)[..@position()] }
 
 pub fn below(bounds: [Size]) -> Tuples {
   claim result.bounds == bounds and result.position() == 0
-  claim result.remaining() == all_below(bounds)
 
   proof zeros_come_first(List.filled(bounds.size, 0), bounds)
   Tuples { bounds, upcoming: if bounds.has(0) { none } else { List.filled(bounds.size, 0) } }

@@ -61,7 +61,7 @@ pub fn World.satisfies(self, formula: Formula, values: [Individual]) -> Bool {
       for choice in choices(quantifier.variables, @sizes) {
         invariant _rest.bounds == bounds_for(quantifier.variables, @sizes)
         invariant every state: State {
-          done = tuples.all_below(_rest.bounds)[.._rest.position()]
+          done = _rest.done()
           if @stands_for(state) {
             count == done.count(each => state.satisfies(body, values + each))
           }
@@ -229,11 +229,10 @@ fn World.rows_of(self, change: Change, arguments: [Individual]) -> Set<Row> {
     invariant _rest.bounds == bounds_for(change.variables, @sizes)
     invariant every state: State, fact: Fact {
       if @stands_for(state) {
-        (fact.relation == change.relation and rows.has(fact.row))
-          == any each in tuples.all_below(_rest.bounds)[.._rest.position()] {
-            state.satisfies(change.filter, arguments + each)
-              and fact_for(change.relation, change.arguments, arguments + each) == fact
-          }
+        (fact.relation == change.relation and rows.has(fact.row)) == any each in _rest.done() {
+          state.satisfies(change.filter, arguments + each)
+            and fact_for(change.relation, change.arguments, arguments + each) == fact
+        }
       }
     }
 

@@ -18,6 +18,18 @@ spec fn State.added_by(self, changes: [Change], arguments: [Individual]) -> [Fac
   if last.effect == :add { earlier + @selected_by(last, arguments) } else { earlier }
 }
 
+pub proof fn a_row_is_a_chain(
+  state: State,
+  relation: RelationId,
+  from: Individual,
+  to: Individual,
+) {
+  about state.has_chain(relation, from, to)
+  claim if state.has(link(relation, from, to)) { state.has_chain(relation, from, to) }
+
+  chains_grow(state, relation, from)
+}
+
 pub proof fn chains_grow(state: State, relation: RelationId, from: Individual) {
   claim every to: Individual {
     if state.has(link(relation, from, to)) { state.has_chain(relation, from, to) }
@@ -79,4 +91,14 @@ proof fn stays_for_length(
   if length.rows > 1 {
     stays_for_length(state, relation, start, is_inside, Length { rows: length.rows - 1 })
   }
+}
+
+pub proof fn chains_join(state: State, relation: RelationId, from: Individual, middle: Individual) {
+  require state.has_chain(relation, from, middle)
+  claim every to: Individual {
+    if state.has_chain(relation, middle, to) { state.has_chain(relation, from, to) }
+  }
+
+  chains_grow(state, relation, from)
+  chains_stay_within(state, relation, middle, to => state.has_chain(relation, from, to))
 }
