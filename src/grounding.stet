@@ -6,8 +6,10 @@ import ./clauses { Setting, opposite }
 import ./meaning {
   Fact, State, admits, bounds_for, chains_grow, chains_join, chains_stay_within, fact_for, link,
 }
-import ./rules { Effect, Formula, Operation, Quantifier, RelationId, Rules, Variable }
-import ./tuples { all_below }
+import ./rules {
+  Change, Effect, Formula, Operation, Quantifier, Relation, RelationId, Rules, Variable,
+}
+import ./tuples { all_below, is_below }
 import ./world { Individual, Row, World, choices }
 
 // Has every row that a relation could hold, with a wire that says whether it does.
@@ -55,10 +57,42 @@ pub spec fn OpenWorld.extends(self, earlier: OpenWorld, circuit: Circuit) -> Boo
 
 // Returns the world in which each possible row is an input of a new circuit.
 pub fn unknown_world(rules: Rules, sizes: [Size]) -> (Circuit, OpenWorld) {
+  spec facts = possible_facts(rules.relations, sizes)
+  claim result.1.sizes == sizes and result.0.input_count == facts.size
+
+  // Every world of these sizes is some choice of the inputs.
+  claim every state: State, setting: Setting {
+    if state.sizes == sizes and state.is_possible(rules) and inputs_match(facts, state, setting) {
+      result.1.shows(state, setting)
+    }
+  }
+
   var circuit = Circuit(), tables = List<Table>()
-  for relation in rules.relations {
+  for at, relation in rules.relations {
+    spec earlier = possible_facts(rules.relations[..at], sizes)
+
+    invariant tables.size == at and circuit.input_count == earlier.size
+    invariant every state: State, setting: Setting, fact: Fact {
+      if inputs_match(earlier, state, setting) {
+        lists(tables, fact, setting) == (earlier.has(fact) and state.has(fact))
+      }
+    }
+
     var rows = Table()
-    for row in choices(relation.columns, sizes) { rows[row] = circuit.new_input() }
+    for row in choices(relation.columns, sizes) {
+      spec so_far = earlier + as_facts(at, _rest.done())
+
+      invariant _rest.bounds == bounds_for(relation.columns, sizes)
+      invariant circuit.input_count == so_far.size
+      invariant every state: State, setting: Setting, fact: Fact {
+        if inputs_match(so_far, state, setting) and fact.relation == at {
+          is_on(rows, fact.row, setting) == (_rest.done().has(fact.row) and state.has(fact))
+        }
+      }
+
+      rows[row] = circuit.new_input()
+    }
+
     tables.push(rows)
   }
 
@@ -310,22 +344,106 @@ pub fn OpenWorld.updated(
   operation: Operation,
   arguments: [Individual],
 ) -> OpenWorld {
-  var tables = copy @tables
-  for effect in [Effect.remove, :add] {
-    for change in operation.changes {
-      if change.effect != effect { continue }
-      for choice in choices(change.variables, @sizes) {
-        values = arguments + choice
-        row = change.arguments.map(slot => values[slot])
-        applies = @ground(edit circuit, change.filter, values)
-        was_there = wire_of(tables[change.relation], row)
-        tables[change.relation][row] = match effect {
-          :remove => circuit.all_of([was_there, opposite(applies)])
-          :add => circuit.any_of([was_there, applies])
-        }
-      }
+  claim circuit.extends(old circuit) and @extends(old self, circuit)
+  claim every state: State, setting: Setting {
+    if circuit.agrees(setting) and (old self).shows(state, setting) {
+      result.shows(state.updated(operation, arguments), setting)
     }
   }
 
+  var tables = copy @tables
+  @apply_all(edit circuit, edit tables, :remove, operation.changes, arguments)
+  @apply_all(edit circuit, edit tables, :add, operation.changes, arguments)
   OpenWorld { sizes: @sizes, tables }
+}
+
+// Makes those of the changes that have this effect.
+fn OpenWorld.apply_all(
+  edit self,
+  edit circuit: Circuit,
+  edit tables: List<Table>,
+  effect: Effect,
+  changes: [Change],
+  arguments: [Individual],
+) {
+  claim circuit.extends(old circuit) and @extends(old self, circuit)
+  claim every state: State, setting: Setting, fact: Fact {
+    if circuit.agrees(setting) and (old self).shows(state, setting) {
+      lists(tables, fact, setting)
+        == if state.affects(effect, changes, arguments, fact) {
+          effect == :add
+        } else {
+          lists(old tables, fact, setting)
+        }
+    }
+  }
+
+  for at, change in changes {
+    invariant circuit.extends(old circuit) and @extends(old self, circuit)
+    invariant every state: State, setting: Setting, fact: Fact {
+      if circuit.agrees(setting) and (old self).shows(state, setting) {
+        lists(tables, fact, setting)
+          == if state.affects(effect, changes[..at], arguments, fact) {
+            effect == :add
+          } else {
+            lists(old tables, fact, setting)
+          }
+      }
+    }
+
+    if change.effect == effect { @apply(edit circuit, edit tables, change, arguments) }
+  }
+}
+
+fn OpenWorld.apply(
+  edit self,
+  edit circuit: Circuit,
+  edit tables: List<Table>,
+  change: Change,
+  arguments: [Individual],
+) {
+  claim circuit.extends(old circuit) and @extends(old self, circuit)
+  claim every state: State, setting: Setting, fact: Fact {
+    if circuit.agrees(setting) and (old self).shows(state, setting) {
+      lists(tables, fact, setting)
+        == if state.selects(change, arguments, fact) {
+          change.effect == :add
+        } else {
+          lists(old tables, fact, setting)
+        }
+    }
+  }
+
+  for choice in choices(change.variables, @sizes) {
+    invariant _rest.bounds == bounds_for(change.variables, @sizes)
+    invariant circuit.extends(old circuit) and @extends(old self, circuit)
+    invariant every state: State, setting: Setting, fact: Fact {
+      if circuit.agrees(setting) and (old self).shows(state, setting) {
+        is_selected = any each in _rest.done() { state.selects_by(change, arguments + each, fact) }
+        lists(tables, fact, setting)
+          == if is_selected { change.effect == :add } else { lists(old tables, fact, setting) }
+      }
+    }
+
+    values = arguments + choice
+    row = change.arguments.map(slot => values[slot])
+    prove fact_for(change.relation, change.arguments, values).row == row
+    applies = @ground(edit circuit, change.filter, values)
+    was_there = wire_of(tables[change.relation], row)
+    is_there = match change.effect {
+      :remove => circuit.all_of([was_there, opposite(applies)])
+      :add => circuit.any_of([was_there, applies])
+    }
+
+    spec before = tables
+    tables[change.relation][row] = is_there
+    prove every setting: Setting, fact: Fact {
+      lists(tables, fact, setting)
+        == if fact.relation == change.relation and fact.row == row {
+          setting.is_true(is_there)
+        } else {
+          lists(before, fact, setting)
+        }
+    }
+  }
 }

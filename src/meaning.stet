@@ -104,10 +104,11 @@ pub spec fn State.allows(
 
 // Whether the change names this row, for some choice of its variables that passes its filter.
 pub spec fn State.selects(self, change: Change, arguments: [Individual], fact: Fact) -> Bool {
-  any choice in @choices(change.variables) {
-    @satisfies(change.filter, arguments + choice)
-      and fact_for(change.relation, change.arguments, arguments + choice) == fact
-  }
+  any choice in @choices(change.variables) { @selects_by(change, arguments + choice, fact) }
+}
+
+pub spec fn State.selects_by(self, change: Change, values: [Individual], fact: Fact) -> Bool {
+  @satisfies(change.filter, values) and fact_for(change.relation, change.arguments, values) == fact
 }
 
 pub spec fn State.affects(

@@ -1,6 +1,6 @@
 // Works out formulas and operations in the plainest way, on one complete world.
 // The search has its own, faster account of them, and this one is what replays its answers.
-import ./meaning { Fact, State, bounds_for, chains_grow, chains_stay_within, fact_for, link }
+import ./meaning { Fact, State, bounds_for, chains_grow, chains_stay_within, link }
 import ./rules { Change, Formula, Operation, RelationId, Rules, Variable }
 import ./tuples
 
@@ -229,10 +229,8 @@ fn World.rows_of(self, change: Change, arguments: [Individual]) -> Set<Row> {
     invariant _rest.bounds == bounds_for(change.variables, @sizes)
     invariant every state: State, fact: Fact {
       if @stands_for(state) {
-        (fact.relation == change.relation and rows.has(fact.row)) == any each in _rest.done() {
-          state.satisfies(change.filter, arguments + each)
-            and fact_for(change.relation, change.arguments, arguments + each) == fact
-        }
+        (fact.relation == change.relation and rows.has(fact.row))
+          == any each in _rest.done() { state.selects_by(change, arguments + each, fact) }
       }
     }
 

@@ -76,3 +76,10 @@ proof fn carrying_adds_one(tuple: [Size], next: [Size], bounds: [Size], at: Int)
     prove next[..end] == tuple[..end]
   }
 }
+
+pub proof fn has_just_those_below(bounds: [Size], tuple: [Size]) {
+  about all_below(bounds), is_below(tuple, bounds)
+  claim all_below(bounds).has(tuple) == is_below(tuple, bounds)
+
+  if is_below(tuple, bounds) { none_is_left_out(tuple, bounds) }
+}
