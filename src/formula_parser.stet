@@ -1,5 +1,6 @@
 // Reads formulas. From loosest to tightest, the operators are iff, implies, or, and, not.
 // A quantifier's formula reaches as far to the right as it can.
+import ./kinds { all_fit, formula_fits, row_fits, slots_fit }
 import ./rules { Formula, Quantifier, RelationId, Rules, Slot, Variable }
 import ./tokens { Token, Tokens }
 
@@ -64,6 +65,11 @@ pub fn resolve_row(
   name: Token,
   arguments: [Token],
 ) -> RowPattern {
+  claim if succeeds {
+    find_relation(input, rules, name) returns relation
+      and row_fits(relation, result.arguments, rules.relations, scope + result.blanks)
+  }
+
   columns = rules.relations[find_relation(input, rules, name)].columns
   if arguments.size != columns.size {
     count = columns.size.with_noun("column", "columns")
@@ -72,6 +78,8 @@ pub fn resolve_row(
 
   var row = RowPattern { arguments: [], blanks: [] }
   for at, argument in arguments {
+    invariant slots_fit(row.arguments, columns[..at], scope + row.blanks)
+
     column = columns[at]
     if argument.text == "_" {
       row.arguments.push(scope.size + row.blanks.size)
@@ -95,6 +103,8 @@ pub fn resolve_row(
 }
 
 pub fn parse_formula(edit input: Tokens, rules: Rules, scope: [Variable]) -> Formula {
+  claim if succeeds { formula_fits(result, rules.relations, scope) }
+
   left = parse_implication(edit input, rules, scope)
   if not input.eat("iff") { return left }
 
@@ -108,8 +118,12 @@ pub fn parse_formula(edit input: Tokens, rules: Rules, scope: [Variable]) -> For
 
 // `a implies b implies c` means `a implies (b implies c)`, which is `not a or not b or c`.
 fn parse_implication(edit input: Tokens, rules: Rules, scope: [Variable]) -> Formula {
+  claim if succeeds { formula_fits(result, rules.relations, scope) }
+
   var options = List<Formula>()
   loop {
+    invariant all_fit(options, rules.relations, scope)
+
     side = parse_disjunction(edit input, rules, scope)
     if not input.eat("implies") {
       return if options.is_empty() { side } else { :any_of(options + [side]) }
@@ -120,19 +134,34 @@ fn parse_implication(edit input: Tokens, rules: Rules, scope: [Variable]) -> For
 }
 
 fn parse_disjunction(edit input: Tokens, rules: Rules, scope: [Variable]) -> Formula {
+  claim if succeeds { formula_fits(result, rules.relations, scope) }
+
   var options: List<Formula> = [parse_conjunction(edit input, rules, scope)]
-  while input.eat("or") { options.push(parse_conjunction(edit input, rules, scope)) }
+  while input.eat("or") {
+    invariant all_fit(options, rules.relations, scope)
+
+    options.push(parse_conjunction(edit input, rules, scope))
+  }
+
   if options.size == 1 { options.remove(0) } else { :any_of(options) }
 }
 
 fn parse_conjunction(edit input: Tokens, rules: Rules, scope: [Variable]) -> Formula {
+  claim if succeeds { formula_fits(result, rules.relations, scope) }
+
   var parts: List<Formula> = [parse_term(edit input, rules, scope)]
-  while input.eat("and") { parts.push(parse_term(edit input, rules, scope)) }
+  while input.eat("and") {
+    invariant all_fit(parts, rules.relations, scope)
+
+    parts.push(parse_term(edit input, rules, scope))
+  }
+
   if parts.size == 1 { parts.remove(0) } else { :all_of(parts) }
 }
 
 fn parse_term(edit input: Tokens, rules: Rules, scope: [Variable]) -> Formula {
   max_depth max_nesting
+  claim if succeeds { formula_fits(result, rules.relations, scope) }
 
   if input.eat("not") { return :negation(parse_term(edit input, rules, scope)) }
   if input.eat("(") {
@@ -167,6 +196,8 @@ fn parse_counts(edit input: Tokens) -> (Size, Size?)? {
 }
 
 fn parse_atom(edit input: Tokens, rules: Rules, scope: [Variable]) -> Formula {
+  claim if succeeds { formula_fits(result, rules.relations, scope) }
+
   name = input.name("a formula")
   if input.eat("=") { return parse_comparison(edit input, rules, scope, name) }
   if input.eat("!=") {
@@ -192,6 +223,8 @@ fn parse_atom(edit input: Tokens, rules: Rules, scope: [Variable]) -> Formula {
 }
 
 fn parse_comparison(edit input: Tokens, rules: Rules, scope: [Variable], first: Token) -> Formula {
+  claim if succeeds { formula_fits(result, rules.relations, scope) }
+
   left = find_variable(input, scope, first)
   second = input.name("a variable")
   right = find_variable(input, scope, second)

@@ -2,12 +2,17 @@
 import ./formula_parser {
   find_relation, parse_arguments, parse_formula, parse_variables, resolve_row,
 }
+import ./kinds { all_fit, change_fits, formula_fits, is_well_kinded, operation_fits }
 import ./rules { Change, Condition, Effect, Formula, Operation, Relation, Rules, Variable }
 import ./tokens { Tokens }
 
 pub fn parse(source: Str) -> Rules {
+  claim if succeeds { is_well_kinded(result) }
+
   var input = Tokens(source), rules = Rules {}
   while input.peek().category != :end {
+    invariant is_well_kinded(rules)
+
     parse_declaration(edit input, edit rules) catch TooDeep(_) {
       fail input.error(input.peek(), "this formula is nested too deeply")
     }
@@ -17,6 +22,8 @@ pub fn parse(source: Str) -> Rules {
 }
 
 fn parse_declaration(edit input: Tokens, edit rules: Rules) {
+  claim if succeeds and is_well_kinded(old rules) { is_well_kinded(rules) }
+
   if input.eat("kind") {
     rules.kinds.push(parse_new_name(edit input, "kind", rules.kinds))
   } else if input.eat("relation") {
@@ -48,6 +55,8 @@ fn parse_relation(edit input: Tokens, rules: Rules) -> Relation {
 }
 
 fn parse_condition(edit input: Tokens, rules: Rules) -> Condition {
+  claim if succeeds { formula_fits(result.formula, rules.relations, []) }
+
   name = parse_new_name(edit input, "condition", rules.conditions.map(known => known.name))
   input.skip(":")
   start = input.position
@@ -56,6 +65,8 @@ fn parse_condition(edit input: Tokens, rules: Rules) -> Condition {
 }
 
 fn parse_operation(edit input: Tokens, rules: Rules) -> Operation {
+  claim if succeeds { operation_fits(result, rules.relations) }
+
   name = parse_new_name(edit input, "operation", rules.operations.map(known => known.name))
   input.skip("(")
   var parameters = List<Variable>()
@@ -65,6 +76,9 @@ fn parse_operation(edit input: Tokens, rules: Rules) -> Operation {
 
   var prerequisites = List<Formula>(), changes = List<Change>()
   while not input.eat("}") {
+    invariant all_fit(prerequisites, rules.relations, parameters)
+    invariant every change in changes { change_fits(change, rules.relations, parameters) }
+
     keyword = input.peek()
     if input.eat("require") {
       // Below a change, a reader could take it for a test of the changed state.
@@ -92,6 +106,8 @@ fn parse_change(
   parameters: [Variable],
   effect: Effect,
 ) -> Change {
+  claim if succeeds { change_fits(result, rules.relations, parameters) }
+
   name = input.name("a relation")
   relation = find_relation(input, rules, name)
   arguments = parse_arguments(edit input)
