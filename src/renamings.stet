@@ -4,6 +4,7 @@ import ./circuit { Circuit, Wire, high }
 import ./clauses { opposite }
 import ./grounding { OpenWorld, wire_of }
 import ./rules { KindId, Rules, Variable }
+import ./swaps { Swap }
 import ./world { Individual, Row }
 
 // Returns one list of arguments for each way in which the parameters can coincide. Each argument
@@ -49,17 +50,6 @@ pub fn in_standard_order(
   }
 
   circuit.all_of(wires)
-}
-
-data Swap { kind: KindId, first: Individual, second: Individual }
-
-fn Swap.applied_to(self, take row: Row, columns: [Variable]) -> Row {
-  for at, column in columns {
-    if column.kind != @kind { continue }
-    if row[at] == @first { row[at] = @second } else if row[at] == @second { row[at] = @first }
-  }
-
-  row
 }
 
 // Returns each pair of digits that the swap exchanges, from the most significant.
