@@ -1,30 +1,76 @@
 // Formulas can't name an individual, so two worlds that differ only in who has which number behave
 // alike. This module picks out the ones that the search has to look at.
-import ./circuit { Circuit, Wire, high }
-import ./clauses { opposite }
-import ./grounding { OpenWorld, wire_of }
-import ./rules { KindId, Rules, Variable }
-import ./swaps { Swap }
+part proofs/renamings
+
+import ./circuit { Circuit, Wire, all_high, high }
+import ./clauses { Setting, opposite }
+import ./grounding { OpenWorld, Table, as_facts, shows_rows, wire_of }
+import ./kinds { is_well_kinded, operation_fits }
+import ./meaning { Fact, State, bounds_for }
+import ./rules { KindId, Operation, RelationId, Rules, Variable }
+import ./swaps { Attempt, Swap, fact_turns_back, no_rule_notices }
+import ./tuples { is_below }
 import ./world { Individual, Row }
 
 // Returns one list of arguments for each way in which the parameters can coincide. Each argument
 // is one that came earlier, or else the lowest-numbered individual that hasn't.
 pub fn distinct_arguments(parameters: [Variable], sizes: [Size]) -> List<Row> {
+  claim every row: Arguments {
+    if is_below(row.values, bounds_for(parameters, sizes)) and are_lowest(row.values, parameters) {
+      result.has(row.values)
+    }
+  }
+
   var lists: List<Row> = [[]]
-  for parameter in parameters {
-    lists = lists.flat_map(earlier => {
-      count = min(first_bystander(parameter.kind, parameters, earlier) + 1, sizes[parameter.kind])
-      List.filled_by(count, individual => earlier + [Individual(individual)])
-    })
+  for at, parameter in parameters {
+    invariant every row: Arguments {
+      if is_below(row.values, bounds_for(parameters, sizes))
+          and are_lowest(row.values, parameters) {
+        lists.has(row.values[..at])
+      }
+    }
+
+    spec shorter = lists
+    lists = lists.flat_map(earlier => with_one_more(earlier, parameter.kind, parameters, sizes))
+    prove every row: Arguments {
+      if is_below(row.values, bounds_for(parameters, sizes))
+          and are_lowest(row.values, parameters) {
+        lists.has(row.values[..at + 1])
+      }
+    } by {
+      if shorter.find(row.values[..at]) is some(place) {
+        longer = with_one_more(shorter[place], parameter.kind, parameters, sizes)
+        prove longer[row.values[at]] == row.values[..at + 1]
+        prove longer.has(row.values[..at + 1])
+      }
+    }
   }
 
   lists
 }
 
+fn with_one_more(
+  earlier: [Individual],
+  kind: KindId,
+  parameters: [Variable],
+  sizes: [Size],
+) -> List<Row> {
+  claim kind < sizes.size
+  claim result.size == min(unused_from(kind, parameters, earlier) + 1, sizes[kind])
+  claim every at, longer in result { longer == earlier + [Individual(at)] }
+
+  count = min(first_bystander(kind, parameters, earlier) + 1, sizes[kind])
+  List.filled_by(count, individual => earlier + [Individual(individual)])
+}
+
 // Returns the number from which the individuals of a kind aren't among the arguments.
 fn first_bystander(kind: KindId, parameters: [Variable], arguments: [Individual]) -> Size {
+  claim result == unused_from(kind, parameters, arguments)
+
   var first: Size = 0
   for at, argument in arguments {
+    invariant first == unused_from(kind, parameters, arguments[..at])
+
     if parameters[at].kind == kind { first = max(first, argument + 1) }
   }
 
@@ -41,9 +87,33 @@ pub fn in_standard_order(
   parameters: [Variable],
   arguments: [Individual],
 ) -> Wire {
+  claim circuit.extends(old circuit)
+  claim every state: State, setting: Setting {
+    if circuit.agrees(setting)
+        and is_largest_in(world, state, setting, rules, parameters, arguments) {
+      setting.is_true(result)
+    }
+  }
+
   var wires = List<Wire>()
   for kind, size in world.sizes {
+    invariant circuit.extends(old circuit)
+    invariant every state: State, setting: Setting {
+      if circuit.agrees(setting)
+          and is_largest_in(world, state, setting, rules, parameters, arguments) {
+        all_high(wires, setting)
+      }
+    }
+
     for second in first_bystander(kind, parameters, arguments) + 1..size {
+      invariant circuit.extends(old circuit)
+      invariant every state: State, setting: Setting {
+        if circuit.agrees(setting)
+            and is_largest_in(world, state, setting, rules, parameters, arguments) {
+          all_high(wires, setting)
+        }
+      }
+
       swap = Swap { kind, first: second - 1, second }
       wires.push(is_at_least(edit circuit, digits_moved_by(swap, rules, world)))
     }
@@ -54,21 +124,84 @@ pub fn in_standard_order(
 
 // Returns each pair of digits that the swap exchanges, from the most significant.
 fn digits_moved_by(swap: Swap, rules: Rules, world: OpenWorld) -> List<(Wire, Wire)> {
+  claim every state: State, setting: Setting {
+    if shows_rows(world.tables, state, setting) {
+      compare_pairs(result, setting)
+        == compare(facts_of(world.tables), state, swap.on_state(state, rules.relations))
+    }
+  }
+
   var pairs = List<(Wire, Wire)>()
   for relation, rows in world.tables {
-    for row, wire in rows {
+    spec earlier = facts_of(world.tables[..relation])
+
+    invariant every state: State, setting: Setting {
+      if shows_rows(world.tables, state, setting) {
+        compare_pairs(pairs, setting)
+          == compare(earlier, state, swap.on_state(state, rules.relations))
+      }
+    }
+
+    for at in 0..rows.size {
+      spec so_far = earlier + facts_in(relation, rows)[..at]
+
+      invariant every state: State, setting: Setting {
+        if shows_rows(world.tables, state, setting) {
+          compare_pairs(pairs, setting)
+            == compare(so_far, state, swap.on_state(state, rules.relations))
+        }
+      }
+
+      row = rows.key_at(at)
       renamed = swap.applied_to(row, rules.relations[relation].columns)
-      if row < renamed { pairs.push((wire, wire_of(rows, renamed))) }
+      spec before = pairs
+      if renamed != row and at < position_of(rows, renamed) {
+        pairs.push((wire_of(rows, row), wire_of(rows, renamed)))
+      }
+
+      spec fact = Fact { relation, row }
+      spec moved = Fact { relation, row: renamed }
+      prove swap.on_fact(fact, rules.relations) == moved
+      proof fact_turns_back(swap, fact, rules.relations)
+      prove pairs.size > before.size or moved == fact or so_far.has(moved)
+      prove earlier + facts_in(relation, rows)[..at + 1] == so_far + [fact]
+      prove every state: State, setting: Setting {
+        other = swap.on_state(state, rules.relations)
+        if shows_rows(world.tables, state, setting) {
+          compare_pairs(pairs, setting) == compare(so_far + [fact], state, other)
+        }
+      } by {
+        prove swap.on_state(state, rules.relations).has(fact) == state.has(moved)
+        prove swap.on_state(state, rules.relations).has(moved) == state.has(fact)
+      }
     }
   }
 
   pairs
 }
 
+fn position_of(rows: Table, row: [Individual]) -> Int {
+  rows.position(row) else panic("a table has every row of the right kinds")
+}
+
 // Compares the number that the pairs' first digits make with the one that their second digits do.
 fn is_at_least(edit circuit: Circuit, pairs: [(Wire, Wire)]) -> Wire {
+  claim circuit.extends(old circuit)
+  claim every setting: Setting {
+    if circuit.agrees(setting) {
+      setting.is_true(result) == (compare_pairs(pairs, setting) >= 0)
+    }
+  }
+
   var rest = high
-  for (left, right) in reverse pairs {
+  for at, (left, right) in reverse pairs {
+    invariant circuit.extends(old circuit)
+    invariant every setting: Setting {
+      if circuit.agrees(setting) and compare_pairs(pairs[..at], setting) == 0 {
+        setting.is_true(rest) == (compare_pairs(pairs, setting) >= 0)
+      }
+    }
+
     is_greater = circuit.all_of([left, opposite(right)])
     is_not_less = circuit.any_of([left, opposite(right)])
     is_settled = circuit.any_of([is_greater, rest])

@@ -1,0 +1,197 @@
+part of renamings
+
+pub spec data Arguments { values: List<Individual> }
+
+pub spec fn unused_from(kind: KindId, parameters: [Variable], arguments: [Individual]) -> Int {
+  claim result >= 0
+  claim every at, argument in arguments {
+    if at < parameters.size and parameters[at].kind == kind { argument < result }
+  }
+
+  last = arguments.last() else return 0
+  at = arguments.size - 1
+  earlier = unused_from(kind, parameters, arguments[..at])
+  if at < parameters.size and parameters[at].kind == kind {
+    max(earlier, last + 1)
+  } else {
+    earlier
+  }
+}
+
+// Whether no argument skips a number.
+pub spec fn are_lowest(arguments: [Individual], parameters: [Variable]) -> Bool {
+  arguments.size <= parameters.size and every at, argument in arguments {
+    argument <= unused_from(parameters[at].kind, parameters, arguments[..at])
+  }
+}
+
+// Renames the arguments from `at` on, one at a time, so that none skips a number.
+pub spec fn with_lowest_arguments(
+  attempt: Attempt,
+  at: Int,
+  rules: Rules,
+  operation: Operation,
+) -> Attempt {
+  opaque
+
+  require is_well_kinded(rules), operation_fits(operation, rules.relations)
+  require attempt.state.allows(rules, operation, attempt.arguments)
+  require 0 <= at <= operation.parameters.size,
+    are_lowest(attempt.arguments[..at], operation.parameters)
+  decreases operation.parameters.size - at
+  claim attempt.is_matched_by(result, rules, operation)
+  claim are_lowest(result.arguments, operation.parameters)
+
+  parameter = operation.parameters.get(at) else return attempt
+  argument = attempt.arguments[at]
+  lowest = unused_from(parameter.kind, operation.parameters, attempt.arguments[..at])
+  if argument <= lowest {
+    proof one_more_is_lowest(attempt.arguments, at, operation.parameters)
+    return with_lowest_arguments(attempt, at + 1, rules, operation)
+  }
+
+  swap = Swap { kind: parameter.kind, first: Individual(lowest), second: argument }
+  renamed = swap.on_attempt(attempt, rules, operation)
+  proof no_rule_notices(swap, attempt, rules, operation)
+  prove renamed.arguments[..at] == attempt.arguments[..at]
+  proof one_more_is_lowest(renamed.arguments, at, operation.parameters)
+  with_lowest_arguments(renamed, at + 1, rules, operation)
+}
+
+proof fn one_more_is_lowest(arguments: [Individual], at: Int, parameters: [Variable]) {
+  require 0 <= at < arguments.size, at < parameters.size, are_lowest(arguments[..at], parameters)
+  require arguments[at] <= unused_from(parameters[at].kind, parameters, arguments[..at])
+  claim are_lowest(arguments[..at + 1], parameters)
+}
+
+// The digits of a world's number, from the most significant.
+pub spec fn facts_of(tables: [Table]) -> [Fact] {
+  rows = tables.last() else return []
+  facts_of(tables[..tables.size - 1]) + facts_in(tables.size - 1, rows)
+}
+
+pub spec fn facts_in(relation: RelationId, rows: Table) -> [Fact] {
+  rows.entry_list().map(entry => Fact { relation, row: entry.key })
+}
+
+// How far the state's number is below the largest that those digits could make.
+pub spec fn shortfall(facts: [Fact], state: State) -> Int {
+  claim result >= 0
+
+  last = facts.last() else return 0
+  2 * shortfall(facts[..facts.size - 1], state) + Int(not state.has(last))
+}
+
+// Is 1 if the first state's number is the larger, -1 if the second's is, and otherwise 0.
+pub spec fn compare(facts: [Fact], first: State, second: State) -> Int {
+  claim -1 <= result <= 1
+  claim (result < 0) == (shortfall(facts, second) < shortfall(facts, first))
+  claim (result > 0) == (shortfall(facts, second) > shortfall(facts, first))
+  claim if result == 0 {
+    every fact in facts { first.has(fact) == second.has(fact) }
+  }
+
+  last = facts.last() else return 0
+  earlier = compare(facts[..facts.size - 1], first, second)
+  if earlier != 0 { earlier } else { Int(first.has(last)) - Int(second.has(last)) }
+}
+
+// The same, for the numbers that the pairs' first and second wires make.
+spec fn compare_pairs(pairs: [(Wire, Wire)], setting: Setting) -> Int {
+  (left, right) = pairs.last() else return 0
+  earlier = compare_pairs(pairs[..pairs.size - 1], setting)
+  if earlier != 0 { earlier } else { Int(setting.is_true(left)) - Int(setting.is_true(right)) }
+}
+
+proof fn the_first_difference_decides(pairs: [(Wire, Wire)], count: Int, setting: Setting) {
+  require 0 <= count <= pairs.size
+
+  about compare_pairs(pairs[..count], setting)
+  claim if compare_pairs(pairs[..count], setting) != 0 {
+    compare_pairs(pairs, setting) == compare_pairs(pairs[..count], setting)
+  }
+
+  if count < pairs.size {
+    the_first_difference_decides(pairs[..pairs.size - 1], count, setting)
+  }
+}
+
+pub spec fn moves_only_bystanders(
+  swap: Swap,
+  parameters: [Variable],
+  arguments: [Individual],
+) -> Bool {
+  min(swap.first, swap.second) >= unused_from(swap.kind, parameters, arguments)
+}
+
+// Whether no swap of two bystanders makes the state's number larger.
+pub spec fn is_largest(
+  state: State,
+  facts: [Fact],
+  rules: Rules,
+  parameters: [Variable],
+  arguments: [Individual],
+) -> Bool {
+  every swap: Swap {
+    if swap.is_within(state.sizes) and moves_only_bystanders(swap, parameters, arguments) {
+      compare(facts, state, swap.on_state(state, rules.relations)) >= 0
+    }
+  }
+}
+
+pub spec fn is_largest_in(
+  world: OpenWorld,
+  state: State,
+  setting: Setting,
+  rules: Rules,
+  parameters: [Variable],
+  arguments: [Individual],
+) -> Bool {
+  state.sizes == world.sizes
+    and shows_rows(world.tables, state, setting)
+    and is_largest(state, facts_of(world.tables), rules, parameters, arguments)
+}
+
+// Each swap that makes the number larger brings it closer to its limit, so they can't go on
+// forever.
+pub proof fn some_renaming_is_largest(
+  attempt: Attempt,
+  facts: [Fact],
+  rules: Rules,
+  operation: Operation,
+) {
+  parameters = operation.parameters
+  arguments = attempt.arguments
+
+  require is_well_kinded(rules), operation_fits(operation, rules.relations)
+  require attempt.state.allows(rules, operation, arguments)
+  decreases shortfall(facts, attempt.state)
+
+  claim has_largest_match(attempt, facts, rules, operation)
+
+  prove every swap: Swap {
+    if swap.is_within(attempt.state.sizes)
+        and moves_only_bystanders(swap, parameters, arguments)
+        and compare(facts, attempt.state, swap.on_state(attempt.state, rules.relations)) < 0 {
+      has_largest_match(attempt, facts, rules, operation)
+    }
+  } by {
+    no_rule_notices(swap, attempt, rules, operation)
+    prove swap.on_row(arguments, parameters) == arguments
+    some_renaming_is_largest(swap.on_attempt(attempt, rules, operation), facts, rules, operation)
+  }
+
+  prove attempt.is_matched_by(Attempt { state: attempt.state, arguments }, rules, operation)
+}
+
+pub spec fn has_largest_match(
+  attempt: Attempt,
+  facts: [Fact],
+  rules: Rules,
+  operation: Operation,
+) -> Bool {
+  any state: State {
+    attempt.is_matched_by(Attempt { state, arguments: attempt.arguments }, rules, operation)
+      and is_largest(state, facts, rules, operation.parameters, attempt.arguments)
+  }
+}
