@@ -15,11 +15,7 @@ import ./world { Individual, Row }
 // Returns one list of arguments for each way in which the parameters can coincide. Each argument
 // is one that came earlier, or else the lowest-numbered individual that hasn't.
 pub fn distinct_arguments(parameters: [Variable], sizes: [Size]) -> List<Row> {
-  claim every row: Arguments {
-    if is_below(row.values, bounds_for(parameters, sizes)) and are_lowest(row.values, parameters) {
-      result.has(row.values)
-    }
-  }
+  claim has_all_lowest(result, parameters, sizes)
 
   var lists: List<Row> = [[]]
   for at, parameter in parameters {

@@ -5,6 +5,13 @@ pub spec fn is_below(tuple: [Size], bounds: [Size]) -> Bool {
   tuple.size == bounds.size and every at in 0..bounds.size { tuple[at] < bounds[at] }
 }
 
+// Whether the first tuple has the smaller item in the first place where they differ.
+pub spec fn precedes(first: [Size], second: [Size]) -> Bool {
+  any at in 0..min(first.size, second.size) {
+    first[at] < second[at] and every earlier in 0..at { first[earlier] == second[earlier] }
+  }
+}
+
 // Has each tuple that's below the bounds exactly once, and nothing else.
 pub spec fn all_below(bounds: [Size]) -> [List<Size>] {
   opaque

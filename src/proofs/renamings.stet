@@ -25,6 +25,14 @@ pub spec fn are_lowest(arguments: [Individual], parameters: [Variable]) -> Bool 
   }
 }
 
+pub spec fn has_all_lowest(lists: [Row], parameters: [Variable], sizes: [Size]) -> Bool {
+  every row: Arguments {
+    if is_below(row.values, bounds_for(parameters, sizes)) and are_lowest(row.values, parameters) {
+      lists.has(row.values)
+    }
+  }
+}
+
 // Renames the arguments from `at` on, one at a time, so that none skips a number.
 pub spec fn with_lowest_arguments(
   attempt: Attempt,

@@ -25,7 +25,7 @@ spec fn tuple_at(position: Int, bounds: [Size]) -> [Size] {
   tuple_at(position / last, bounds[..bounds.size - 1]) + [Size(position % last)]
 }
 
-proof fn ranks_differ(a: [Size], b: [Size], bounds: [Size]) {
+pub proof fn ranks_differ(a: [Size], b: [Size], bounds: [Size]) {
   require is_below(a, bounds), is_below(b, bounds), rank(a, bounds) == rank(b, bounds)
   claim a == b
 
@@ -82,4 +82,19 @@ pub proof fn has_just_those_below(bounds: [Size], tuple: [Size]) {
   claim all_below(bounds).has(tuple) == is_below(tuple, bounds)
 
   if is_below(tuple, bounds) { none_is_left_out(tuple, bounds) }
+}
+
+pub proof fn ranks_follow_the_dictionary(a: [Size], b: [Size], bounds: [Size]) {
+  require is_below(a, bounds), is_below(b, bounds)
+
+  about precedes(a, b), rank(a, bounds)
+  claim if precedes(a, b) { rank(a, bounds) < rank(b, bounds) }
+
+  if bounds.size > 0 {
+    end = bounds.size - 1
+    ranks_follow_the_dictionary(a[..end], b[..end], bounds[..end])
+    prove if precedes(a, b) {
+      precedes(a[..end], b[..end]) or (a[..end] == b[..end] and a[end] < b[end])
+    }
+  }
 }
