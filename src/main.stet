@@ -96,7 +96,7 @@ fn run(options: Options) -> Verdict {
   var worst = Verdict.clean
   for operation in chosen_operations(rules, options.operations) {
     finding = search.check(rules, operation, limits)
-    io.write_stdout(report.describe(rules, operation, finding))
+    io.write_stdout(report.describe(finding))
     verdict = verdict_of(finding)
     if Int(verdict) > Int(worst) { worst = verdict }
   }

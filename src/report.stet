@@ -1,24 +1,49 @@
 // Puts what the search found into words and tables.
 import unicode
 import ./counterexample { Counterexample }
-import ./rules { Operation, Relation, Rules, Variable, person }
+import ./rules { Relation, Rules, Variable, person }
 import ./search { Finding }
 import ./world { Individual, Row }
 
-pub fn describe(rules: Rules, operation: Operation, finding: Finding) -> Text {
-  // An operation that nothing was found against is always reported with the size that was covered.
-  claim if finding.counterexamples.all(found => found is none) {
-    result.contains(coverage(rules, finding.limits))
+pub fn describe(finding: Finding) -> Text {
+  spec name = finding.operation.name
+  spec covered = "world of up to " + population_words(finding.rules, finding.limits) + "\n"
+  spec kept_count = finding.counterexamples.count(found => found is none)
+
+  // Whatever is cleared is reported with the size that was searched.
+  claim if kept_count > 0 { result.ends_with(covered) }
+  claim if not finding.is_ever_permitted {
+    result == "UNTESTED  {name} can't run in any valid " + covered
   }
 
-  covered = coverage(rules, finding.limits)
+  claim result.starts_with("CLEAN") == finding.is_clean()
+  claim if finding.is_clean() { result.starts_with("CLEAN     {name} keeps ") }
+  claim if 1 < kept_count < finding.counterexamples.size {
+    result.ends_with("{name} keeps the other {kept_count} conditions in every " + covered)
+  }
+
+  claim every found in finding.counterexamples {
+    if found is some(example) { result.contains(counterexample_text(example)) }
+  }
+
+  operation = finding.operation
+  size = "up to {population(finding.rules, finding.limits)}"
+  prove every found in finding.counterexamples { found is none or finding.is_ever_permitted }
   if not finding.is_ever_permitted {
-    return "UNTESTED  {operation.name} can't run in any valid world of {covered}\n"
+    return "UNTESTED  {operation.name} can't run in any valid world of {size}\n"
   }
 
   var text = ""
-  for found in finding.counterexamples {
-    if found is some(example) { text.add(counterexample_text(example)) }
+  for at, found in finding.counterexamples {
+    invariant every each in finding.counterexamples[..at] {
+      if each is some(example) {
+        text.starts_with("BROKEN") and text.contains(counterexample_text(example))
+      }
+    }
+
+    invariant text.is_empty() or text.starts_with("BROKEN")
+
+    if found is some(example) { append(edit text, counterexample_text(example)) }
   }
 
   total = finding.counterexamples.size
@@ -30,35 +55,57 @@ pub fn describe(rules: Rules, operation: Operation, finding: Finding) -> Text {
       else => "all {total} conditions"
     }
 
-    return "CLEAN     {operation.name} keeps {conditions} in every world of {covered}\n"
+    return "CLEAN     {operation.name} keeps {conditions} in every world of {size}\n"
   }
 
   if kept > 0 {
     others = if kept == 1 { "the other condition" } else { "the other {kept} conditions" }
-    text.add("          {operation.name} keeps {others} in every world of {covered}\n")
+    append(edit text, "          {operation.name} keeps {others} in every world of {size}\n")
   }
 
   text
 }
 
-fn coverage(rules: Rules, limits: [Size]) -> Text { "up to {population(rules, limits)}" }
+spec fn counted(count: Int, one: [u8], many: [u8]) -> [u8] {
+  decimal_with_commas(count) + " " + if count == 1 { one } else { many }
+}
+
+// The number of people, and then the number and the name of each other kind.
+spec fn population_words(rules: Rules, sizes: [Size]) -> [u8] {
+  counted(sizes.get(person) else 0, "person", "people")
+    + range_list(1, rules.kinds.size).flat_map(kind => kind_words(rules.kinds, sizes, kind))
+}
+
+spec fn kind_words(kinds: [Text], sizes: [Size], kind: Int) -> [u8] {
+  name = kinds.get(kind) else return []
+  separator = if kind == kinds.size - 1 { " and " } else { ", " }
+  separator + counted(sizes.get(kind) else 0, name + " record", name + " records")
+}
 
 // Returns "3 people, 1 Address record and 2 Passport records".
 fn population(rules: Rules, sizes: [Size]) -> Text {
-  var text = ""
-  for kind, name in rules.kinds {
-    if kind == person {
-      text.add(sizes[kind].with_noun("person", "people"))
-    } else {
-      text.add(if kind == rules.kinds.size - 1 { " and " } else { ", " })
-      text.add(sizes[kind].with_noun("{name} record", "{name} records"))
-    }
+  claim result == population_words(rules, sizes)
+
+  var text = sizes[person].with_noun("person", "people")
+  for kind in 1..rules.kinds.size {
+    invariant text
+      == counted(sizes[person], "person", "people")
+        + range_list(1, kind).flat_map(each => kind_words(rules.kinds, sizes, each))
+
+    name = rules.kinds[kind]
+    text.add(if kind == rules.kinds.size - 1 { " and " } else { ", " })
+    text.add(sizes[kind].with_noun("{name} record", "{name} records"))
   }
 
   text
 }
 
 fn counterexample_text(example: Counterexample) -> Text {
+  claim result.starts_with(
+    "BROKEN    {example.operation.name} breaks {example.rules.conditions[example.broken_at].name} in a world of "
+      + population_words(example.rules, example.before.sizes)
+  )
+
   (rules, name) = (example.rules, example.operation.name)
   size = population(rules, example.before.sizes)
   var text = "BROKEN    {name} breaks {example.broken().name} in a world of {size}\n\n"
@@ -128,4 +175,15 @@ fn bindings(rules: Rules, variables: [Variable], values: [Individual]) -> Text {
 
 fn individual_name(rules: Rules, variable: Variable, individual: Individual) -> Text {
   "{rules.kinds[variable.kind]}{individual + 1}"
+}
+
+// Adds to the text. The claims let a caller say what its text contains.
+fn append(edit text: Text, more: Str) {
+  claim text == old text + more and text.contains(more)
+  claim every part: Text {
+    if (old text).contains(part) { text.contains(part) }
+  }
+
+  prove appears_at(text + more, more, text.size)
+  text.add(more)
 }

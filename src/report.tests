@@ -14,7 +14,7 @@ const registry = """
 
 fn report_on(operation: Str, limits: [Size]) -> Text {
   rules = parser.parse(registry + operation)
-  describe(rules, rules.operations[0], search.check(rules, rules.operations[0], limits))
+  describe(search.check(rules, rules.operations[0], limits))
 }
 
 test "a counterexample shows every table before and after" {
@@ -64,4 +64,15 @@ test "a clean result states the size of every kind" {
 test "an operation that can't run isn't called clean" {
   expect report_on("operation pair(a, b: Person) \{ require a != b }", [1, 2])
     == "UNTESTED  pair can't run in any valid world of up to 1 person and 2 Address records\n"
+}
+
+test "the conditions that a broken operation keeps are counted, and state the size searched" {
+  more = "condition a: no p: Person | p != p condition b: no h: Address | h != h"
+  report = report_on("{more} operation unlist(h: Address) \{ remove listed(h) }", [5, 1])
+  expect report.starts_with(
+    "BROKEN    unlist breaks only_listed in a world of 1 person and 1 Address record\n"
+  )
+  expect report.ends_with(
+    "unlist keeps the other 3 conditions in every world of up to 5 people and 1 Address record\n"
+  )
 }

@@ -59,6 +59,10 @@ pub type Finding {
     }
   }
 
+pub fn Finding.is_clean(self) -> Bool {
+  @is_ever_permitted and @counterexamples.all(found => found is none)
+}
+
 pub spec fn is_within(sizes: [Size], limits: [Size]) -> Bool {
   sizes.size == limits.size and every kind, size in sizes { size <= limits[kind] }
 }
