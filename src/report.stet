@@ -105,46 +105,107 @@ fn counterexample_text(example: Counterexample) -> Text {
     "BROKEN    {example.operation.name} breaks {example.rules.conditions[example.broken_at].name} in a world of "
       + population_words(example.rules, example.before.sizes)
   )
+  claim result.contains(bindings(example.rules, example.operation.parameters, example.arguments))
+
+  // Each relation that has any row is drawn from the two states that were replayed.
+  claim every at, relation in example.rules.relations {
+    (before, after) = (example.before.tables[at], example.after.tables[at])
+    (before.is_empty() and after.is_empty())
+      or result.contains(before_and_after(example.rules, relation, before, after))
+  }
 
   (rules, name) = (example.rules, example.operation.name)
   size = population(rules, example.before.sizes)
   var text = "BROKEN    {name} breaks {example.broken().name} in a world of {size}\n\n"
-  text.add(
-    "  Operation  {name}({bindings(rules, example.operation.parameters, example.arguments)})\n"
-  )
-  text.add("  Condition  {example.broken().text}\n")
+  spec headline = text
+  arguments = bindings(rules, example.operation.parameters, example.arguments)
+  text.add("  Operation  {name}(")
+  append(edit text, arguments)
+  append(edit text, ")\n  Condition  {example.broken().text}\n")
   if example.culprits() is some((variables, choice)) {
-    text.add("  Fails for  {bindings(rules, variables, choice)}\n")
+    append(edit text, "  Fails for  {bindings(rules, variables, choice)}\n")
   }
 
   var empty = List<Text>()
   for at, relation in rules.relations {
+    invariant text.starts_with(headline) and text.contains(arguments)
+    invariant every i in 0..at {
+      (was, now) = (example.before.tables[i], example.after.tables[i])
+      (was.is_empty() and now.is_empty())
+        or text.contains(before_and_after(rules, rules.relations[i], was, now))
+    }
+
     (before, after) = (example.before.tables[at], example.after.tables[at])
     if before.is_empty() and after.is_empty() {
       empty.push(relation.name)
     } else {
-      text.add("\n{before_and_after(rules, relation, before, after)}")
+      append(edit text, before_and_after(rules, relation, before, after))
     }
   }
 
-  if not empty.is_empty() { text.add("\n  Empty before and after: {empty.join(", ")}\n") }
-  text + "\n"
+  if not empty.is_empty() {
+    append(edit text, "\n  Empty before and after: {empty.join(", ")}\n")
+  }
+
+  append(edit text, "\n")
+  text
 }
 
 // Sets a relation's two tables side by side, with equal rows on the same line.
 fn before_and_after(rules: Rules, relation: Relation, before: Set<Row>, after: Set<Row>) -> Text {
+  // What's laid out is two lines of headings, and then a line for each row of either table.
+  claim unicode.format_table.calls.size == 1
+  claim before unicode.format_table(lines, _) {
+    lines.size >= 2 and shows_rows(lines[2..], rules, relation.columns, before, after)
+  }
+
+  claim any unicode.format_table(_, _) returned laid_out {
+    every line in laid_out.lines() { result.contains(line) }
+  }
+
   columns = relation.columns
   headings = columns.map(column => copy column.name)
-  blanks = List<Text>.filled(columns.size, "")
-  var title = copy blanks
+  var title = List<Text>.filled(columns.size, "")
   title[0] = "BEFORE"
   var lines: List<List<Text>> = [
     side_by_side(title, ["AFTER"], ""),
     side_by_side(headings, headings, ""),
   ]
 
-  for row in before.union(after).keys().sorted() {
-    cells = List.filled_by(row.size, at => individual_name(rules, columns[at], row[at]))
+  lines.append(row_lines(rules, columns, before, after))
+  var text = "\n  {relation.name}{if before == after { " (unchanged)" } else { "" }}\n"
+  laid_out = unicode.format_table(lines, [])
+  printed = laid_out.lines()
+  for at, line in printed {
+    invariant every each in printed[..at] { text.contains(each) }
+
+    append(edit text, "    ")
+    append(edit text, line)
+    append(edit text, "\n")
+  }
+
+  text
+}
+
+fn row_lines(
+  rules: Rules,
+  columns: [Variable],
+  before: Set<Row>,
+  after: Set<Row>,
+) -> List<List<Text>> {
+  claim shows_rows(result, rules, columns, before, after)
+
+  blanks = List<Text>.filled(columns.size, "")
+  rows = before.union(after).keys().sorted()
+  prove every row in before { rows.has(row) }
+  prove every row in after { rows.has(row) }
+  prove every row in rows { before.has(row) or after.has(row) }
+  var lines = List<List<Text>>()
+  for done, row in rows {
+    invariant lines.size == done
+    invariant every at, line in lines { shows_row(line, rows[at], rules, columns, before, after) }
+
+    cells = List.filled_by(columns.size, at => individual_name(rules, columns[at], row[at]))
     lines.push(match (before.has(row), after.has(row)) {
       (true, true) => side_by_side(cells, cells, "")
       (true, false) => side_by_side(cells, blanks, "(removed)")
@@ -152,9 +213,55 @@ fn before_and_after(rules: Rules, relation: Relation, before: Set<Row>, after: S
     })
   }
 
-  var text = "  {relation.name}{if before == after { " (unchanged)" } else { "" }}\n"
-  for line in unicode.format_table(lines, []).lines() { text.add("    {line}\n") }
-  text
+  lines
+}
+
+// Whether each row of either table has a line, and each line is of such a row.
+spec fn shows_rows(
+  lines: [List<Text>],
+  rules: Rules,
+  columns: [Variable],
+  before: Set<Row>,
+  after: Set<Row>,
+) -> Bool {
+  (every row: Row {
+    if before.has(row) or after.has(row) {
+      any line in lines { shows_row(line, row, rules, columns, before, after) }
+    }
+  })
+    and every line in lines {
+      any row: Row {
+        (before.has(row) or after.has(row)) and shows_row(line, row, rules, columns, before, after)
+      }
+    }
+}
+
+// Whether the row is left of the bar just if it was there before, and right of it just if it's
+// there after, with a note just if those differ.
+spec fn shows_row(
+  line: [Text],
+  row: Row,
+  rules: Rules,
+  columns: [Variable],
+  before: Set<Row>,
+  after: Set<Row>,
+) -> Bool {
+  bar = columns.size
+  has_changed = before.has(row) != after.has(row)
+  line.size == 2 * bar + 1 + Int(has_changed)
+    and line[bar] == "|"
+    and (every at, column in columns {
+      name = name_words(rules, column, row.get(at) else 0)
+      line[at] == (if before.has(row) { name } else { "" })
+        and line[bar + 1 + at] == (if after.has(row) { name } else { "" })
+    })
+    and (not has_changed
+      or line[2 * bar + 1] == if after.has(row) { "(added)" } else { "(removed)" })
+}
+
+spec fn name_words(rules: Rules, variable: Variable, individual: Individual) -> [u8] {
+  kind = rules.kinds.get(variable.kind) else return []
+  kind + signed_decimal(individual + 1)
 }
 
 fn side_by_side(take cells: List<Text>, right: [Text], note: Str) -> List<Text> {
@@ -166,6 +273,13 @@ fn side_by_side(take cells: List<Text>, right: [Text], note: Str) -> List<Text> 
 
 // Returns "a = Person1, home = Address2".
 fn bindings(rules: Rules, variables: [Variable], values: [Individual]) -> Text {
+  claim result
+    == range_list(0, variables.size)
+      .map(
+        at => variables[at].name + " = " + name_words(rules, variables[at], values.get(at) else 0)
+      )
+      .join(", ")
+
   pairs = List.filled_by(variables.size, at => {
     "{variables[at].name} = {individual_name(rules, variables[at], values[at])}"
   })
