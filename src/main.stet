@@ -2,10 +2,12 @@ import cli
 import io
 import scan
 import system
+import ./kinds { is_well_kinded }
 import ./parser
 import ./report
 import ./rules { Operation, Rules, person }
-import ./search { Finding }
+import ./search { Finding, is_in_scope }
+import ./swaps { Attempt }
 
 // The search counts up to a limit, so one more than it has to be a Size too.
 type Limit = Int where 0 <= it < 1 << 56
@@ -41,12 +43,47 @@ const mistake_exit_code = 2
 
 data Mistake { message: Text }
 
+// Whether some valid world within the limits permits the operation.
+spec fn can_run(operation: Operation, rules: Rules, limits: [Size]) -> Bool {
+  any attempt: Attempt { is_in_scope(attempt, rules, operation, limits) }
+}
+
+// Whether the operation leaves some such world breaking a condition.
+spec fn can_break(operation: Operation, rules: Rules, limits: [Size]) -> Bool {
+  any attempt: Attempt {
+    is_in_scope(attempt, rules, operation, limits) and any condition in rules.conditions {
+      not attempt.state.keeps(condition, operation, attempt.arguments)
+    }
+  }
+}
+
+// What an exit code tells the reader, in terms of the rules' meaning alone.
+spec fn is_right(verdict: Verdict, operations: [Operation], rules: Rules, limits: [Size]) -> Bool {
+  is_broken = any operation in operations { can_break(operation, rules, limits) }
+  is_tested = every operation in operations { can_run(operation, rules, limits) }
+  verdict.exit_code == if is_broken { 1 } else if is_tested { 0 } else { 3 }
+}
+
 fn verdict_of(finding: Finding) -> Verdict {
+  claim (result == :broken) == can_break(finding.operation, finding.rules, finding.limits)
+  claim (result == :untested) == not can_run(finding.operation, finding.rules, finding.limits)
+
+  prove every found in finding.counterexamples {
+    if found is some(example) {
+      attempt = Attempt { state: example.before.state(), arguments: example.arguments }
+      is_in_scope(attempt, finding.rules, finding.operation, finding.limits)
+        and can_break(finding.operation, finding.rules, finding.limits)
+    }
+  }
+
   if finding.counterexamples.any(found => found is not none) { return :broken }
   if finding.is_ever_permitted { :clean } else { :untested }
 }
 
 fn load(path: Path) -> Rules {
+  claim if succeeds { is_well_kinded(result) and not result.conditions.is_empty() }
+  claim if succeeds { not result.operations.is_empty() }
+
   rules = parser.parse(io.read_text(path))
   if rules.conditions.is_empty() {
     fail Mistake { message: "the file has no conditions to check" }
@@ -60,6 +97,10 @@ fn load(path: Path) -> Rules {
 }
 
 fn limits_for(rules: Rules, options: Options) -> List<Size> {
+  claim if succeeds {
+    result.size == rules.kinds.size and result.get(person) == options.people
+  }
+
   var limits = List<Size>.filled(rules.kinds.size, default_others)
   limits[person] = options.people
   for setting in options.up_to {
@@ -81,6 +122,17 @@ fn limits_for(rules: Rules, options: Options) -> List<Size> {
 fn parse_limit(digits: Str?) -> Limit? { Limit.of(try (try digits).to_int()) }
 
 fn chosen_operations(rules: Rules, names: [Text]) -> List<Operation> {
+  claim if succeeds {
+    result == rules.operations.filter(operation => names.is_empty() or names.has(operation.name))
+  }
+
+  // A misspelled name can't make a run pass by leaving nothing to check.
+  claim if succeeds {
+    every name in names {
+      any operation in result { operation.name == name }
+    }
+  }
+
   for name in names {
     if not rules.operations.any(operation => operation.name == name) {
       fail Mistake { message: "the file has no operation `{name}`" }
@@ -91,10 +143,47 @@ fn chosen_operations(rules: Rules, names: [Text]) -> List<Operation> {
 }
 
 fn run(options: Options) -> Verdict {
+  claim before check_all(_, _, limits) { limits.get(person) == options.people }
+  claim if succeeds {
+    any load(path) returned rules {
+      any limits_for(_, _) returned limits {
+        chosen = rules.operations.filter(
+          operation => options.operations.is_empty() or options.operations.has(operation.name)
+        )
+        path == options.file.path()
+          and limits.get(person) == options.people
+          and not chosen.is_empty()
+          and is_right(result, chosen, rules, limits)
+      }
+    }
+  }
+
   rules = load(options.file.path())
   limits = limits_for(rules, options)
+  check_all(chosen_operations(rules, options.operations), rules, limits)
+}
+
+fn check_all(operations: [Operation], rules: Rules, limits: [Size]) -> Verdict {
+  proved require is_well_kinded(rules),
+    every operation in operations { rules.operations.has(operation) }
+  claim if succeeds { is_right(result, operations, rules, limits) }
+
+  // Each operation's finding is printed, in order, and nothing else is.
+  claim never uses Stdout except [io.write_stdout]
+  claim if succeeds { io.write_stdout.calls.size == operations.size }
+  claim before io.write_stdout(text) {
+    last search.check returned finding
+      and operations.get(io.write_stdout.calls.size) == finding.operation
+      and finding.rules == rules
+      and finding.limits == limits
+      and text == report.describe(finding).bytes
+  }
+
   var worst = Verdict.clean
-  for operation in chosen_operations(rules, options.operations) {
+  for at, operation in operations {
+    invariant is_right(worst, operations[..at], rules, limits)
+    invariant io.write_stdout.calls.size == at
+
     finding = search.check(rules, operation, limits)
     io.write_stdout(report.describe(finding))
     verdict = verdict_of(finding)
@@ -105,6 +194,15 @@ fn run(options: Options) -> Verdict {
 }
 
 fn main() -> u8 {
+  claim never uses Stdout except [check_all, cli.read, cli.report]
+
+  // Once the command line has been read, the exit code is the verdict on it, or 2 if there's none.
+  claim (cli.read<Options> failed _ and run never called)
+    or (run failed _ and result == 2)
+    or any cli.read<Options>(_) returned options {
+      any run(given) returned verdict { identical(given, options) and result == verdict.exit_code }
+    }
+
   options = cli.read<Options>("regcheck") catch e { return cli.report(e) }
   verdict = run(options) catch e {
     message = match e {
