@@ -19,6 +19,11 @@ pub type Counterexample {
   // It ends in the state that the operation makes, which breaks the named condition.
   claim @after.stands_for(@before.state().updated(@operation, @arguments))
   claim not @before.state().keeps(@rules.conditions[@broken_at], @operation, @arguments)
+  // The relations that the operation doesn't mention are shown exactly as they were.
+  claim every relation in 0..@before.tables.size {
+    @operation.changes.any(change => change.relation == relation)
+      or identical(@after.tables[relation], @before.tables[relation])
+  }
 
 // Returns none unless `before` is valid, permits the operation, and is left breaking the condition.
 pub fn replay(

@@ -148,3 +148,14 @@ pub spec fn State.keeps(
 ) -> Bool {
   @updated(operation, arguments).satisfies(condition.formula, [])
 }
+
+// Relations that an operation doesn't mention stay exactly as they were, in the search too.
+pub proof fn leaves_other_relations(
+  state: State,
+  operation: Operation,
+  arguments: [Individual],
+  fact: Fact,
+) {
+  require every change in operation.changes { change.relation != fact.relation }
+  claim state.updated(operation, arguments).has(fact) == state.has(fact)
+}
