@@ -3,6 +3,7 @@
 
 This shares nothing with the program. It makes each formula's text and meaning together, tries every
 world and every argument with no pruning, and replays each counterexample from its printed tables.
+Half of the files have only the parentheses that they need, which tests how the operators group.
 
 A set of worlds is an integer with one bit for each world, so one `&` handles all of them at once.
 A meaning is a function from a State and the variables' values to such a set.
@@ -81,9 +82,23 @@ def matches(arguments, values, row):
     return all(name == "_" or values[name] == cell for name, cell in zip(arguments, row))
 
 
+# From loosest to tightest.
+LEVELS = {"iff": 0, "implies": 1, "or": 2, "and": 3, "not": 4}
+
+
+class Phrase(str):
+    """A formula's text, with its loosest operator. If it's open, it ends in a quantifier's formula."""
+
+    def __new__(cls, text, level, is_open):
+        phrase = super().__new__(cls, text)
+        phrase.level, phrase.is_open = level, is_open
+        return phrase
+
+
 class RandomRules:
     def __init__(self, seed):
         self.rng = rng = random.Random(seed)
+        self.is_terse = seed % 2 == 1  # Whether to leave out the parentheses that aren't needed.
         relations, self.people, self.addresses = rng.choice(SETUPS)
         self.relations = tuple(relations)
         self.conditions = [self.quantified({}, 3) for _ in range(rng.randint(1, 3))]
@@ -117,6 +132,24 @@ class RandomRules:
             or_, (w for (n, row), w in s.facts.items() if n == name and matches(arguments, e, row)), 0
         )
 
+    def operand(self, text, level, is_last):
+        """Puts parentheses around a formula, if its place needs them."""
+        if isinstance(text, Phrase):
+            if self.is_terse and text.level >= level and (is_last or not text.is_open):
+                return text
+            text = f"({text})"
+        return Phrase(text, LEVELS["not"], False)
+
+    def negated(self, text):
+        inner = self.operand(text, LEVELS["not"], True)
+        return Phrase(f"not {inner}", LEVELS["not"], inner.is_open)
+
+    def joined(self, left, word, right):
+        level = LEVELS[word]
+        left = self.operand(left, level + (word in ("iff", "implies")), False)
+        right = self.operand(right, level + (word == "iff"), True)
+        return Phrase(f"{left} {word} {right}", level, right.is_open)
+
     def formula(self, scope, depth):
         draw = self.rng.random()
         if depth == 0 or draw < 0.25:
@@ -126,7 +159,7 @@ class RandomRules:
 
         left_text, left = self.formula(scope, depth - 1)
         if draw < 0.55:
-            return f"not {left_text}", lambda s, e: s.opposite(left(s, e))
+            return self.negated(left_text), lambda s, e: s.opposite(left(s, e))
 
         right_text, right = self.formula(scope, depth - 1)
         word, meaning = self.rng.choice([
@@ -135,7 +168,7 @@ class RandomRules:
             ("implies", lambda s, e: s.opposite(left(s, e)) | right(s, e)),
             ("iff", lambda s, e: s.opposite(left(s, e) ^ right(s, e))),
         ])
-        return f"({left_text} {word} {right_text})", meaning
+        return self.joined(left_text, word, right_text), meaning
 
     def quantified(self, scope, depth):
         variables = self.variables(scope, self.rng.randint(1, 2))
@@ -161,7 +194,7 @@ class RandomRules:
             total = len(by_count) - 1
             return reduce(or_, (w for count, w in enumerate(by_count) if accepts(count, total)), 0)
 
-        return f"({word} {declare(variables)} | {text})", meaning
+        return Phrase(f"{word} {declare(variables)} | {text}", LEVELS["not"], True), meaning
 
     def change(self):
         variables = self.variables(self.parameters, self.rng.choice([0, 0, 1]))
