@@ -33,4 +33,13 @@ test "a false counterexample is refused" {
   expect adopt([0, 1], [[2, 1]], 1) is none          // The named condition survives.
   expect adopt([0, 1], [[3, 1]], 2) is none          // A row names someone who doesn't exist.
   expect adopt([3, 1], [[2, 1]], 2) is none          // So does an argument.
+  expect adopt([0], [[2, 1]], 2) is none             // An argument is missing.
+}
+
+test "a condition with no quantifier in front has no culprit" {
+  rules = parser.parse(source + " condition childless: not parent(_, _)")
+  before = World { sizes: [2], tables: [Set<Row>()] }
+  expect replay(rules, rules.operations[0], [0, 1], 3, before) is some(found)
+    and found.broken().name == "childless"
+    and found.culprits() is none
 }

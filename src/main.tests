@@ -23,6 +23,7 @@ fn with_tool(scene: fn()) {
     ("typo", "relation alive(p: Person)\ncondition c: alvie(_)"),
     ("empty", ""),
     ("idle", "relation alive(p: Person) condition c: alive(_)"),
+    ("absurd", tiny + "condition always: lives_at(_, _) condition never: not lives_at(_, _)"),
     ("binary", [0xff]),
   ]
   scenarios.run(main, autostart: false, files: files, scene)
@@ -113,5 +114,25 @@ test "an option that names nothing in the file is refused" with scenarios {
     setting = each("Address", "Address=", "Address=-1", "Address=x")
     expect run_command("tiny --up-to {setting}")
       == refusal("regcheck: --up-to takes KIND=N, not `{setting}`")
+  })
+}
+
+test "the last --up-to for a kind counts, and limits of zero are searched and stated"
+    with scenarios {
+  with_tool(() => {
+    expect run_command("faulty --operation move --up-to Address=2 --up-to Address=1").exit_code == 0
+    expect run_command("faulty --operation move --up-to Address=1 --up-to Address=2").exit_code == 1
+    expect run_command("tiny --operation leave --people 0 --up-to Address=0") == CommandResult {
+      exit_code: 3,
+      stdout: "UNTESTED  leave can't run in any valid world of up to 0 people and 0 Address records\n",
+    }
+  })
+}
+
+test "conditions that contradict each other clear nothing" with scenarios {
+  with_tool(() => {
+    result = run_command("absurd")
+    expect result.exit_code == 3
+    expect verdict_lines(result).map(line => line.starts_with("UNTESTED")) == [true, true]
   })
 }

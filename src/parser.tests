@@ -48,6 +48,9 @@ test mistake {
   "relation r(p: Town)"                               => "15: no kind `Town` is declared above"
   "relation r(p, p: Person)"                          => "15: the name `p` is already in use here"
   "relation r()"                                      => "12: expected a name, but found `)`"
+  "relation r(p Person)"                              => "14: expected `:`, but found `Person`"
+  "rule c: alive(_)"                                  => "1: expected `kind`, `relation`, `condition` or `operation`, but found `rule`"
+  "condition c: at most p: Person | p = p"            => "22: expected a number, but found `p`"
   "condition c: dead(_)"                              => "14: no relation `dead` is declared above"
   "condition c: alive(p)"                             => "20: there is no variable `p` here"
   "condition c: alive(_, _)"                          => "14: `alive` has 1 column, not 2"
