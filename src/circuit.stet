@@ -128,17 +128,7 @@ pub fn Circuit.at_least(edit self, count: Size, wires: [Wire]) -> Wire {
   // reached[n] says that at least n of the wires so far are high.
   var reached = List.filled_by(count + 1, n => constant(n == 0))
   for at, wire in wires {
-    invariant @extends(old self) and reached.size == count + 1
-    invariant every setting: Setting {
-      if @agrees(setting) {
-        every i, enough in reached {
-          setting.is_true(enough) == (count_high(wires[..at], setting) >= i)
-        }
-      }
-    }
-
     for n in reverse 1..count + 1 {
-      invariant @extends(old self) and reached.size == count + 1
       invariant every setting: Setting {
         seen = count_high(wires[..at], setting)
         if @agrees(setting) {
@@ -170,8 +160,6 @@ pub fn Circuit.satisfy(self, goal: Wire) -> Set<Wire>? {
   var needed = Set<Size>(), given: List<Clause> = [[high]], done = 0
   given.push([@renumber(goal, edit needed)])
   while done < needed.size {
-    invariant @loses_nothing(goal, needed, given)
-
     output = positive(@first_gate() + done)
     var some_operand_is_low: Clause = [output]
     gate = needed.key_at(done)
@@ -208,8 +196,6 @@ pub fn Circuit.shrink(edit self, goal: Wire, take high_inputs: Set<Wire>) -> Set
   claim @extends(old self)
 
   loop {
-    invariant @extends(old self)
-
     others_stay_low = @inputs().filter(input => not high_inputs.has(input)).map(opposite)
     one_goes_low = @any_of(high_inputs.map(opposite))
     smaller = @all_of(others_stay_low + [one_goes_low, goal])

@@ -70,8 +70,6 @@ pub fn Counterexample.culprits(self) -> (List<Variable>, List<Individual>)? {
   if quantifier.at_most != 0 { return none }
 
   for choice in choices(quantifier.variables, @after.sizes) {
-    invariant _rest.bounds == bounds_for(quantifier.variables, @after.sizes)
-
     if @after.satisfies(body, choice) { return (quantifier.variables, choice) }
   }
 

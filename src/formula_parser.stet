@@ -122,8 +122,6 @@ fn parse_implication(edit input: Tokens, rules: Rules, scope: [Variable]) -> For
 
   var options = List<Formula>()
   loop {
-    invariant all_fit(options, rules.relations, scope)
-
     side = parse_disjunction(edit input, rules, scope)
     if not input.eat("implies") {
       return if options.is_empty() { side } else { :any_of(options + [side]) }
@@ -137,11 +135,7 @@ fn parse_disjunction(edit input: Tokens, rules: Rules, scope: [Variable]) -> For
   claim if succeeds { formula_fits(result, rules.relations, scope) }
 
   var options: List<Formula> = [parse_conjunction(edit input, rules, scope)]
-  while input.eat("or") {
-    invariant all_fit(options, rules.relations, scope)
-
-    options.push(parse_conjunction(edit input, rules, scope))
-  }
+  while input.eat("or") { options.push(parse_conjunction(edit input, rules, scope)) }
 
   if options.size == 1 { options.remove(0) } else { :any_of(options) }
 }
@@ -150,11 +144,7 @@ fn parse_conjunction(edit input: Tokens, rules: Rules, scope: [Variable]) -> For
   claim if succeeds { formula_fits(result, rules.relations, scope) }
 
   var parts: List<Formula> = [parse_term(edit input, rules, scope)]
-  while input.eat("and") {
-    invariant all_fit(parts, rules.relations, scope)
-
-    parts.push(parse_term(edit input, rules, scope))
-  }
+  while input.eat("and") { parts.push(parse_term(edit input, rules, scope)) }
 
   if parts.size == 1 { parts.remove(0) } else { :all_of(parts) }
 }

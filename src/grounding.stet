@@ -185,14 +185,6 @@ pub fn OpenWorld.ground_each(
   var wires = List<Wire>()
   for done, formula in formulas {
     invariant wires.size == done
-    invariant circuit.extends(old circuit) and @extends(old self, circuit)
-    invariant every state: State, setting: Setting {
-      if circuit.agrees(setting) and (old self).shows(state, setting) {
-        every at, wire in wires {
-          setting.is_true(wire) == state.satisfies(formulas[at], values)
-        }
-      }
-    }
 
     wires.push(@ground(edit circuit, formula, values))
   }
@@ -265,7 +257,6 @@ fn closure(edit circuit: Circuit, tables: [Table], relation: RelationId) -> Tabl
   }
 
   for middle in reverse 0..count {
-    invariant circuit.extends(old circuit)
     invariant every state: State, setting: Setting {
       if circuit.agrees(setting) and shows_rows(tables, state, setting) {
         is_part_way(chains, relation, middle, count, state, setting)
@@ -303,15 +294,7 @@ fn pass_through(edit circuit: Circuit, edit chains: Table, middle: Individual, c
   }
 
   for from in 0..count {
-    invariant circuit.extends(old circuit)
-    invariant every setting: Setting {
-      if circuit.agrees(setting) {
-        has_passed(old chains, chains, middle, count, (from, 0), setting)
-      }
-    }
-
     for to in 0..count {
-      invariant circuit.extends(old circuit)
       invariant every setting: Setting {
         if circuit.agrees(setting) {
           has_passed(old chains, chains, middle, count, (from, to), setting)
@@ -378,19 +361,7 @@ fn OpenWorld.apply_all(
     }
   }
 
-  for at, change in changes {
-    invariant circuit.extends(old circuit) and @extends(old self, circuit)
-    invariant every state: State, setting: Setting, fact: Fact {
-      if circuit.agrees(setting) and (old self).shows(state, setting) {
-        lists(tables, fact, setting)
-          == if state.affects(effect, changes[..at], arguments, fact) {
-            effect == :add
-          } else {
-            lists(old tables, fact, setting)
-          }
-      }
-    }
-
+  for change in changes {
     if change.effect == effect { @apply(edit circuit, edit tables, change, arguments) }
   }
 }
@@ -415,7 +386,6 @@ fn OpenWorld.apply(
   }
 
   for choice in choices(change.variables, @sizes) {
-    invariant _rest.bounds == bounds_for(change.variables, @sizes)
     invariant circuit.extends(old circuit) and @extends(old self, circuit)
     invariant every state: State, setting: Setting, fact: Fact {
       if circuit.agrees(setting) and (old self).shows(state, setting) {

@@ -68,14 +68,6 @@ fn verdict_of(finding: Finding) -> Verdict {
   claim (result == :broken) == can_break(finding.operation, finding.rules, finding.limits)
   claim (result == :untested) == not can_run(finding.operation, finding.rules, finding.limits)
 
-  prove every found in finding.counterexamples {
-    if found is some(example) {
-      attempt = Attempt { state: example.before.state(), arguments: example.arguments }
-      is_in_scope(attempt, finding.rules, finding.operation, finding.limits)
-        and can_break(finding.operation, finding.rules, finding.limits)
-    }
-  }
-
   if finding.counterexamples.any(found => found is not none) { return :broken }
   if finding.is_ever_permitted { :clean } else { :untested }
 }
@@ -181,7 +173,6 @@ fn check_all(operations: [Operation], rules: Rules, limits: [Size]) -> Verdict {
 
   var worst = Verdict.clean
   for at, operation in operations {
-    invariant is_right(worst, operations[..at], rules, limits)
     invariant io.write_stdout.calls.size == at
 
     finding = search.check(rules, operation, limits)

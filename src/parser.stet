@@ -11,8 +11,6 @@ pub fn parse(source: Str) -> Rules {
 
   var input = Tokens(source), rules = Rules {}
   while input.peek().category != :end {
-    invariant is_well_kinded(rules)
-
     parse_declaration(edit input, edit rules) catch TooDeep(_) {
       fail input.error(input.peek(), "this formula is nested too deeply")
     }
@@ -76,9 +74,6 @@ fn parse_operation(edit input: Tokens, rules: Rules) -> Operation {
 
   var prerequisites = List<Formula>(), changes = List<Change>()
   while not input.eat("}") {
-    invariant all_fit(prerequisites, rules.relations, parameters)
-    invariant every change in changes { change_fits(change, rules.relations, parameters) }
-
     keyword = input.peek()
     if input.eat("require") {
       // Below a change, a reader could take it for a test of the changed state.

@@ -37,7 +37,6 @@ pub fn distinct_arguments(parameters: [Variable], sizes: [Size]) -> List<Row> {
       if shorter.find(row.values[..at]) is some(place) {
         longer = with_one_more(shorter[place], parameter.kind, parameters, sizes)
         prove longer[row.values[at]] == row.values[..at + 1]
-        prove longer.has(row.values[..at + 1])
       }
     }
   }
@@ -65,8 +64,6 @@ fn first_bystander(kind: KindId, parameters: [Variable], arguments: [Individual]
 
   var first: Size = 0
   for at, argument in arguments {
-    invariant first == unused_from(kind, parameters, arguments[..at])
-
     if parameters[at].kind == kind { first = max(first, argument + 1) }
   }
 
@@ -93,7 +90,6 @@ pub fn in_standard_order(
 
   var wires = List<Wire>()
   for kind, size in world.sizes {
-    invariant circuit.extends(old circuit)
     invariant every state: State, setting: Setting {
       if circuit.agrees(setting)
           and is_largest_in(world, state, setting, rules, parameters, arguments) {
@@ -102,14 +98,6 @@ pub fn in_standard_order(
     }
 
     for second in first_bystander(kind, parameters, arguments) + 1..size {
-      invariant circuit.extends(old circuit)
-      invariant every state: State, setting: Setting {
-        if circuit.agrees(setting)
-            and is_largest_in(world, state, setting, rules, parameters, arguments) {
-          all_high(wires, setting)
-        }
-      }
-
       swap = Swap { kind, first: second - 1, second }
       wires.push(is_at_least(edit circuit, digits_moved_by(swap, rules, world)))
     }
@@ -130,13 +118,6 @@ fn digits_moved_by(swap: Swap, rules: Rules, world: OpenWorld) -> List<(Wire, Wi
   var pairs = List<(Wire, Wire)>()
   for relation, rows in world.tables {
     spec earlier = facts_of(world.tables[..relation])
-
-    invariant every state: State, setting: Setting {
-      if shows_rows(world.tables, state, setting) {
-        compare_pairs(pairs, setting)
-          == compare(earlier, state, swap.on_state(state, rules.relations))
-      }
-    }
 
     for at in 0..rows.size {
       spec so_far = earlier + facts_in(relation, rows)[..at]
@@ -160,7 +141,6 @@ fn digits_moved_by(swap: Swap, rules: Rules, world: OpenWorld) -> List<(Wire, Wi
       prove swap.on_fact(fact, rules.relations) == moved
       proof fact_turns_back(swap, fact, rules.relations)
       prove pairs.size > before.size or moved == fact or so_far.has(moved)
-      prove earlier + facts_in(relation, rows)[..at + 1] == so_far + [fact]
       prove every state: State, setting: Setting {
         other = swap.on_state(state, rules.relations)
         if shows_rows(world.tables, state, setting) {
@@ -191,7 +171,6 @@ fn is_at_least(edit circuit: Circuit, pairs: [(Wire, Wire)]) -> Wire {
 
   var rest = high
   for at, (left, right) in reverse pairs {
-    invariant circuit.extends(old circuit)
     invariant every setting: Setting {
       if circuit.agrees(setting) and compare_pairs(pairs[..at], setting) == 0 {
         setting.is_true(rest) == (compare_pairs(pairs, setting) >= 0)

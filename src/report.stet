@@ -117,7 +117,6 @@ fn counterexample_text(example: Counterexample) -> Text {
   (rules, name) = (example.rules, example.operation.name)
   size = population(rules, example.before.sizes)
   var text = "BROKEN    {name} breaks {example.broken().name} in a world of {size}\n\n"
-  spec headline = text
   arguments = bindings(rules, example.operation.parameters, example.arguments)
   text.add("  Operation  {name}(")
   append(edit text, arguments)
@@ -128,7 +127,6 @@ fn counterexample_text(example: Counterexample) -> Text {
 
   var empty = List<Text>()
   for at, relation in rules.relations {
-    invariant text.starts_with(headline) and text.contains(arguments)
     invariant every i in 0..at {
       (was, now) = (example.before.tables[i], example.after.tables[i])
       (was.is_empty() and now.is_empty())
@@ -298,6 +296,5 @@ fn append(edit text: Text, more: Str) {
     if (old text).contains(part) { text.contains(part) }
   }
 
-  prove appears_at(text + more, more, text.size)
   text.add(more)
 }

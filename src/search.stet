@@ -143,18 +143,14 @@ fn check_size(rules: Rules, operation: Operation, sizes: [Size], edit progress: 
   held = before.ground_each(edit circuit, rules.conditions.map(condition => condition.formula), [])
   valid = circuit.all_of(held)
   spec grounded = circuit
-  prove every state: State, setting: Setting {
-    if grounded.agrees(setting) and start.shows(state, setting) {
-      every at, condition in rules.conditions {
-        setting.is_true(held[at]) == state.satisfies(condition.formula, [])
-      }
-    }
-  }
 
   argument_lists = distinct_arguments(operation.parameters, sizes)
   for done, arguments in argument_lists {
     invariant circuit.extends(grounded) and before.extends(start, circuit)
     invariant progress.adds_to(old progress, sizes, rules, operation)
+
+    // Gates are only ever added, so what the solver ruled out for earlier arguments stays ruled
+    // out.
     invariant every state: State, setting: Setting {
       if circuit.agrees(setting) and start.shows(state, setting) {
         every each in argument_lists[..done] {

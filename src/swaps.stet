@@ -14,13 +14,7 @@ pub data Swap { kind: KindId, first: Individual, second: Individual }
 pub fn Swap.applied_to(self, take row: Row, columns: [Variable]) -> Row {
   claim result == @on_row(row, columns)
 
-  spec start = row
   for at, column in columns {
-    invariant row.size == start.size
-    invariant every i, individual in row {
-      individual == if i < at { @on_row(start, columns)[i] } else { start[i] }
-    }
-
     if column.kind != @kind { continue }
     if row[at] == @first { row[at] = @second } else if row[at] == @second { row[at] = @first }
   }
@@ -104,9 +98,6 @@ pub proof fn no_rule_notices(swap: Swap, attempt: Attempt, rules: Rules, operati
   Attempt { state, arguments } = attempt
   other = swap.on_attempt(attempt, rules, operation)
   relations = rules.relations
-  prove every fact in other.state.facts { state.has(swap.on_fact(fact, relations)) } by {
-    fact_turns_back(swap, fact, relations)
-  }
 
   prove other.state.is_possible(rules)
   prove every formula in operation.prerequisites {

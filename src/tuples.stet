@@ -48,7 +48,6 @@ pub Tuples is Iterator {
     claim @position() == (old self).position() + Int(result is not none)
 
     current = try @upcoming.take()
-    proof none_is_left_out(current, @bounds)
     @upcoming = successor(current, @bounds)
     current
   }
@@ -63,8 +62,7 @@ fn successor(take tuple: List<Size>, bounds: [Size]) -> List<Size>? {
 
   spec start = tuple
   for at in reverse 0..tuple.size {
-    invariant tuple.size == start.size
-    invariant every i in 0..at { tuple[i] == start[i] }
+    // As in an odometer, the digits that have been passed were at their largest, and are now zero.
     invariant every i in at..tuple.size { tuple[i] == 0 and start[i] + 1 == bounds[i] }
 
     if tuple[at] + 1 < bounds[at] {

@@ -59,7 +59,6 @@ pub fn World.satisfies(self, formula: Formula, values: [Individual]) -> Bool {
     :quantified(quantifier, body) => {
       var count = 0
       for choice in choices(quantifier.variables, @sizes) {
-        invariant _rest.bounds == bounds_for(quantifier.variables, @sizes)
         invariant every state: State {
           done = _rest.done()
           if @stands_for(state) {
@@ -226,7 +225,6 @@ fn World.rows_of(self, change: Change, arguments: [Individual]) -> Set<Row> {
 
   var rows = Set<Row>()
   for choice in choices(change.variables, @sizes) {
-    invariant _rest.bounds == bounds_for(change.variables, @sizes)
     invariant every state: State, fact: Fact {
       if @stands_for(state) {
         (fact.relation == change.relation and rows.has(fact.row))

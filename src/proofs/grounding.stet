@@ -65,7 +65,6 @@ proof fn one_more_pair(
       or (is_on(before, [from, middle], setting) and is_on(before, [middle, to], setting)))
   claim has_passed(start, after, middle, count, (from, to + 1), setting)
 
-  prove is_on(before, [from, middle], setting) == is_on(start, [from, middle], setting)
   prove is_on(before, [middle, to], setting) == is_on(start, [middle, to], setting)
 }
 

@@ -188,8 +188,6 @@ pub proof fn some_renaming_is_largest(
     prove swap.on_row(arguments, parameters) == arguments
     some_renaming_is_largest(swap.on_attempt(attempt, rules, operation), facts, rules, operation)
   }
-
-  prove attempt.is_matched_by(Attempt { state: attempt.state, arguments }, rules, operation)
 }
 
 pub spec fn has_largest_match(

@@ -148,10 +148,6 @@ proof fn chains_agree(
     moved = link(relation, swap.on(a, kind), swap.on(b, kind))
     renamed.has(moved) == state.has(link(relation, a, b))
       and state.has(moved) == renamed.has(link(relation, a, b))
-  } by {
-    prove swap.on_fact(link(relation, a, b), relations)
-      == link(relation, swap.on(a, kind), swap.on(b, kind))
-    fact_turns_back(swap, link(relation, a, b), relations)
   }
 
   chains_carry_over(swap, state, renamed, relation, kind, from)
@@ -179,7 +175,6 @@ proof fn formula_agrees(
   }
 
   if formula is :chain(relation, from, to) {
-    prove [from, to][0] == from and [from, to][1] == to
     chains_agree(
       swap,
       state,
@@ -255,11 +250,6 @@ proof fn selections_carry_over(
     rows_join(swap, arguments, parameters, choice, change.variables)
     formula_agrees(swap, state, renamed, relations, change.filter, scope, arguments + choice)
     facts_agree(swap, relations, change.relation, change.arguments, scope, arguments + choice)
-    prove renamed.selects_by(
-      change,
-      others + swap.on_row(choice, change.variables),
-      swap.on_fact(fact, relations),
-    )
   }
 }
 
@@ -286,8 +276,6 @@ proof fn updates_agree(
   prove swap.turns(renamed, state, relations) by {
     prove every fact: Fact {
       state.has(swap.on_fact(fact, relations)) == renamed.has(fact)
-    } by {
-      fact_turns_back(swap, fact, relations)
     }
   }
 
@@ -298,7 +286,6 @@ proof fn updates_agree(
     }
   } by {
     moved = swap.on_fact(fact, relations)
-    fact_turns_back(swap, fact, relations)
     selections_carry_over(swap, state, renamed, relations, change, parameters, arguments, fact)
     selections_carry_over(swap, renamed, state, relations, change, parameters, others, moved)
   }

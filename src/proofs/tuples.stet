@@ -31,7 +31,6 @@ pub proof fn ranks_differ(a: [Size], b: [Size], bounds: [Size]) {
 
   if bounds.size > 0 {
     end = bounds.size - 1
-    prove rank(a[..end], bounds[..end]) == rank(b[..end], bounds[..end])
     ranks_differ(a[..end], b[..end], bounds[..end])
   }
 }
@@ -72,8 +71,6 @@ proof fn carrying_adds_one(tuple: [Size], next: [Size], bounds: [Size], at: Int)
   end = bounds.size - 1
   if at < end {
     carrying_adds_one(tuple[..end], next[..end], bounds[..end], at)
-  } else {
-    prove next[..end] == tuple[..end]
   }
 }
 
@@ -93,8 +90,5 @@ pub proof fn ranks_follow_the_dictionary(a: [Size], b: [Size], bounds: [Size]) {
   if bounds.size > 0 {
     end = bounds.size - 1
     ranks_follow_the_dictionary(a[..end], b[..end], bounds[..end])
-    prove if precedes(a, b) {
-      precedes(a[..end], b[..end]) or (a[..end] == b[..end] and a[end] < b[end])
-    }
   }
 }
