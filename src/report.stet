@@ -22,6 +22,15 @@ pub fn describe(finding: Finding) -> Text {
     result.ends_with("{name} keeps the other {kept_count} conditions in every " + covered)
   }
 
+  claim if 1 == kept_count < finding.counterexamples.size {
+    result.ends_with("{name} keeps the other condition in every " + covered)
+  }
+
+  // If every condition breaks, the report ends with the last counterexample, and clears nothing.
+  claim if kept_count == 0 and finding.counterexamples.last() is some(some(example)) {
+    result.ends_with(counterexample_text(example))
+  }
+
   claim every found in finding.counterexamples {
     if found is some(example) { result.contains(counterexample_text(example)) }
   }
@@ -35,6 +44,10 @@ pub fn describe(finding: Finding) -> Text {
 
   var text = ""
   for at, found in finding.counterexamples {
+    invariant if at > 0 and finding.counterexamples[at - 1] is some(example) {
+      text.ends_with(counterexample_text(example))
+    }
+
     invariant every each in finding.counterexamples[..at] {
       if each is some(example) {
         text.starts_with("BROKEN") and text.contains(counterexample_text(example))
