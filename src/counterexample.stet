@@ -1,6 +1,5 @@
 // The only way to make a Counterexample is to replay it, so no slip in the search can report a
 // false one.
-import ./meaning { bounds_for }
 import ./rules { Condition, Operation, Rules, Variable }
 import ./world { Individual, World, choices }
 

@@ -1,6 +1,6 @@
 // Reads formulas. From loosest to tightest, the operators are iff, implies, or, and, not.
 // A quantifier's formula reaches as far to the right as it can.
-import ./kinds { all_fit, formula_fits, row_fits, slots_fit }
+import ./kinds { formula_fits, row_fits, slots_fit }
 import ./rules { Formula, Quantifier, RelationId, Rules, Slot, Variable }
 import ./tokens { Token, Tokens }
 

@@ -4,7 +4,7 @@ part proofs/grounding
 import ./circuit { Circuit, Wire, constant, count_high }
 import ./clauses { Setting, opposite }
 import ./meaning {
-  Fact, State, admits, bounds_for, chains_grow, chains_join, chains_stay_within, fact_for, link,
+  Fact, State, admits, bounds_for, chains_join, chains_stay_within, fact_for, link,
 }
 import ./rules {
   Change, Effect, Formula, Operation, Quantifier, Relation, RelationId, Rules, Variable,
@@ -252,6 +252,8 @@ fn closure(edit circuit: Circuit, tables: [Table], relation: RelationId) -> Tabl
 
   var chains = copy tables[relation]
   count = chains.size.isqrt()
+
+  // The proof leaves it to this test that the rounds reach everyone.
   if chains.any((row, _) => row.any(individual => individual >= count)) {
     panic("a chain's table is a square")
   }
@@ -285,6 +287,7 @@ fn closure(edit circuit: Circuit, tables: [Table], relation: RelationId) -> Tabl
   chains
 }
 
+// Adds the chains that go from someone to `middle`, and on from there.
 fn pass_through(edit circuit: Circuit, edit chains: Table, middle: Individual, count: Size) {
   claim circuit.extends(old circuit)
   claim every setting: Setting {

@@ -3,11 +3,11 @@ import io
 import scan
 import system
 import ./kinds { is_well_kinded }
+import ./meaning { Attempt }
 import ./parser
 import ./report
 import ./rules { Operation, Rules, person }
 import ./search { Finding, is_in_scope }
-import ./swaps { Attempt }
 
 // The search counts up to a limit, so one more than it has to be a Size too.
 type Limit = Int where 0 <= it < 1 << 56

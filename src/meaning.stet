@@ -14,6 +14,9 @@ pub spec data Fact { relation: RelationId, row: List<Individual> }
 // The number of individuals of each kind, and all that's recorded about them.
 pub spec data State { sizes: List<Size>, facts: List<Fact> }
 
+// A state, and the arguments to run an operation on.
+pub spec data Attempt { state: State, arguments: List<Individual> }
+
 pub spec fn State.has(self, fact: Fact) -> Bool { @facts.has(fact) }
 
 // The parser only gives out slots and kinds that exist, so these defaults are never used.

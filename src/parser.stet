@@ -2,7 +2,7 @@
 import ./formula_parser {
   find_relation, parse_arguments, parse_formula, parse_variables, resolve_row,
 }
-import ./kinds { all_fit, change_fits, formula_fits, is_well_kinded, operation_fits }
+import ./kinds { change_fits, formula_fits, is_well_kinded, operation_fits }
 import ./rules { Change, Condition, Effect, Formula, Operation, Relation, Rules, Variable }
 import ./tokens { Tokens }
 

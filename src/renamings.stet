@@ -4,11 +4,11 @@ part proofs/renamings
 
 import ./circuit { Circuit, Wire, all_high, high }
 import ./clauses { Setting, opposite }
-import ./grounding { OpenWorld, Table, as_facts, shows_rows, wire_of }
+import ./grounding { OpenWorld, Table, shows_rows, wire_of }
 import ./kinds { is_well_kinded, operation_fits }
-import ./meaning { Fact, State, bounds_for }
+import ./meaning { Attempt, Fact, State, bounds_for }
 import ./rules { KindId, Operation, RelationId, Rules, Variable }
-import ./swaps { Attempt, Swap, fact_turns_back, no_rule_notices }
+import ./swaps { Swap, fact_turns_back, is_matched, no_rule_notices }
 import ./tuples { is_below }
 import ./world { Individual, Row }
 

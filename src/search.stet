@@ -6,13 +6,12 @@ import ./clauses { Setting, opposite }
 import ./counterexample { Counterexample, replay }
 import ./grounding { OpenWorld, inputs_match, possible_facts, unknown_world }
 import ./kinds { is_well_kinded, operation_fits }
-import ./meaning { State }
+import ./meaning { Attempt, State }
 import ./renamings {
   Arguments, distinct_arguments, facts_of, in_standard_order, is_largest, some_renaming_is_largest,
   with_lowest_arguments,
 }
 import ./rules { Operation, Rules }
-import ./swaps { Attempt }
 import ./tuples { is_below, rank }
 import ./world { Individual, Row }
 
@@ -37,6 +36,7 @@ pub type Finding {
       }
     }
   }
+  // It's only called tested if some such world permits it, and only untested if none does.
   claim @is_ever_permitted
     == any attempt: Attempt { is_in_scope(attempt, @rules, @operation, @limits) }
   // A counterexample is of these rules and this operation, and is kept in its own condition's

@@ -3,10 +3,10 @@ part proofs/swaps
 
 import ./kinds { change_fits, formula_fits, is_well_kinded, operation_fits, row_fits }
 import ./meaning {
-  Fact, State, bounds_for, chains_grow, chains_stay_within, fact_for, link, value_at,
+  Attempt, Fact, State, bounds_for, chains_grow, chains_stay_within, fact_for, link,
 }
 import ./rules { Change, Formula, KindId, Operation, Relation, RelationId, Rules, Slot, Variable }
-import ./tuples { all_below, is_below }
+import ./tuples { is_below }
 import ./world { Individual, Row }
 
 pub data Swap { kind: KindId, first: Individual, second: Individual }
@@ -64,21 +64,18 @@ pub spec fn Swap.is_within(self, sizes: [Size]) -> Bool {
   @kind < sizes.size and @first < sizes[@kind] and @second < sizes[@kind]
 }
 
-// A state, and the arguments to run an operation on.
-pub spec data Attempt { state: State, arguments: List<Individual> }
-
 // Whether `other` is allowed too, in a world of the same size, and breaks the same conditions.
-pub spec fn Attempt.is_matched_by(
-  self,
+pub spec fn is_matched(
+  attempt: Attempt,
   other: Attempt,
   rules: Rules,
   operation: Operation,
 ) -> Bool {
-  other.state.sizes == @state.sizes
+  other.state.sizes == attempt.state.sizes
     and other.state.allows(rules, operation, other.arguments)
     and every condition in rules.conditions {
       other.state.keeps(condition, operation, other.arguments)
-        == @state.keeps(condition, operation, @arguments)
+        == attempt.state.keeps(condition, operation, attempt.arguments)
     }
 }
 
@@ -93,7 +90,7 @@ pub proof fn no_rule_notices(swap: Swap, attempt: Attempt, rules: Rules, operati
   require is_well_kinded(rules), operation_fits(operation, rules.relations)
   require swap.is_within(attempt.state.sizes)
   require attempt.state.allows(rules, operation, attempt.arguments)
-  claim attempt.is_matched_by(swap.on_attempt(attempt, rules, operation), rules, operation)
+  claim is_matched(attempt, swap.on_attempt(attempt, rules, operation), rules, operation)
 
   Attempt { state, arguments } = attempt
   other = swap.on_attempt(attempt, rules, operation)

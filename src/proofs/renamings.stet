@@ -47,7 +47,7 @@ pub spec fn with_lowest_arguments(
   require 0 <= at <= operation.parameters.size,
     are_lowest(attempt.arguments[..at], operation.parameters)
   decreases operation.parameters.size - at
-  claim attempt.is_matched_by(result, rules, operation)
+  claim is_matched(attempt, result, rules, operation)
   claim are_lowest(result.arguments, operation.parameters)
 
   parameter = operation.parameters.get(at) else return attempt
@@ -197,7 +197,7 @@ pub spec fn has_largest_match(
   operation: Operation,
 ) -> Bool {
   any state: State {
-    attempt.is_matched_by(Attempt { state, arguments: attempt.arguments }, rules, operation)
+    is_matched(attempt, Attempt { state, arguments: attempt.arguments }, rules, operation)
       and is_largest(state, facts, rules, operation.parameters, attempt.arguments)
   }
 }
