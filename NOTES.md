@@ -17,6 +17,7 @@
 5. A clean result is true: pruning and skipping renamings never hide a counterexample of that size
    or a smaller one.
 6. The tables that I read are the states that were checked.
+7. A check exits with 0 only if every chosen operation is clean.
 
 ## Other rules that a user would notice
 - "Up to" includes zero, for people and for every other kind.
