@@ -134,14 +134,26 @@ fn chosen_operations(rules: Rules, names: [Text]) -> List<Operation> {
   rules.operations.filter(operation => names.is_empty() or names.has(operation.name))
 }
 
+// The operations that were named, or all of them if none was, in the file's order.
+spec fn chosen_by(options: Options, rules: Rules) -> [Operation] {
+  rules.operations.filter(
+    each => options.operations.is_empty() or options.operations.has(each.name)
+  )
+}
+
 fn run(options: Options) -> Verdict {
-  claim before check_all(_, _, limits) { limits.get(person) == options.people }
+  claim if succeeds { check_all.calls.size == 1 }
+  claim before check_all(operations, rules, limits) {
+    last load returned loaded
+      and rules == loaded
+      and operations == chosen_by(options, rules)
+      and limits.get(person) == options.people
+  }
+
   claim if succeeds {
     any load(path) returned rules {
       any limits_for(_, _) returned limits {
-        chosen = rules.operations.filter(
-          operation => options.operations.is_empty() or options.operations.has(operation.name)
-        )
+        chosen = chosen_by(options, rules)
         path == options.file.path()
           and limits.get(person) == options.people
           and not chosen.is_empty()
