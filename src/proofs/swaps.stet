@@ -273,6 +273,7 @@ proof fn updates_agree(
     relations,
   )
 
+  // A swap undoes itself, so what carries over one way carries back too.
   prove swap.turns(renamed, state, relations) by {
     prove every fact: Fact {
       state.has(swap.on_fact(fact, relations)) == renamed.has(fact)
