@@ -15,6 +15,7 @@ const tiny = """
 
 fn with_tool(scene: fn()) {
   faulty = tiny + "operation move(p: Person, h: Address) \{ add lives_at(p, h) }"
+  commented = tiny + "# Someone has a home.\ncondition housed: lives_at(_, _)\n"
   files: [(Str, [u8])] = [
     ("registry", registry),
     ("drafts", drafts),
@@ -25,6 +26,8 @@ fn with_tool(scene: fn()) {
     ("idle", "relation alive(p: Person) condition c: alive(_)"),
     ("absurd", tiny + "condition always: lives_at(_, _) condition never: not lives_at(_, _)"),
     ("binary", [0xff]),
+    ("returns", commented.replace("\n", "\r")),
+    ("pasted", tiny + "# Someone has a home.\u{2028}condition housed: lives_at(_, _)"),
   ]
   scenarios.run(main, autostart: false, files: files, scene)
 }
@@ -134,5 +137,21 @@ test "conditions that contradict each other clear nothing" with scenarios {
     result = run_command("absurd")
     expect result.exit_code == 3
     expect verdict_lines(result).map(line => line.starts_with("UNTESTED")) == [true, true]
+  })
+}
+
+test "a condition below a comment is checked when lines end in a carriage return" with scenarios {
+  with_tool(() => {
+    result = run_command("returns --operation leave")
+    expect verdict_lines(result)
+      == ["BROKEN    leave breaks housed in a world of 1 person and 1 Address record"]
+    expect result.exit_code == 1
+  })
+}
+
+test "a line break that only some editors show can't hide a condition in a comment" with scenarios {
+  with_tool(() => {
+    expect run_command("pasted")
+      == refusal("pasted:6:22: only some editors start a new line here. Use a plain line break")
   })
 }
