@@ -1,4 +1,6 @@
+import random
 import scan
+import unicode
 import ./rules { Formula, Quantifier, Variable }
 
 const declarations = """
@@ -93,4 +95,34 @@ test mistake {
   "operation o() \{ add alive(p) }"                     => "27: there is no variable `p` here"
   "operation o() \{ remove alive(_) require alive(_) }" => "33: `require` goes above the changes"
   "operation o() \{ alive(_) }"                         => "17: expected `require`, `add`, `remove` or `}`, but found `alive`"
+}
+
+// Unicode's white space is the tab, the spaces, and whatever can end a line.
+fn can_end_a_line(c: Char) -> Bool {
+  c.is_space() and c != '\t' and unicode.category(c) != :space_separator
+}
+
+test "no character leaves a new line inside a comment, and no other ends one" {
+  set_time_limit(120s)
+  for code in 0..0x10000 {
+    c = Char.of(code) else continue
+    kinds = parse("# note{c}kind Address").kinds.size catch scan.ParseError(_) { 0 }
+    expected = if c is '\n' | '\r' { 2 } else if can_end_a_line(c) { 0 } else { 1 }
+    expect (code, kinds) == (code, expected)
+  }
+}
+
+const registry: [u8] = embed "../examples/registry.rules"
+
+test "comments and line endings change neither the rules nor a mistake's line" (seed: u32) {
+  var rng = random.new(seed), text = ""
+  plain = registry.utf8_lossy()
+  for line in plain.lines() {
+    comment = ["", " #", "# kind Town", "\t# õ } #"][rng.below(4)]
+    text.add("{line}{comment} {["\n", "\r\n", "\r"][rng.below(3)]}")
+  }
+
+  expect parse(text) == parse(plain)
+  last_line = plain.lines().size + 1
+  expect parse(text + "&") fails scan.ParseError { line, column: 1, .. } and line == last_line
 }
