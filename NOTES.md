@@ -29,6 +29,8 @@
 - If `--up-to` names a kind twice, the last one counts.
 - Names may use any letters, such as õ and š, with digits and `_`. A variable can't reuse the name of
   one that's in scope.
+- A line ends with LF, CR LF or CR. A comment with any other kind of line break, such as U+2028, is
+  refused, since editors disagree on whether what follows is part of it.
 - `a implies b implies c` groups to the right, and two `iff`s in a row need parentheses.
 - A formula that's nested more than 500 deep is refused, so that it can't overflow the stack.
 - Only the first mistake in a file is reported, with its line and column.

@@ -4,11 +4,12 @@ import ./formula_parser {
 }
 import ./kinds { change_fits, formula_fits, is_well_kinded, operation_fits }
 import ./rules { Change, Condition, Effect, Formula, Operation, Relation, Rules, Variable }
-import ./tokens { Tokens }
+import ./tokens { Tokens, normalized }
 
-pub fn parse(source: Str) -> Rules {
+pub fn parse(file_text: Str) -> Rules {
   claim if succeeds { is_well_kinded(result) }
 
+  source = normalized(file_text)
   var input = Tokens(source), rules = Rules {}
   while input.peek().category != :end {
     parse_declaration(edit input, edit rules) catch TooDeep(_) {

@@ -32,10 +32,32 @@ fn scan_category(edit scanner: scan.Scanner) -> Category {
   fail scanner.error("this character has no meaning here")
 }
 
-pub fn Tokens.new(file_text: Str) -> Tokens {
-  source = file_text.trim_prefix("\u{feff}")
-  var scanner = scan.new(source, scan.Comments { line: "#" }), all = List<Token>()
-  while scanner.skip_to_token() is not none {
+// Whoever reads the file could take what follows one of these for a rule, or for more of a comment.
+fn is_unclear_line_break(c: Char) -> Bool {
+  c is '\u{b}' | '\u{c}' | '\u{85}' | '\u{2028}' | '\u{2029}'
+}
+
+fn skip_comment(edit scanner: scan.Scanner) {
+  _ = scanner.eat_chars_while(c => c != '\n' and not is_unclear_line_break(c))
+  if scanner.peek() is some(c) and c != '\n' {
+    fail scanner.error("only some editors start a new line here. Use a plain line break")
+  }
+}
+
+// Returns a file's text with no byte-order mark, and with a line feed at the end of each line.
+pub fn normalized(file_text: Str) -> Text {
+  file_text.trim_prefix("\u{feff}").replace("\r\n", "\n").replace("\r", "\n")
+}
+
+// `source` is text that has been normalized.
+pub fn Tokens.new(source: Str) -> Tokens {
+  var scanner = scan.new(source), all = List<Token>()
+  while scanner.skip_to_token() is some(first) {
+    if first == '#' {
+      skip_comment(edit scanner)
+      continue
+    }
+
     offset = scanner.offset()
     category = scan_category(edit scanner)
     all.push(Token { category, text: source[offset..scanner.offset()], offset })

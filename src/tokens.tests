@@ -1,4 +1,7 @@
-fn texts(source: Str) -> List<Text> { Tokens(source).all.map(token => "{token.text}") }
+fn texts(file_text: Str) -> List<Text> {
+  source = normalized(file_text)
+  Tokens(source).all.map(token => "{token.text}")
+}
 
 expect texts("a!=b # why\n parent+(_, 12)")
   == ["a", "!=", "b", "parent", "+", "(", "_", ",", "12", ")", ""]
