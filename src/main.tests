@@ -13,6 +13,14 @@ const tiny = """
 
   """
 
+// Text that's copied from a PDF or a Mac's file name can have each accent as a separate character.
+const accented = """
+  kind Tõend
+  relation ta\u{308}itis(person: Person, what: To\u{303}end)
+  condition üks: all p: Person | at most 1 t: Tõend | täitis(p, t)
+  operation tu\u{308}hista(p: Person) \{ remove täitis(p, _) }
+  """
+
 fn with_tool(scene: fn()) {
   faulty = tiny + "operation move(p: Person, h: Address) \{ add lives_at(p, h) }"
   commented = tiny + "# Someone has a home.\ncondition housed: lives_at(_, _)\n"
@@ -26,6 +34,7 @@ fn with_tool(scene: fn()) {
     ("idle", "relation alive(p: Person) condition c: alive(_)"),
     ("absurd", tiny + "condition always: lives_at(_, _) condition never: not lives_at(_, _)"),
     ("binary", [0xff]),
+    ("accented", accented),
     ("returns", commented.replace("\n", "\r")),
     ("pasted", tiny + "# Someone has a home.\u{2028}condition housed: lives_at(_, _)"),
   ]
@@ -153,5 +162,14 @@ test "a line break that only some editors show can't hide a condition in a comme
   with_tool(() => {
     expect run_command("pasted")
       == refusal("pasted:6:22: only some editors start a new line here. Use a plain line break")
+  })
+}
+
+test "a name is the same whether or not its accents are separate characters" with scenarios {
+  with_tool(() => {
+    (operation, kind) = each(("tühista", "Tõend"), ("tu\u{308}hista", "To\u{303}end"))
+    expect run_command("accented --operation {operation} --up-to {kind}=2") == CommandResult {
+      stdout: "CLEAN     tühista keeps the condition in every world of up to 4 people and 2 Tõend records\n",
+    }
   })
 }
