@@ -27,8 +27,8 @@
 - Conditions that contradict each other make every operation UNTESTED.
 - Operations are reported in the file's order, each as soon as it's finished.
 - If `--up-to` names a kind twice, the last one counts.
-- Names may use any letters, such as õ and š, with digits and `_`. A variable can't reuse the name of
-  one that's in scope.
+- Names may use any letters, such as õ and š, with digits and `_`. A letter is the same whether it's
+  one character or has a combining accent. A variable can't reuse the name of one that's in scope.
 - A line ends with LF, CR LF or CR. A comment with any other kind of line break, such as U+2028, is
   refused, since editors disagree on whether what follows is part of it.
 - `a implies b implies c` groups to the right, and two `iff`s in a row need parentheses.

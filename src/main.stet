@@ -2,6 +2,7 @@ import cli
 import io
 import scan
 import system
+import unicode
 import ./kinds { is_well_kinded }
 import ./meaning { Attempt }
 import ./parser
@@ -31,6 +32,9 @@ Options is cli.Cli {
   up_to as "--up-to KIND=N",
   operations as "--operation NAME"
 }
+
+// Spells the names as the parser does.
+fn Options.operation_names(self) -> List<Text> { @operations.map(name => unicode.nfc(name)) }
 
 // From best to worst. A run exits with the code of its worst operation.
 table Verdict | exit_code: u8 {
@@ -99,7 +103,7 @@ fn limits_for(rules: Rules, options: Options) -> List<Size> {
     (name, digits) = setting.cut('=')
     limit = parse_limit(digits)
       else fail Mistake { message: "--up-to takes KIND=N, not `{setting}`" }
-    kind = rules.kinds.find_where(known => known == name)
+    kind = rules.kinds.find_where(known => known == unicode.nfc(name))
       else fail Mistake { message: "the file has no kind `{name}`" }
     if kind == person {
       fail Mistake { message: "use --people for the number of people" }
@@ -136,9 +140,8 @@ fn chosen_operations(rules: Rules, names: [Text]) -> List<Operation> {
 
 // The operations that were named, or all of them if none was, in the file's order.
 spec fn chosen_by(options: Options, rules: Rules) -> [Operation] {
-  rules.operations.filter(
-    each => options.operations.is_empty() or options.operations.has(each.name)
-  )
+  names = options.operation_names()
+  rules.operations.filter(each => names.is_empty() or names.has(each.name))
 }
 
 fn run(options: Options) -> Verdict {
@@ -164,7 +167,7 @@ fn run(options: Options) -> Verdict {
 
   rules = load(options.file.path())
   limits = limits_for(rules, options)
-  check_all(chosen_operations(rules, options.operations), rules, limits)
+  check_all(chosen_operations(rules, options.operation_names()), rules, limits)
 }
 
 fn check_all(operations: [Operation], rules: Rules, limits: [Size]) -> Verdict {

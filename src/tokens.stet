@@ -44,9 +44,10 @@ fn skip_comment(edit scanner: scan.Scanner) {
   }
 }
 
-// Returns a file's text with no byte-order mark, and with a line feed at the end of each line.
+// Returns a file's text with no byte-order mark, with each accent joined to its letter, and with a
+// line feed at the end of each line.
 pub fn normalized(file_text: Str) -> Text {
-  file_text.trim_prefix("\u{feff}").replace("\r\n", "\n").replace("\r", "\n")
+  unicode.nfc(file_text.trim_prefix("\u{feff}")).replace("\r\n", "\n").replace("\r", "\n")
 }
 
 // `source` is text that has been normalized.
