@@ -34,3 +34,22 @@ awk 'BEGIN {
 }' > many.rules
 "$PROGRAM" many.rules > out
 test "$(grep -c "^CLEAN .* keeps all 200 conditions in every world of up to 4 people$" out)" -eq 200
+
+# Eight more kinds make 4^8 times as many sizes of world, which are far too many to try in turn.
+awk 'BEGIN {
+  print "relation alive(p: Person)"
+  split("Address Municipality Passport Citizenship Surname Language Court School", kinds)
+  for (n = 1; n <= 8; n++) {
+    k = kinds[n]
+    print "kind " k " relation has" k "(p: Person, x: " k ")"
+    print "condition one" k ": all p: Person | at most 1 x: " k " | has" k "(p, x)"
+    print "condition living" k ": all p: Person | has" k "(p, _) implies alive(p)"
+    removal = n < 8 ? "remove has" k "(p, _)" : ""
+    print "operation set" k "(p: Person, x: " k ") { require alive(p) " removal " add has" k "(p, x) }"
+  }
+}' > kinds.rules
+status=0
+timeout 30 "$PROGRAM" kinds.rules > out || status=$?
+test "$status" -eq 1
+test "$(grep -c "^CLEAN .* all 16 conditions in .* up to 4 people, .* and 3 School records$" out)" -eq 7
+grep -q "^BROKEN    setSchool breaks oneSchool in a world of 1 person, .* 0 Court records and 2 School" out
