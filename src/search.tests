@@ -107,3 +107,36 @@ test "no row of a counterexample can be left out" (seed: u32) {
     }
   }
 }
+
+// Says that a world has just these numbers of the kinds K1, K2 and so on, and of people.
+fn has_sizes(sizes: [Size]) -> Text {
+  counts = List.filled_by(sizes.size, kind => {
+    "(exactly {sizes[kind]} x: {if kind == 0 { "Person" } else { "K{kind}" }} | x = x)"
+  })
+
+  counts.join(" and ")
+}
+
+// With up to 4^16 sizes for each number of people, trying them in turn would never finish.
+test "however many kinds there are, the smallest faulty size within the limits is found" (
+  seed: u32,
+) {
+  var rng = random.new(seed), source = ""
+  kind_count = 2 + rng.below(16)
+  for kind in 1..kind_count { source.add("kind K{kind}\n") }
+
+  faulty = List.filled_by(1 + rng.below(4), _ => {
+    List.filled_by(kind_count, kind => Size(if kind == 0 { 1 } else { rng.below(4) }))
+  })
+
+  source.add("""
+    relation listed(person: Person)
+    condition c: listed(_) implies not ({faulty.map(sizes => has_sizes(sizes)).join(" or ")})
+    operation list(p: Person) \{ add listed(p) }
+    """)
+  limits = List.filled_by(kind_count, _ => Size(if rng.below(8) == 0 { 2 } else { 3 }))
+  within = faulty.filter(sizes => every kind in 0..kind_count { sizes[kind] <= limits[kind] })
+  finding = check_source(source, limits)
+  expect finding.is_ever_permitted
+  expect first_sizes(finding) == [within.min()]
+}
