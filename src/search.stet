@@ -12,7 +12,7 @@ import ./renamings {
   with_lowest_arguments,
 }
 import ./rules { Operation, Rules }
-import ./tuples { is_below, rank }
+import ./tuples { is_below, is_within, rank }
 import ./world { Individual, Row }
 
 // Only `check` makes one, so the size that it states is the size that was searched.
@@ -61,10 +61,6 @@ pub type Finding {
 
 pub fn Finding.is_clean(self) -> Bool {
   @is_ever_permitted and @counterexamples.all(found => found is none)
-}
-
-pub spec fn is_within(sizes: [Size], limits: [Size]) -> Bool {
-  sizes.size == limits.size and every kind, size in sizes { size <= limits[kind] }
 }
 
 // Whether this is a valid world within the limits, with arguments that meet the prerequisites.

@@ -5,6 +5,10 @@ pub spec fn is_below(tuple: [Size], bounds: [Size]) -> Bool {
   tuple.size == bounds.size and every at in 0..bounds.size { tuple[at] < bounds[at] }
 }
 
+pub spec fn is_within(sizes: [Size], limits: [Size]) -> Bool {
+  sizes.size == limits.size and every kind, size in sizes { size <= limits[kind] }
+}
+
 // Whether the first tuple has the smaller item in the first place where they differ.
 pub spec fn precedes(first: [Size], second: [Size]) -> Bool {
   any at in 0..min(first.size, second.size) {
