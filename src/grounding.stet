@@ -1,23 +1,24 @@
-// Turns formulas and operations into circuits, over a world whose rows aren't known yet.
+// Turns formulas and operations into circuits, over a world whose size and rows aren't known yet.
 part proofs/grounding
 
-import ./circuit { Circuit, Wire, constant, count_high }
+import ./circuit { Circuit, Wire, all_high, constant, count_high }
 import ./clauses { Setting, opposite }
 import ./meaning {
   Fact, State, admits, bounds_for, chains_join, chains_stay_within, fact_for, link,
 }
+import ./population { Population, members_match, optional_members, unknown_population }
 import ./rules {
   Change, Effect, Formula, Operation, Quantifier, Relation, RelationId, Rules, Variable,
 }
-import ./tuples { all_below, is_below }
+import ./tuples { all_below, counts_within, is_below, is_within }
 import ./world { Individual, Row, World, choices }
 
 // Has every row that a relation could hold, with a wire that says whether it does.
 pub type Table = Map<Row, Wire>
 
 pub type OpenWorld {
-  pub readonly sizes: List<Size>,
-  pub readonly tables: List<Table>,
+  pub readonly population: Population,
+  pub readonly tables: List<Table>,        // These have room for the largest population.
   chains: Map<RelationId, Table> = Map(),  // The transitive closures that have been needed.
 }
 
@@ -29,11 +30,14 @@ pub spec fn lists(tables: [Table], fact: Fact, setting: Setting) -> Bool {
   tables.get(fact.relation) is some(rows) and is_on(rows, fact.row, setting)
 }
 
-// Whether the wires that are high in this setting are those of just the state's rows and chains.
+// Whether the wires that are high in this setting are those of just the state's individuals, rows
+// and chains.
 pub spec fn OpenWorld.shows(self, state: State, setting: Setting) -> Bool {
-  state.sizes == @sizes and shows_rows(@tables, state, setting) and every relation: RelationId {
-    if @chains.get(relation) is some(chains) { shows_chains(chains, relation, state, setting) }
-  }
+  @population.shows(state.sizes, setting)
+    and shows_rows(@tables, state, setting)
+    and every relation: RelationId {
+      if @chains.get(relation) is some(chains) { shows_chains(chains, relation, state, setting) }
+    }
 }
 
 pub spec fn shows_rows(tables: [Table], state: State, setting: Setting) -> Bool {
@@ -48,44 +52,52 @@ spec fn shows_chains(chains: Table, relation: RelationId, state: State, setting:
 
 // Whether this is the earlier world, perhaps with more closures, whose gates are in the circuit.
 pub spec fn OpenWorld.extends(self, earlier: OpenWorld, circuit: Circuit) -> Bool {
-  @sizes == earlier.sizes
+  identical(@population, earlier.population)
     and identical(@tables, earlier.tables)
     and every state: State, setting: Setting {
       if circuit.agrees(setting) and earlier.shows(state, setting) { @shows(state, setting) }
     }
 }
 
-// Returns the world in which each possible row is an input of a new circuit.
-pub fn unknown_world(rules: Rules, sizes: [Size]) -> (Circuit, OpenWorld) {
-  spec facts = possible_facts(rules.relations, sizes)
-  claim result.1.sizes == sizes and result.0.input_count == facts.size
+// Returns the world in which each individual beyond the fewest, and then each possible row, is an
+// input of a new circuit.
+pub fn unknown_world(rules: Rules, fewest: [Size], most: [Size]) -> (Circuit, OpenWorld) {
+  proved require is_within(fewest, most)
+  spec members = optional_members(fewest, most, most.size)
+  spec facts = possible_facts(rules.relations, most)
+  claim result.1.population.most == most and result.0.input_count == members.size + facts.size
 
-  // Every world of these sizes is some choice of the inputs.
+  // Every world in that range of sizes is some choice of the inputs.
   claim every state: State, setting: Setting {
-    if state.sizes == sizes and state.is_possible(rules) and inputs_match(facts, state, setting) {
+    if is_within(fewest, state.sizes)
+        and is_within(state.sizes, most)
+        and state.is_possible(rules)
+        and members_match(members, state.sizes, setting)
+        and inputs_match(members.size, facts, state, setting) {
       result.1.shows(state, setting)
     }
   }
 
-  var circuit = Circuit(), tables = List<Table>()
+  var (circuit, population) = unknown_population(fewest, most)
+  var tables = List<Table>()
   for at, relation in rules.relations {
-    spec earlier = possible_facts(rules.relations[..at], sizes)
+    spec earlier = possible_facts(rules.relations[..at], most)
 
-    invariant tables.size == at and circuit.input_count == earlier.size
+    invariant tables.size == at and circuit.input_count == members.size + earlier.size
     invariant every state: State, setting: Setting, fact: Fact {
-      if inputs_match(earlier, state, setting) {
+      if inputs_match(members.size, earlier, state, setting) {
         lists(tables, fact, setting) == (earlier.has(fact) and state.has(fact))
       }
     }
 
     var rows = Table()
-    for row in choices(relation.columns, sizes) {
+    for row in choices(relation.columns, most) {
       spec so_far = earlier + as_facts(at, _rest.done())
 
-      invariant _rest.bounds == bounds_for(relation.columns, sizes)
-      invariant circuit.input_count == so_far.size
+      invariant _rest.bounds == bounds_for(relation.columns, most)
+      invariant circuit.input_count == members.size + so_far.size
       invariant every state: State, setting: Setting, fact: Fact {
-        if inputs_match(so_far, state, setting) and fact.relation == at {
+        if inputs_match(members.size, so_far, state, setting) and fact.relation == at {
           is_on(rows, fact.row, setting) == (_rest.done().has(fact.row) and state.has(fact))
         }
       }
@@ -96,14 +108,55 @@ pub fn unknown_world(rules: Rules, sizes: [Size]) -> (Circuit, OpenWorld) {
     tables.push(rows)
   }
 
-  (circuit, OpenWorld { sizes, tables })
+  (circuit, OpenWorld { population, tables })
 }
 
-// Returns the complete world that has the rows whose inputs are high.
+// Returns a wire that's high if the inputs make a world: one whose rows name only those who exist.
+pub fn OpenWorld.is_possible(self, edit circuit: Circuit, rules: Rules) -> Wire {
+  claim circuit.extends(old circuit)
+  claim every state: State, setting: Setting {
+    if circuit.agrees(setting) and @shows(state, setting) and state.is_possible(rules) {
+      setting.is_true(result)
+    }
+  }
+
+  var wires: List<Wire> = [@population.has_no_gaps(edit circuit)]
+  for relation, rows in @tables {
+    invariant every state: State, setting: Setting {
+      if circuit.agrees(setting) and @shows(state, setting) and state.is_possible(rules) {
+        all_high(wires, setting)
+      }
+    }
+
+    for row, is_there in rows {
+      invariant every state: State, setting: Setting {
+        if circuit.agrees(setting) and @shows(state, setting) and state.is_possible(rules) {
+          all_high(wires, setting)
+        }
+      }
+
+      columns = rules.relations[relation].columns
+      all_exist = @population.has_each(edit circuit, columns, row)
+      prove every state: State, setting: Setting {
+        if @shows(state, setting) and state.is_possible(rules) and setting.is_true(is_there) {
+          state.has(Fact { relation, row }) and is_below(row, bounds_for(columns, state.sizes))
+        }
+      }
+
+      wires.push(circuit.any_of([opposite(is_there), all_exist]))
+    }
+  }
+
+  circuit.all_of(wires)
+}
+
+// Returns the complete world that has the individuals and the rows whose inputs are high.
 pub fn OpenWorld.with_inputs(self, high_inputs: Set<Wire>) -> World {
+  claim is_within(result.sizes, @population.most)
+
   tables =
     @tables.map(rows => Set.of(rows.keys().filter(row => high_inputs.has(wire_of(rows, row)))))
-  World { sizes: @sizes, tables }
+  World { sizes: @population.sizes_with(high_inputs), tables }
 }
 
 pub fn wire_of(rows: Table, row: [Individual]) -> Wire {
@@ -208,20 +261,56 @@ fn OpenWorld.ground_for_each_choice(
   }
 
   var wires = List<Wire>()
-  for choice in choices(variables, @sizes) {
-    invariant _rest.bounds == bounds_for(variables, @sizes)
+  for choice in choices(variables, @population.most) {
+    invariant _rest.bounds == bounds_for(variables, @population.most)
     invariant circuit.extends(old circuit) and @extends(old self, circuit)
     invariant every state: State, setting: Setting {
       if circuit.agrees(setting) and (old self).shows(state, setting) {
-        count_high(wires, setting)
-          == _rest.done().count(each => state.satisfies(body, values + each))
+        count_high(wires, setting) == _rest.done().count(
+          each => state.choices(variables).has(each) and state.satisfies(body, values + each)
+        )
       }
     }
 
-    wires.push(@ground(edit circuit, body, values + choice))
+    wires.push(@ground_choice(edit circuit, variables, choice, body, values))
+  }
+
+  prove every state: State, setting: Setting {
+    if circuit.agrees(setting) and (old self).shows(state, setting) {
+      count_high(wires, setting)
+        == state.choices(variables).count(choice => state.satisfies(body, values + choice))
+    }
+  } by {
+    counts_within(
+      bounds_for(variables, state.sizes),
+      bounds_for(variables, @population.most),
+      choice => state.satisfies(body, values + choice),
+    )
   }
 
   wires
+}
+
+// Returns a wire that's high if everyone in the choice exists, and it satisfies the formula.
+fn OpenWorld.ground_choice(
+  edit self,
+  edit circuit: Circuit,
+  variables: [Variable],
+  choice: [Individual],
+  formula: Formula,
+  values: [Individual],
+) -> Wire {
+  claim circuit.extends(old circuit) and @extends(old self, circuit)
+  claim every state: State, setting: Setting {
+    if circuit.agrees(setting) and (old self).shows(state, setting) {
+      setting.is_true(result)
+        == (state.choices(variables).has(choice) and state.satisfies(formula, values + choice))
+    }
+  }
+
+  all_exist = @population.has_each(edit circuit, variables, choice)
+  holds = @ground(edit circuit, formula, values + choice)
+  circuit.all_of([all_exist, holds])
 }
 
 fn count_fits(edit circuit: Circuit, quantifier: Quantifier, wires: [Wire]) -> Wire {
@@ -340,7 +429,7 @@ pub fn OpenWorld.updated(
   var tables = copy @tables
   @apply_all(edit circuit, edit tables, :remove, operation.changes, arguments)
   @apply_all(edit circuit, edit tables, :add, operation.changes, arguments)
-  OpenWorld { sizes: @sizes, tables }
+  OpenWorld { population: @population, tables }
 }
 
 // Makes those of the changes that have this effect.
@@ -388,11 +477,15 @@ fn OpenWorld.apply(
     }
   }
 
-  for choice in choices(change.variables, @sizes) {
+  for choice in choices(change.variables, @population.most) {
     invariant circuit.extends(old circuit) and @extends(old self, circuit)
     invariant every state: State, setting: Setting, fact: Fact {
       if circuit.agrees(setting) and (old self).shows(state, setting) {
-        is_selected = any each in _rest.done() { state.selects_by(change, arguments + each, fact) }
+        is_selected = any each in _rest.done() {
+          state.choices(change.variables).has(each)
+            and state.selects_by(change, arguments + each, fact)
+        }
+
         lists(tables, fact, setting)
           == if is_selected { change.effect == :add } else { lists(old tables, fact, setting) }
       }
@@ -401,7 +494,7 @@ fn OpenWorld.apply(
     values = arguments + choice
     row = change.arguments.map(slot => values[slot])
     prove fact_for(change.relation, change.arguments, values).row == row
-    applies = @ground(edit circuit, change.filter, values)
+    applies = @ground_choice(edit circuit, change.variables, choice, change.filter, arguments)
     was_there = wire_of(tables[change.relation], row)
     is_there = match change.effect {
       :remove => circuit.all_of([was_there, opposite(applies)])
@@ -417,6 +510,15 @@ fn OpenWorld.apply(
         } else {
           lists(before, fact, setting)
         }
+    }
+  }
+
+  prove every state: State, setting: Setting {
+    if (old self).shows(state, setting) {
+      every each in state.choices(change.variables) {
+        is_below(each, bounds_for(change.variables, @population.most))
+          and all_below(bounds_for(change.variables, @population.most)).has(each)
+      }
     }
   }
 }

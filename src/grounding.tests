@@ -9,7 +9,7 @@ test "a circuit agrees with the plain meaning, before and after an operation" (s
   arguments: Row = operation.parameters.map(parameter => Size(rng.below(sizes[parameter.kind])))
 
   // With every row known, each wire folds to a constant.
-  (_, unknown) = unknown_world(rules, sizes)
+  (_, unknown) = unknown_world(rules, sizes, sizes)
   inputs = unknown.tables.flat_map(rows => rows.values())
   high_inputs = Set.of(inputs.filter(_ => rng.below(3) == 0))
   before = unknown.with_inputs(high_inputs)

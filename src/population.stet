@@ -18,9 +18,12 @@ pub type Population {
 
 // Whether the wires that are high in this setting are those of just the individuals who exist.
 pub spec fn Population.shows(self, sizes: [Size], setting: Setting) -> Bool {
-  is_within(sizes, @most) and every kind, wires in @presence {
-    every individual, wire in wires { setting.is_true(wire) == (individual < sizes[kind]) }
-  }
+  is_within(sizes, @most)
+    and every kind, wires in @presence { counts_to(wires, sizes[kind], setting) }
+}
+
+spec fn counts_to(wires: [Wire], count: Size, setting: Setting) -> Bool {
+  every individual, wire in wires { setting.is_true(wire) == (individual < count) }
 }
 
 // Returns a new circuit, with an input for each individual who may or may not exist.
@@ -40,8 +43,25 @@ pub fn unknown_population(fewest: [Size], most: [Size]) -> (Circuit, Population)
 
   var circuit = Circuit(), presence = List<List<Wire>>()
   for kind, count in most {
+    spec earlier = optional_members(fewest, most, kind)
+
+    invariant presence.size == kind and circuit.input_count == earlier.size
+    invariant every at, wires in presence { wires.size == most[at] }
+    invariant every size: Sizes, setting: Setting {
+      if is_within(fewest, size.counts) and members_match(earlier, size.counts, setting) {
+        every at, wires in presence { counts_to(wires, size.counts[at], setting) }
+      }
+    }
+
     var wires = List<Wire>.filled(fewest[kind], high)
-    for _ in fewest[kind]..count { wires.push(circuit.new_input()) }
+    for individual in fewest[kind]..count {
+      spec so_far = earlier + members_between(kind, fewest[kind], individual)
+
+      invariant wires.size == individual and circuit.input_count == so_far.size
+
+      wires.push(circuit.new_input())
+    }
+
     presence.push(wires)
   }
 
@@ -57,6 +77,12 @@ pub fn Population.sizes_with(self, high_inputs: Set<Wire>) -> List<Size> {
 
 // Returns a wire that's high if the individual exists.
 pub fn Population.has(self, kind: KindId, individual: Individual) -> Wire {
+  claim every size: Sizes, setting: Setting {
+    if setting.is_true(high) and @shows(size.counts, setting) {
+      setting.is_true(result) == (individual < size.counts[kind])
+    }
+  }
+
   @presence[kind].get(individual) else low
 }
 
@@ -87,7 +113,15 @@ pub fn Population.has_no_gaps(self, edit circuit: Circuit) -> Wire {
 
   var in_order = List<Wire>()
   for wires in @presence {
+    invariant every size: Sizes, setting: Setting {
+      if circuit.agrees(setting) and @shows(size.counts, setting) { all_high(in_order, setting) }
+    }
+
     for at in 1..wires.size {
+      invariant every size: Sizes, setting: Setting {
+        if circuit.agrees(setting) and @shows(size.counts, setting) { all_high(in_order, setting) }
+      }
+
       in_order.push(circuit.any_of([opposite(wires[at]), wires[at - 1]]))
     }
   }
@@ -107,6 +141,13 @@ pub fn Population.is_smaller(self, edit circuit: Circuit, other: [Size]) -> Wire
 
   var is_smaller = low, is_tied = high
   for kind, count in other {
+    invariant every size: Sizes, setting: Setting {
+      if circuit.agrees(setting) and @shows(size.counts, setting) {
+        setting.is_true(is_tied) == (every at in 0..kind { size.counts[at] == other[at] })
+          and setting.is_true(is_smaller) == precedes(size.counts[..kind], other)
+      }
+    }
+
     has_fewer = if count == 0 { low } else { opposite(@has(kind, count - 1)) }
     wins_here = circuit.all_of([is_tied, has_fewer])
     is_smaller = circuit.any_of([is_smaller, wins_here])

@@ -89,7 +89,7 @@ pub fn in_standard_order(
   }
 
   var wires = List<Wire>()
-  for kind, size in world.sizes {
+  for kind, size in world.population.most {
     invariant every state: State, setting: Setting {
       if circuit.agrees(setting)
           and is_largest_in(world, state, setting, rules, parameters, arguments) {
@@ -99,7 +99,8 @@ pub fn in_standard_order(
 
     for second in first_bystander(kind, parameters, arguments) + 1..size {
       swap = Swap { kind, first: second - 1, second }
-      wires.push(is_at_least(edit circuit, digits_moved_by(swap, rules, world)))
+      is_in_order = is_at_least(edit circuit, digits_moved_by(swap, rules, world))
+      wires.push(circuit.any_of([opposite(world.population.has(kind, second)), is_in_order]))
     }
   }
 

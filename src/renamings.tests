@@ -18,7 +18,7 @@ test "arguments are listed once for each way to coincide" {
 
 // Returns every world in standard order, by ruling out each one as it's found.
 fn standard_worlds(rules: Rules, sizes: [Size], arguments: [Individual]) -> List<World> {
-  var (circuit, world) = unknown_world(rules, sizes)
+  var (circuit, world) = unknown_world(rules, sizes, sizes)
   inputs = world.tables.flat_map(rows => rows.values())
   parameters = variables(arguments.map(_ => 0))
   var goal = in_standard_order(edit circuit, rules, world, parameters, arguments)

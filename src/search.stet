@@ -1,7 +1,7 @@
 // Looks for a valid world that an operation makes invalid, among all worlds up to a size.
 part proofs/search
 
-import ./circuit { Circuit }
+import ./circuit { Circuit, Wire, high, low }
 import ./clauses { Setting, opposite }
 import ./counterexample { Counterexample, replay }
 import ./grounding { OpenWorld, inputs_match, possible_facts, unknown_world }
@@ -11,8 +11,9 @@ import ./renamings {
   Arguments, distinct_arguments, facts_of, in_standard_order, is_largest, some_renaming_is_largest,
   with_lowest_arguments,
 }
-import ./rules { Operation, Rules }
-import ./tuples { is_below, is_within, rank }
+import ./population { Sizes, members_match, optional_members }
+import ./rules { Operation, Rules, person }
+import ./tuples { is_within, precedes }
 import ./world { Individual, Row }
 
 // Only `check` makes one, so the size that it states is the size that was searched.
@@ -52,7 +53,7 @@ pub type Finding {
     if is_in_scope(attempt, @rules, @operation, @limits) {
       every at, condition in @rules.conditions {
         if @counterexamples[at] is some(example)
-            and tuples.precedes(attempt.state.sizes, example.before.sizes) {
+            and precedes(attempt.state.sizes, example.before.sizes) {
           attempt.state.keeps(condition, @operation, attempt.arguments)
         }
       }
@@ -96,54 +97,57 @@ pub fn check(rules: Rules, operation: Operation, limits: [Size]) -> Finding {
   }
 
   // A condition can break in a small world and hold in every larger one, so no size is left out.
-  bounds: List<Size> = limits.map(limit => limit + 1)
-  spec var tried = 0
-  for sizes in tuples.below(bounds) {
-    invariant _rest.bounds == bounds and _rest.position() == tried
-    invariant progress.covers(tried, bounds, rules, operation)
+  // Each number of people gets one search, which covers every number of the other kinds.
+  var fewest = List<Size>.filled(limits.size, 0), most: List<Size> = copy limits
+  most[person] = 0
+  for people in 0..limits[person] + 1 {
+    invariant is_within(fewest, most) and is_within(most, limits) and most[person] <= people
+    invariant every kind in 1..limits.size { fewest[kind] == 0 and most[kind] == limits[kind] }
+    invariant progress.is_true_of(most, rules, operation)
+    invariant progress.covers(people, limits, rules, operation)
 
-    spec earlier = progress
-    check_size(rules, operation, sizes, edit progress)
-    proof one_more_size(earlier, progress, sizes, bounds, rules, operation)
-    spec tried += 1
+    fewest[person] = people
+    most[person] = people
+    check_sizes(rules, operation, fewest, most, edit progress)
+    prove progress.covers(people + 1, limits, rules, operation)
     if progress.is_ever_permitted and progress.counterexamples.all(found => found is not none) {
+      prove progress.covers(limits[person] + 1, limits, rules, operation)
       break
     }
-  }
-
-  prove progress.covers(tried, bounds, rules, operation)
-  prove every attempt: Attempt {
-    is_within(attempt.state.sizes, limits) == is_below(attempt.state.sizes, bounds)
-  }
-
-  prove every found in progress.counterexamples {
-    if found is some(example) { is_within(example.before.sizes, limits) }
   }
 
   Progress { is_ever_permitted, counterexamples } = take progress
   Finding { rules, operation, limits, is_ever_permitted, counterexamples }
 }
 
-fn check_size(rules: Rules, operation: Operation, sizes: [Size], edit progress: Progress) {
+// Searches every world that has between the fewest and the most individuals of each kind.
+fn check_sizes(
+  rules: Rules,
+  operation: Operation,
+  fewest: [Size],
+  most: [Size],
+  edit progress: Progress,
+) {
   proved require is_well_kinded(rules), operation_fits(operation, rules.relations)
-  proved require progress.counterexamples.size == rules.conditions.size
-  claim progress.adds_to(old progress, sizes, rules, operation)
+  proved require is_within(fewest, most), progress.is_true_of(most, rules, operation)
+  claim progress.is_true_of(most, rules, operation) and progress.adds_to(old progress)
   claim every attempt: Attempt {
-    if attempt.state.sizes == sizes and attempt.state.allows(rules, operation, attempt.arguments) {
+    if is_within(fewest, attempt.state.sizes) and is_in_scope(attempt, rules, operation, most) {
       progress.accounts_for(attempt.state, attempt.arguments, rules, operation)
     }
   }
 
-  var (circuit, before) = unknown_world(rules, sizes)
+  var (circuit, before) = unknown_world(rules, fewest, most)
   spec start = before
   held = before.ground_each(edit circuit, rules.conditions.map(condition => condition.formula), [])
-  valid = circuit.all_of(held)
+  is_possible = before.is_possible(edit circuit, rules)
+  all_held = circuit.all_of(held)
   spec grounded = circuit
 
-  argument_lists = distinct_arguments(operation.parameters, sizes)
+  argument_lists = distinct_arguments(operation.parameters, most)
   for done, arguments in argument_lists {
     invariant circuit.extends(grounded) and before.extends(start, circuit)
-    invariant progress.adds_to(old progress, sizes, rules, operation)
+    invariant progress.is_true_of(most, rules, operation) and progress.adds_to(old progress)
 
     // Gates are only ever added, so what the solver ruled out for earlier arguments stays ruled
     // out.
@@ -157,25 +161,27 @@ fn check_size(rules: Rules, operation: Operation, sizes: [Size], edit progress: 
       }
     }
 
+    all_exist = before.population.has_each(edit circuit, operation.parameters, arguments)
     permitted = before.ground_all(edit circuit, operation.prerequisites, arguments)
+    allowed = circuit.all_of([is_possible, all_held, all_exist, permitted])
     ordered = in_standard_order(edit circuit, rules, before, operation.parameters, arguments)
     prove every state: State, setting: Setting {
       if circuit.agrees(setting)
           and start.shows(state, setting)
           and is_searched(state, arguments, start, rules, operation) {
-        setting.is_true(valid) and setting.is_true(permitted) and setting.is_true(ordered)
+        setting.is_true(allowed) and setting.is_true(ordered)
       }
     }
 
     if not progress.is_ever_permitted {
-      can_start = circuit.all_of([valid, permitted, ordered])
-      rows = circuit.satisfy(can_start) else continue
-      world = before.with_inputs(rows)
+      can_start = circuit.all_of([allowed, ordered])
+      inputs = circuit.satisfy(can_start) else continue
+      world = before.with_inputs(inputs)
       if not world.allows(rules, operation, arguments) {
         panic("the search found a start that doesn't replay")
       }
 
-      prove can_run(Attempt { state: world.state(), arguments }, sizes, rules, operation)
+      prove is_in_scope(Attempt { state: world.state(), arguments }, rules, operation, most)
       progress.is_ever_permitted = true
     }
 
@@ -185,19 +191,19 @@ fn check_size(rules: Rules, operation: Operation, sizes: [Size], edit progress: 
     spec earlier = progress
     for at, condition in rules.conditions {
       invariant circuit.extends(updated) and after.extends(first_after, circuit)
-      invariant progress.adds_to(earlier, sizes, rules, operation)
+      invariant progress.is_true_of(most, rules, operation) and progress.adds_to(earlier)
       invariant every state: State, setting: Setting {
         if circuit.agrees(setting)
             and start.shows(state, setting)
             and is_searched(state, arguments, start, rules, operation) {
           every i in 0..at {
-            progress.counterexamples[i] is not none
+            is_as_small(progress.counterexamples[i], state.sizes)
               or state.keeps(rules.conditions[i], operation, arguments)
           }
         }
       }
 
-      if progress.counterexamples[at] is not none { continue }
+      if would_improve(progress.counterexamples[at], edit circuit, before) == low { continue }
 
       kept = after.ground(edit circuit, condition.formula, [])
       prove every state: State, setting: Setting {
@@ -208,20 +214,73 @@ fn check_size(rules: Rules, operation: Operation, sizes: [Size], edit progress: 
 
       if kept == held[at] { continue }  // The operation touches no row that the condition reads.
 
-      breaks = circuit.all_of([valid, permitted, opposite(kept)])
-      goal = circuit.all_of([breaks, ordered])
-      rows = circuit.satisfy(goal) else continue
-      world = before.with_inputs(circuit.shrink(breaks, rows))
-      progress.counterexamples[at] = replay(rules, operation, arguments, at, world)
-        else panic("the search found a counterexample that doesn't replay")
+      breaks = circuit.all_of([allowed, opposite(kept)])
+      goal = Goal { arguments, condition: at, breaks, ordered }
+      improve(edit progress.counterexamples[at], edit circuit, before, goal, rules, operation)
     }
   }
 
   prove every attempt: Attempt {
-    if attempt.state.sizes == sizes and attempt.state.allows(rules, operation, attempt.arguments) {
+    if is_within(fewest, attempt.state.sizes) and is_in_scope(attempt, rules, operation, most) {
       progress.accounts_for(attempt.state, attempt.arguments, rules, operation)
     }
   } by {
-    nothing_was_skipped(attempt, progress, circuit, start, argument_lists, rules, operation)
+    nothing_was_skipped(attempt, progress, circuit, start, fewest, argument_lists, rules, operation)
   }
+}
+
+// `breaks` is high where the operation can run on these arguments and break the condition at this
+// position, and `ordered` is high unless the world is a renaming that's skipped.
+data Goal { arguments: [Individual], condition: Size, breaks: Wire, ordered: Wire }
+
+// Replaces the best counterexample by one in a smaller world, for as long as the goal has one.
+fn improve(
+  edit best: Counterexample?,
+  edit circuit: Circuit,
+  before: OpenWorld,
+  goal: Goal,
+  rules: Rules,
+  operation: Operation,
+) {
+  spec most = before.population.most
+  proved require is_right_for(best, rules, operation, goal.condition, most)
+  claim is_right_for(best, rules, operation, goal.condition, most)
+  claim circuit.extends(old circuit) and is_no_worse(best, old best)
+  claim every state: State, setting: Setting {
+    if circuit.agrees(setting)
+        and before.shows(state, setting)
+        and setting.is_true(goal.breaks)
+        and setting.is_true(goal.ordered) {
+      is_as_small(best, state.sizes)
+    }
+  }
+
+  loop {
+    invariant is_right_for(best, rules, operation, goal.condition, most)
+    invariant circuit.extends(old circuit) and is_no_worse(best, old best)
+
+    is_better = would_improve(best, edit circuit, before)
+    wanted = circuit.all_of([goal.breaks, goal.ordered, is_better])
+    inputs = circuit.satisfy(wanted) else return
+    world = before.with_inputs(circuit.shrink(goal.breaks, inputs))
+    if best is some(example) and world.sizes >= example.before.sizes {
+      panic("the search found a counterexample that's no smaller")
+    }
+
+    best = replay(rules, operation, goal.arguments, goal.condition, world)
+      else panic("the search found a counterexample that doesn't replay")
+  }
+}
+
+// Returns a wire that's high in the worlds that are smaller than the best counterexample's.
+fn would_improve(best: Counterexample?, edit circuit: Circuit, before: OpenWorld) -> Wire {
+  claim circuit.extends(old circuit)
+  claim every state: State, setting: Setting {
+    if circuit.agrees(setting) and before.shows(state, setting) {
+      setting.is_true(result) == not is_as_small(best, state.sizes)
+    }
+  }
+
+  example = best else return high
+  before.population.is_smaller(edit circuit, example.before.sizes)
 }

@@ -6,7 +6,7 @@ import ./meaning {
   Attempt, Fact, State, bounds_for, chains_grow, chains_stay_within, fact_for, link,
 }
 import ./rules { Change, Formula, KindId, Operation, Relation, RelationId, Rules, Slot, Variable }
-import ./tuples { is_below }
+import ./tuples { count_by_partners, is_below }
 import ./world { Individual, Row }
 
 pub data Swap { kind: KindId, first: Individual, second: Individual }

@@ -21,9 +21,9 @@ pub spec fn as_facts(relation: RelationId, rows: [Row]) -> [Fact] {
   rows.map(row => Fact { relation, row })
 }
 
-// Whether each input is high just if the state has the fact in that position.
-pub spec fn inputs_match(facts: [Fact], state: State, setting: Setting) -> Bool {
-  every at, fact in facts { setting.is_true(2 * (1 + at)) == state.has(fact) }
+// Whether each input after those skipped is high just if the state has the fact in that position.
+pub spec fn inputs_match(skipped: Int, facts: [Fact], state: State, setting: Setting) -> Bool {
+  every at, fact in facts { setting.is_true(2 * (1 + skipped + at)) == state.has(fact) }
 }
 
 // Whether each pair before `next`, in dictionary order, has gained the chains through `middle`.

@@ -155,7 +155,7 @@ pub spec fn is_largest_in(
   parameters: [Variable],
   arguments: [Individual],
 ) -> Bool {
-  state.sizes == world.sizes
+  world.population.shows(state.sizes, setting)
     and shows_rows(world.tables, state, setting)
     and is_largest(state, facts_of(world.tables), rules, parameters, arguments)
 }

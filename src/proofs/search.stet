@@ -1,9 +1,5 @@
 part of search
 
-spec fn can_run(attempt: Attempt, sizes: [Size], rules: Rules, operation: Operation) -> Bool {
-  attempt.state.sizes == sizes and attempt.state.allows(rules, operation, attempt.arguments)
-}
-
 // Whether this is an allowed state that's left in when renamings are skipped.
 spec fn is_searched(
   state: State,
@@ -16,7 +12,45 @@ spec fn is_searched(
     and is_largest(state, facts_of(world.tables), rules, operation.parameters, arguments)
 }
 
-// Whether running the operation here would show nothing that hasn't been found.
+// Whether there's a counterexample, and a world of these sizes would be no smaller.
+spec fn is_as_small(found: Counterexample?, sizes: [Size]) -> Bool {
+  found is some(example) and not precedes(sizes, example.before.sizes)
+}
+
+spec fn is_no_worse(found: Counterexample?, earlier: Counterexample?) -> Bool {
+  every size: Sizes {
+    if is_as_small(earlier, size.counts) { is_as_small(found, size.counts) }
+  }
+}
+
+spec fn is_right_for(
+  found: Counterexample?,
+  rules: Rules,
+  operation: Operation,
+  condition: Int,
+  limits: [Size],
+) -> Bool {
+  if found is some(example) {
+    is_about(example, rules, operation, condition) and is_within(example.before.sizes, limits)
+  }
+}
+
+// Whether all that has been found is of these rules and this operation, and within the limits.
+spec fn Progress.is_true_of(self, limits: [Size], rules: Rules, operation: Operation) -> Bool {
+  @counterexamples.size == rules.conditions.size
+    and (not @is_ever_permitted
+      or any attempt: Attempt { is_in_scope(attempt, rules, operation, limits) })
+    and every at, found in @counterexamples { is_right_for(found, rules, operation, at, limits) }
+}
+
+// Whether this has all that was found earlier, or something smaller in its place.
+spec fn Progress.adds_to(self, earlier: Progress) -> Bool {
+  @counterexamples.size == earlier.counterexamples.size
+    and (@is_ever_permitted or not earlier.is_ever_permitted)
+    and every at, found in @counterexamples { is_no_worse(found, earlier.counterexamples[at]) }
+}
+
+// Whether running the operation here would show nothing new, and nothing smaller.
 spec fn Progress.accounts_for(
   self,
   state: State,
@@ -27,90 +61,23 @@ spec fn Progress.accounts_for(
   @is_ever_permitted
     and @counterexamples.size == rules.conditions.size
     and every at, condition in rules.conditions {
-      @counterexamples[at] is not none or state.keeps(condition, operation, arguments)
+      is_as_small(@counterexamples[at], state.sizes) or state.keeps(condition, operation, arguments)
     }
 }
 
-// Whether this has all that was found earlier, and whatever is new was found at these sizes.
-spec fn Progress.adds_to(
-  self,
-  earlier: Progress,
-  sizes: [Size],
-  rules: Rules,
-  operation: Operation,
-) -> Bool {
-  @counterexamples.size == earlier.counterexamples.size
-    and (@is_ever_permitted == earlier.is_ever_permitted
-      or (@is_ever_permitted
-        and any attempt: Attempt { can_run(attempt, sizes, rules, operation) }))
-    and every at, found in @counterexamples {
-      identical(found, earlier.counterexamples[at])
-        or (earlier.counterexamples[at] is none
-          and found is some(example)
-          and is_about(example, rules, operation, at)
-          and example.before.sizes == sizes)
-    }
-}
-
-// Whether this is right for the first `tried` sizes.
+// Whether this accounts for every world within the limits that has fewer people than that.
 spec fn Progress.covers(
   self,
-  tried: Int,
-  bounds: [Size],
+  people: Int,
+  limits: [Size],
   rules: Rules,
   operation: Operation,
 ) -> Bool {
-  @counterexamples.size == rules.conditions.size
-    and (not @is_ever_permitted or any attempt: Attempt {
-      is_below(attempt.state.sizes, bounds)
-        and attempt.state.allows(rules, operation, attempt.arguments)
-    })
-    and (every at, found in @counterexamples {
-      if found is some(example) {
-        is_about(example, rules, operation, at)
-          and is_below(example.before.sizes, bounds)
-          and rank(example.before.sizes, bounds) < tried
-      }
-    })
-    and every attempt: Attempt {
-      Attempt { state, arguments } = attempt
-      if is_below(state.sizes, bounds)
-          and rank(state.sizes, bounds) < tried
-          and state.allows(rules, operation, arguments) {
-        @is_ever_permitted and every at, condition in rules.conditions {
-          state.keeps(condition, operation, arguments)
-            or (@counterexamples[at] is some(example)
-              and rank(example.before.sizes, bounds) <= rank(state.sizes, bounds))
-        }
-      }
+  every attempt: Attempt {
+    if is_in_scope(attempt, rules, operation, limits)
+        and (attempt.state.sizes.get(person) else 0) < people {
+      @accounts_for(attempt.state, attempt.arguments, rules, operation)
     }
-}
-
-proof fn one_more_size(
-  earlier: Progress,
-  progress: Progress,
-  sizes: [Size],
-  bounds: [Size],
-  rules: Rules,
-  operation: Operation,
-) {
-  require is_below(sizes, bounds), earlier.covers(rank(sizes, bounds), bounds, rules, operation)
-  require progress.adds_to(earlier, sizes, rules, operation)
-  require every attempt: Attempt {
-    if can_run(attempt, sizes, rules, operation) {
-      progress.accounts_for(attempt.state, attempt.arguments, rules, operation)
-    }
-  }
-
-  claim progress.covers(rank(sizes, bounds) + 1, bounds, rules, operation)
-
-  prove every attempt: Attempt {
-    if is_below(attempt.state.sizes, bounds)
-        and rank(attempt.state.sizes, bounds) == rank(sizes, bounds) {
-      attempt.state.sizes == sizes
-    }
-  } by {
-    tuples.ranks_differ(attempt.state.sizes, sizes, bounds)
   }
 }
 
@@ -121,23 +88,29 @@ proof fn nothing_was_skipped(
   progress: Progress,
   circuit: Circuit,
   world: OpenWorld,
+  fewest: [Size],
   argument_lists: [Row],
   rules: Rules,
   operation: Operation,
 ) {
   sizes = attempt.state.sizes
-  inputs = possible_facts(rules.relations, sizes)
+  most = world.population.most
+  members = optional_members(fewest, most, most.size)
+  facts = possible_facts(rules.relations, most)
 
   require is_well_kinded(rules), operation_fits(operation, rules.relations)
-  require attempt.state.allows(rules, operation, attempt.arguments)
-  require circuit.input_count == inputs.size
+  require is_within(fewest, sizes), is_in_scope(attempt, rules, operation, most)
+  require circuit.input_count == members.size + facts.size
   require every state: State, setting: Setting {
-    if state.sizes == sizes and state.is_possible(rules) and inputs_match(inputs, state, setting) {
+    if state.sizes == sizes
+        and state.is_possible(rules)
+        and members_match(members, sizes, setting)
+        and inputs_match(members.size, facts, state, setting) {
       world.shows(state, setting)
     }
   }
 
-  require renamings.has_all_lowest(argument_lists, operation.parameters, sizes)
+  require renamings.has_all_lowest(argument_lists, operation.parameters, most)
   require every state: State, setting: Setting {
     if circuit.agrees(setting) and world.shows(state, setting) {
       every each in argument_lists {
@@ -158,8 +131,11 @@ proof fn nothing_was_skipped(
       progress.accounts_for(state, lowest.arguments, rules, operation)
     }
   } by {
-    setting = circuit.settled(inputs.map(fact => state.has(fact)))
-    prove inputs_match(inputs, state, setting)
+    setting = circuit.settled(
+      members.map(member => member.exists(sizes)) + facts.map(fact => state.has(fact))
+    )
+    prove members_match(members, sizes, setting)
+    prove inputs_match(members.size, facts, state, setting)
     prove world.shows(state, setting)
   }
 }

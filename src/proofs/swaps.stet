@@ -41,35 +41,6 @@ proof fn facts_agree(
     == swap.on_fact(fact_for(relation, slots, values), relations)
 }
 
-// If each item that passes one test has its own partner that passes another, as many pass that.
-proof fn count_by_partners<T: Exact>(
-  items: [T],
-  passes: fn(T) -> Bool,
-  others: [T],
-  other_passes: fn(T) -> Bool,
-  partner: fn(T) -> T,
-) {
-  require every item in items {
-    if passes(item) { others.has(partner(item)) and other_passes(partner(item)) }
-  }
-
-  require every j in 0..items.size {
-    every i in 0..j { partner(items[i]) != partner(items[j]) }
-  }
-
-  decreases items.size
-  claim items.count(passes) <= others.count(other_passes)
-
-  if items.last() is some(last) {
-    earlier = items[..items.size - 1]
-    if passes(last) and others.find(partner(last)) is some(at) {
-      count_by_partners(earlier, passes, others.without(at), other_passes, partner)
-    } else {
-      count_by_partners(earlier, passes, others, other_passes, partner)
-    }
-  }
-}
-
 proof fn counts_agree(
   swap: Swap,
   state: State,

@@ -25,7 +25,7 @@ spec fn tuple_at(position: Int, bounds: [Size]) -> [Size] {
   tuple_at(position / last, bounds[..bounds.size - 1]) + [Size(position % last)]
 }
 
-pub proof fn ranks_differ(a: [Size], b: [Size], bounds: [Size]) {
+proof fn ranks_differ(a: [Size], b: [Size], bounds: [Size]) {
   require is_below(a, bounds), is_below(b, bounds), rank(a, bounds) == rank(b, bounds)
   claim a == b
 
@@ -81,14 +81,44 @@ pub proof fn has_just_those_below(bounds: [Size], tuple: [Size]) {
   if is_below(tuple, bounds) { none_is_left_out(tuple, bounds) }
 }
 
-pub proof fn ranks_follow_the_dictionary(a: [Size], b: [Size], bounds: [Size]) {
-  require is_below(a, bounds), is_below(b, bounds)
-
-  about precedes(a, b), rank(a, bounds)
-  claim if precedes(a, b) { rank(a, bounds) < rank(b, bounds) }
-
-  if bounds.size > 0 {
-    end = bounds.size - 1
-    ranks_follow_the_dictionary(a[..end], b[..end], bounds[..end])
+// If each item that passes one test has its own partner that passes another, as many pass that.
+pub proof fn count_by_partners<T: Exact>(
+  items: [T],
+  passes: fn(T) -> Bool,
+  others: [T],
+  other_passes: fn(T) -> Bool,
+  partner: fn(T) -> T,
+) {
+  require every item in items {
+    if passes(item) { others.has(partner(item)) and other_passes(partner(item)) }
   }
+
+  require every j in 0..items.size {
+    every i in 0..j { partner(items[i]) != partner(items[j]) }
+  }
+
+  decreases items.size
+  claim items.count(passes) <= others.count(other_passes)
+
+  if items.last() is some(last) {
+    earlier = items[..items.size - 1]
+    if passes(last) and others.find(partner(last)) is some(at) {
+      count_by_partners(earlier, passes, others.without(at), other_passes, partner)
+    } else {
+      count_by_partners(earlier, passes, others, other_passes, partner)
+    }
+  }
+}
+
+// Going through larger bounds, and leaving out what's beyond the smaller ones, counts the same.
+pub proof fn counts_within(bounds: [Size], larger: [Size], passes: fn(List<Size>) -> Bool) {
+  (few, many) = (all_below(bounds), all_below(larger))
+
+  require is_within(bounds, larger)
+
+  claim many.count(tuple => few.has(tuple) and passes(tuple)) == few.count(passes)
+
+  prove every tuple in few { is_below(tuple, larger) and many.has(tuple) }
+  count_by_partners(few, passes, many, tuple => few.has(tuple) and passes(tuple), tuple => tuple)
+  count_by_partners(many, tuple => few.has(tuple) and passes(tuple), few, passes, tuple => tuple)
 }
