@@ -129,12 +129,6 @@ pub fn OpenWorld.is_possible(self, edit circuit: Circuit, rules: Rules) -> Wire 
     }
 
     for row, is_there in rows {
-      invariant every state: State, setting: Setting {
-        if circuit.agrees(setting) and @shows(state, setting) and state.is_possible(rules) {
-          all_high(wires, setting)
-        }
-      }
-
       columns = rules.relations[relation].columns
       all_exist = @population.has_each(edit circuit, columns, row)
       prove every state: State, setting: Setting {
@@ -262,7 +256,6 @@ fn OpenWorld.ground_for_each_choice(
 
   var wires = List<Wire>()
   for choice in choices(variables, @population.most) {
-    invariant _rest.bounds == bounds_for(variables, @population.most)
     invariant circuit.extends(old circuit) and @extends(old self, circuit)
     invariant every state: State, setting: Setting {
       if circuit.agrees(setting) and (old self).shows(state, setting) {

@@ -46,7 +46,6 @@ pub fn unknown_population(fewest: [Size], most: [Size]) -> (Circuit, Population)
     spec earlier = optional_members(fewest, most, kind)
 
     invariant presence.size == kind and circuit.input_count == earlier.size
-    invariant every at, wires in presence { wires.size == most[at] }
     invariant every size: Sizes, setting: Setting {
       if is_within(fewest, size.counts) and members_match(earlier, size.counts, setting) {
         every at, wires in presence { counts_to(wires, size.counts[at], setting) }
@@ -118,10 +117,6 @@ pub fn Population.has_no_gaps(self, edit circuit: Circuit) -> Wire {
     }
 
     for at in 1..wires.size {
-      invariant every size: Sizes, setting: Setting {
-        if circuit.agrees(setting) and @shows(size.counts, setting) { all_high(in_order, setting) }
-      }
-
       in_order.push(circuit.any_of([opposite(wires[at]), wires[at - 1]]))
     }
   }

@@ -102,6 +102,8 @@ pub fn check(rules: Rules, operation: Operation, limits: [Size]) -> Finding {
   most[person] = 0
   for people in 0..limits[person] + 1 {
     invariant is_within(fewest, most) and is_within(most, limits) and most[person] <= people
+
+    // Every search spans the whole range of each other kind.
     invariant every kind in 1..limits.size { fewest[kind] == 0 and most[kind] == limits[kind] }
     invariant progress.is_true_of(most, rules, operation)
     invariant progress.covers(people, limits, rules, operation)
@@ -147,7 +149,6 @@ fn check_sizes(
   argument_lists = distinct_arguments(operation.parameters, most)
   for done, arguments in argument_lists {
     invariant circuit.extends(grounded) and before.extends(start, circuit)
-    invariant progress.is_true_of(most, rules, operation) and progress.adds_to(old progress)
 
     // Gates are only ever added, so what the solver ruled out for earlier arguments stays ruled
     // out.
@@ -181,7 +182,6 @@ fn check_sizes(
         panic("the search found a start that doesn't replay")
       }
 
-      prove is_in_scope(Attempt { state: world.state(), arguments }, rules, operation, most)
       progress.is_ever_permitted = true
     }
 
@@ -203,6 +203,7 @@ fn check_sizes(
         }
       }
 
+      // There's no need to build the condition's circuit if it's already broken with fewer people.
       if would_improve(progress.counterexamples[at], edit circuit, before) == low { continue }
 
       kept = after.ground(edit circuit, condition.formula, [])

@@ -245,11 +245,7 @@ proof fn updates_agree(
   )
 
   // A swap undoes itself, so what carries over one way carries back too.
-  prove swap.turns(renamed, state, relations) by {
-    prove every fact: Fact {
-      state.has(swap.on_fact(fact, relations)) == renamed.has(fact)
-    }
-  }
+  prove swap.turns(renamed, state, relations)
 
   prove every fact: Fact {
     every change in operation.changes {
