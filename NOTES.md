@@ -7,6 +7,10 @@
   fixed. A birth or a death is a change to a relation such as `alive`.
 - What happens when one operation both removes and adds a row? Here the row stays, so that "remove
   every address, add the new one" works for someone who moves to where they already live.
+- Should an operation be UNTESTED if it can run, but never changes a row, as when its `where` is
+  mistyped and never holds? Here it's CLEAN.
+- Should a long search give up? Here it runs until it's done, and shows no progress. Removing all of
+  someone's descendants' rows, with `where parent+(p, a)`, takes about a minute at 12 people.
 
 ## Rules that must always hold
 1. A counterexample starts in a state that meets every condition and the operation's prerequisites.
