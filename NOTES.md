@@ -1,16 +1,7 @@
 # Notes
 
 ## Open questions about the spec
-- Should an operation that no world allows count as clean? It breaks nothing, but nothing was tested
-  either. It's reported as UNTESTED, with an exit code of its own.
-- May an operation create or delete a person? Here it may not, since a world's individuals are
-  fixed. A birth or a death is a change to a relation such as `alive`.
-- What happens when one operation both removes and adds a row? Here the row stays, so that "remove
-  every address, add the new one" works for someone who moves to where they already live.
-- Should an operation be UNTESTED if it can run, but never changes a row, as when its `where` is
-  mistyped and never holds? Here it's CLEAN.
-- Should a long search give up? Here it runs until it's done, and shows no progress. Removing all of
-  someone's descendants' rows, with `where parent+(p, a)`, takes about a minute at 12 people.
+None.
 
 ## Rules that must always hold
 1. A counterexample starts in a state that meets every condition and the operation's prerequisites.
@@ -22,6 +13,9 @@
    or a smaller one.
 6. The tables that I read are the states that were checked.
 7. A check exits with 0 only if every chosen operation is clean.
+8. An operation is only clean if it really changes a row in some valid world within the limits, and
+   it's only said to change nothing if there's no such world.
+9. The size that a report states is the size that was searched, for every kind.
 
 ## Other rules that a user would notice
 - "Up to" includes zero, for people and for every other kind.
@@ -29,8 +23,14 @@
   kind, then of the second, and so on.
 - A file with no condition or no operation is refused, since it would pass without testing anything.
 - Conditions that contradict each other make every operation UNTESTED.
+- An operation that can run, but never changes a row, is UNTESTED. Adding a row that's there,
+  removing one that isn't, and removing and adding back the same row change nothing. One changed row
+  in one world is enough, even if no condition mentions its relation.
+- A search runs until it's done, however long that takes, and shows no progress.
 - Operations are reported in the file's order, each as soon as it's finished.
-- If `--up-to` names a kind twice, the last one counts.
+- A kind that no `--up-to` names has the same limit as people, or 3 if that's more. `--up-to` sets
+  its kind's limit exactly, wherever it comes among the options. If it names a kind twice, the last
+  one counts.
 - Names may use any letters, such as õ and š, with digits and `_`. A letter is the same whether it's
   one character or has a combining accent. A variable can't reuse the name of one that's in scope.
 - A line ends with LF, CR LF or CR. A comment with any other kind of line break, such as U+2028, is
