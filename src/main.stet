@@ -14,16 +14,16 @@ import ./search { Finding, is_in_scope }
 type Limit = Int where 0 <= it < 1 << 56
 
 const default_people = 4
-const default_others = 3
+const min_default_others = 3  // Other kinds go as far as people do, and at least this far.
 
 // Searches small invented populations for a valid state that one permitted operation makes invalid.
 // Exits with 0 if all is clean, 1 if a condition breaks, 2 for a mistake in the command or the
 // file, and 3 if nothing breaks but some operation can never run.
 data Options {
-  file: cli.File,                  // the relations, conditions and operations
+  file: cli.File,  // the relations, conditions and operations
   people: Limit = default_people,  // try every world of up to N people
-  up_to: List<Text>,               // try up to N of another kind, in place of 3
-  operations: List<Text>,          // check only the operations named this way
+  up_to: List<Text>,  // try up to N of another kind (by default as --people, or 3 if that's more)
+  operations: List<Text>,  // check only the operations named this way
 }
 
 Options is cli.Cli {
@@ -97,7 +97,7 @@ fn limits_for(rules: Rules, options: Options) -> List<Size> {
     result.size == rules.kinds.size and result.get(person) == options.people
   }
 
-  var limits = List<Size>.filled(rules.kinds.size, default_others)
+  var limits = List<Size>.filled(rules.kinds.size, max(options.people, min_default_others))
   limits[person] = options.people
   for setting in options.up_to {
     (name, digits) = setting.cut('=')

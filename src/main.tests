@@ -21,6 +21,35 @@ const accented = """
   operation tu\u{308}hista(p: Person) \{ remove täitis(p, _) }
   """
 
+const moves = """
+  kind Address
+  kind Code
+  relation resides(person: Person, address: Address)
+  condition one_home: all p: Person | at most 1 a: Address | resides(p, a)
+  operation move(p: Person, to: Address) \{
+    require resides(p, _)
+    remove resides(p, _)
+    add resides(p, to)
+  }
+  """
+
+const reservations = """
+  kind Code
+  relation reserved(code: Code)
+  condition three_reserved: at most 3 c: Code | reserved(c)
+  operation reserve(c: Code) \{ add reserved(c) }
+  """
+
+const coded_wards = """
+  kind Code
+  relation has_code(person: Person, code: Code)
+  relation guardian(guardian, ward: Person)
+  condition one_code: all p: Person | exactly 1 c: Code | has_code(p, c)
+  condition own_code: all c: Code | at most 1 p: Person | has_code(p, c)
+  condition three_wards: all g: Person | at most 3 w: Person | guardian(g, w)
+  operation appoint(g, w: Person) \{ add guardian(g, w) }
+  """
+
 fn with_tool(scene: fn()) {
   faulty = tiny + "operation move(p: Person, h: Address) \{ add lives_at(p, h) }"
   commented = tiny + "# Someone has a home.\ncondition housed: lives_at(_, _)\n"
@@ -35,6 +64,9 @@ fn with_tool(scene: fn()) {
     ("absurd", tiny + "condition always: lives_at(_, _) condition never: not lives_at(_, _)"),
     ("binary", [0xff]),
     ("accented", accented),
+    ("moves", moves),
+    ("reservations", reservations),
+    ("coded_wards", coded_wards),
     ("returns", commented.replace("\n", "\r")),
     ("pasted", tiny + "# Someone has a home.\u{2028}condition housed: lives_at(_, _)"),
   ]
@@ -50,7 +82,7 @@ fn verdict_lines(result: CommandResult) -> List<Text> {
 
 test "a clean run states its size, and exits with 0" with scenarios {
   with_tool(() => {
-    size = "in every world of up to 4 people and 3 Address records"
+    size = "in every world of up to 4 people and 4 Address records"
     expect run_command("tiny") == CommandResult {
       stdout: "CLEAN     leave keeps the condition {size}\nCLEAN     share keeps the condition {size}\n",
     }
@@ -108,11 +140,72 @@ test "--up-to sets how many of another kind are tried, and the result says so" w
   })
 }
 
+test "a kind that no --up-to names goes as far as people do, and at least to 3" with scenarios {
+  with_tool(() => {
+    (options, size) = each(
+      ("", "4 people, 4 Address records and 4 Code records"),
+      ("--people 1", "1 person, 3 Address records and 3 Code records"),
+      ("--people 2", "2 people, 3 Address records and 3 Code records"),
+      ("--people 3", "3 people, 3 Address records and 3 Code records"),
+      ("--people 6", "6 people, 6 Address records and 6 Code records"),
+      ("--people 6 --up-to Address=2", "6 people, 2 Address records and 6 Code records"),
+      ("--up-to Address=2 --people 6", "6 people, 2 Address records and 6 Code records"),
+      ("--up-to Code=7 --people 5", "5 people, 5 Address records and 7 Code records"),
+      ("--up-to Code=3 --people 5", "5 people, 5 Address records and 3 Code records"),
+      ("--up-to Code=0", "4 people, 4 Address records and 0 Code records"),
+    )
+    expect run_command("moves {options}".trim()) == CommandResult {
+      stdout: "CLEAN     move keeps the condition in every world of up to {size}\n",
+    }
+  })
+}
+
+test "a fault that needs four of another kind is found by default" with scenarios {
+  with_tool(() => {
+    expect run_command("reservations") == CommandResult {
+      exit_code: 1,
+      stdout: """
+        BROKEN    reserve breaks three_reserved in a world of 0 people and 4 Code records
+
+          Operation  reserve(c = Code1)
+          Condition  at most 3 c: Code | reserved(c)
+
+          reserved
+            BEFORE  |  AFTER
+            code    |  code
+                    |  Code1  (added)
+            Code2   |  Code2
+            Code3   |  Code3
+            Code4   |  Code4
+
+
+        """,
+    }
+  })
+}
+
+test "everyone can have a code of their own, as if the limit were given by hand" with scenarios {
+  with_tool(() => {
+    people = each(4, 6)
+    result = run_command("coded_wards --people {people}")
+    expect verdict_lines(result)
+      == ["BROKEN    appoint breaks three_wards in a world of 4 people and 4 Code records"]
+    expect result == run_command("coded_wards --people {people} --up-to Code={people}")
+  })
+}
+
+test "--help gives the default for other kinds" with scenarios {
+  with_tool(() => {
+    expect run_command("--help").stdout.contains("as --people, or 3 if that's more")
+  })
+}
+
 test "the largest limits are accepted, and the search stops once everything is broken"
     with scenarios {
   with_tool(() => {
-    expect run_command("faulty --operation move --people 72057594037927935").exit_code == 1
-    expect run_command("faulty --operation move --people 72057594037927936").exit_code == 2
+    command = "faulty --operation move --up-to Address=3"
+    expect run_command("{command} --people 72057594037927935").exit_code == 1
+    expect run_command("{command} --people 72057594037927936").exit_code == 2
   })
 }
 

@@ -35,7 +35,7 @@ awk 'BEGIN {
 "$PROGRAM" many.rules > out
 test "$(grep -c "^CLEAN .* keeps all 200 conditions in every world of up to 4 people$" out)" -eq 200
 
-# Eight more kinds make 4^8 times as many sizes of world, which are far too many to try in turn.
+# Eight more kinds make 5^8 times as many sizes of world, which are far too many to try in turn.
 awk 'BEGIN {
   print "relation alive(p: Person)"
   split("Address Municipality Passport Citizenship Surname Language Court School", kinds)
@@ -51,5 +51,5 @@ awk 'BEGIN {
 status=0
 timeout 30 "$PROGRAM" kinds.rules > out || status=$?
 test "$status" -eq 1
-test "$(grep -c "^CLEAN .* all 16 conditions in .* up to 4 people, .* and 3 School records$" out)" -eq 7
+test "$(grep -c "^CLEAN .* all 16 conditions in .* up to 4 people, .* and 4 School records$" out)" -eq 7
 grep -q "^BROKEN    setSchool breaks oneSchool in a world of 1 person, .* 0 Court records and 2 School" out
