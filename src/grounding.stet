@@ -425,6 +425,44 @@ pub fn OpenWorld.updated(
   OpenWorld { population: @population, tables }
 }
 
+// Returns a wire that's high if either world has a row that the other lacks.
+pub fn OpenWorld.differs_from(self, edit circuit: Circuit, other: OpenWorld) -> Wire {
+  claim circuit.extends(old circuit)
+  claim every state: State, other_state: State, setting: Setting, fact: Fact {
+    if circuit.agrees(setting)
+        and @shows(state, setting)
+        and other.shows(other_state, setting)
+        and state.has(fact) != other_state.has(fact) {
+      setting.is_true(result)
+    }
+  }
+
+  only_here = has_extra_row(edit circuit, @tables, other.tables)
+  only_there = has_extra_row(edit circuit, other.tables, @tables)
+  circuit.any_of([only_here, only_there])
+}
+
+// Returns a wire that's high if the tables have a row that the others lack.
+fn has_extra_row(edit circuit: Circuit, tables: [Table], others: [Table]) -> Wire {
+  claim circuit.extends(old circuit)
+  claim every setting: Setting, fact: Fact {
+    if circuit.agrees(setting)
+        and lists(tables, fact, setting)
+        and not lists(others, fact, setting) {
+      setting.is_true(result)
+    }
+  }
+
+  var wires = List<Wire>()
+  for relation, rows in tables {
+    for row, is_there in rows {
+      wires.push(circuit.all_of([is_there, opposite(wire_of(others[relation], row))]))
+    }
+  }
+
+  circuit.any_of(wires)
+}
+
 // Makes those of the changes that have this effect.
 fn OpenWorld.apply_all(
   edit self,

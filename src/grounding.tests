@@ -24,6 +24,8 @@ test "a circuit agrees with the plain meaning, before and after an operation" (s
     for row, wire in rows { expect wire == constant(after.tables[relation].has(row)) }
   }
 
+  expect known.differs_from(edit circuit, known_after)
+    == constant(before.is_changed_by(operation, arguments))
   for condition in rules.conditions {
     formula = condition.formula
     expect known.ground(edit circuit, formula, []) == constant(before.satisfies(formula, []))

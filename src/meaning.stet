@@ -142,6 +142,11 @@ pub spec fn State.updated(self, operation: Operation, arguments: [Individual]) -
   State { sizes: @sizes, facts: kept + @added_by(operation.changes, arguments) }
 }
 
+// Whether the operation leaves some row there that wasn't, or takes one away.
+pub spec fn State.is_changed_by(self, operation: Operation, arguments: [Individual]) -> Bool {
+  any fact: Fact { @updated(operation, arguments).has(fact) != @has(fact) }
+}
+
 // Whether the condition holds once the operation has run.
 pub spec fn State.keeps(
   self,

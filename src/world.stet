@@ -215,6 +215,12 @@ pub fn World.updated(self, operation: Operation, arguments: [Individual]) -> Wor
   World { sizes: @sizes, tables }
 }
 
+pub fn World.is_changed_by(self, operation: Operation, arguments: [Individual]) -> Bool {
+  claim result == @state().is_changed_by(operation, arguments)
+
+  @updated(operation, arguments).tables != @tables
+}
+
 fn World.rows_of(self, change: Change, arguments: [Individual]) -> Set<Row> {
   claim every state: State, fact: Fact {
     if @stands_for(state) {

@@ -23,11 +23,14 @@ fn holds(formula: Str) -> Bool {
   family().is_valid(parser.parse("{declarations}condition c: {formula}"))
 }
 
-// Runs an operation for the middle generation and the empty address.
-fn after(changes: Str) -> World {
-  rules = parser.parse("{declarations}operation o(p: Person, to: Address) \{ {changes} }")
-  family().updated(rules.operations[0], [1, 1])
+fn operation_with(changes: Str) -> Operation {
+  parser.parse("{declarations}operation o(p: Person, to: Address) \{ {changes} }").operations[0]
 }
+
+// Runs an operation for the middle generation and the empty address.
+fn after(changes: Str) -> World { family().updated(operation_with(changes), [1, 1]) }
+
+fn changes_a_row(changes: Str) -> Bool { family().is_changed_by(operation_with(changes), [1, 1]) }
 
 test holds {
   "all p: Person | alive(p)"                           => false
@@ -69,6 +72,18 @@ test "every change reads the state from before the operation" {
 
 test "a change whose `where` is false does nothing" {
   expect after("remove alive(p) where lives_at(p, to)") == family()
+}
+
+test changes_a_row {
+  ""                                 => false
+  "add alive(p)"                     => false
+  "remove lives_at(p, to)"           => false
+  "remove alive(p) add alive(p)"     => false
+  "remove parent(_, _) add parent(a, b) for a, b: Person where parent(a, b)" => false
+  "add lives_at(p, to)"              => true
+  "remove alive(p)"                  => true
+  "remove lives_at(p, _) add lives_at(p, to)" => true
+  "add alive(p) remove parent(p, _)" => true
 }
 
 test "an operation is permitted only if all of its prerequisites hold" {
