@@ -14,7 +14,7 @@ import ./renamings {
 import ./population { Sizes, members_match, optional_members }
 import ./rules { Operation, Rules, person }
 import ./tuples { is_within, precedes }
-import ./world { Individual, Row }
+import ./world { Individual, Row, World }
 
 // Only `check` makes one, so the size that it states is the size that was searched.
 pub type Finding {
@@ -24,6 +24,8 @@ pub type Finding {
   pub readonly limits: List<Size>,
   // Whether any valid world meets the prerequisites. If none does, nothing was put to the test.
   pub readonly is_ever_permitted: Bool,
+  // Whether it changes a row in any such world. If it doesn't, no condition could have broken.
+  pub readonly ever_changes_a_row: Bool,
   // For each condition, a counterexample with as few people as any, if there is one.
   pub readonly counterexamples: List<Counterexample?>,
 }
@@ -40,6 +42,8 @@ pub type Finding {
   // It's only called tested if some such world permits it, and only untested if none does.
   claim @is_ever_permitted
     == any attempt: Attempt { is_in_scope(attempt, @rules, @operation, @limits) }
+  // Likewise, it's said to change a row just if it does in some such world.
+  claim @ever_changes_a_row == can_change(@operation, @rules, @limits)
   // A counterexample is of these rules and this operation, and is kept in its own condition's
   // place.
   claim every at, found in @counterexamples {
@@ -75,6 +79,14 @@ pub spec fn is_in_scope(
     and attempt.state.allows(rules, operation, attempt.arguments)
 }
 
+// Whether the operation changes a row in some valid world within the limits that permits it.
+pub spec fn can_change(operation: Operation, rules: Rules, limits: [Size]) -> Bool {
+  any attempt: Attempt {
+    is_in_scope(attempt, rules, operation, limits)
+      and attempt.state.is_changed_by(operation, attempt.arguments)
+  }
+}
+
 pub spec fn is_about(
   example: Counterexample,
   rules: Rules,
@@ -85,7 +97,11 @@ pub spec fn is_about(
 }
 
 // What has been found so far.
-data Progress { is_ever_permitted: Bool, counterexamples: List<Counterexample?> }
+data Progress {
+  is_ever_permitted: Bool,
+  ever_changes_a_row: Bool,
+  counterexamples: List<Counterexample?>,
+}
 
 pub fn check(rules: Rules, operation: Operation, limits: [Size]) -> Finding {
   proved require is_well_kinded(rules), operation_fits(operation, rules.relations)
@@ -93,6 +109,7 @@ pub fn check(rules: Rules, operation: Operation, limits: [Size]) -> Finding {
 
   var progress = Progress {
     is_ever_permitted: false,
+    ever_changes_a_row: false,
     counterexamples: rules.conditions.map(_ => none),
   }
 
@@ -112,14 +129,14 @@ pub fn check(rules: Rules, operation: Operation, limits: [Size]) -> Finding {
     most[person] = people
     check_sizes(rules, operation, fewest, most, edit progress)
     prove progress.covers(people + 1, limits, rules, operation)
-    if progress.is_ever_permitted and progress.counterexamples.all(found => found is not none) {
+    if progress.ever_changes_a_row and progress.counterexamples.all(found => found is not none) {
       prove progress.covers(limits[person] + 1, limits, rules, operation)
       break
     }
   }
 
-  Progress { is_ever_permitted, counterexamples } = take progress
-  Finding { rules, operation, limits, is_ever_permitted, counterexamples }
+  Progress { is_ever_permitted, ever_changes_a_row, counterexamples } = take progress
+  Finding { rules, operation, limits, is_ever_permitted, ever_changes_a_row, counterexamples }
 }
 
 // Searches every world that has between the fewest and the most individuals of each kind.
@@ -186,6 +203,16 @@ fn check_sizes(
     }
 
     var after = before.updated(edit circuit, operation, arguments)
+    if not progress.ever_changes_a_row
+        and find_change(copy circuit, before, after, [allowed, ordered]) is some(world) {
+      if not (world.allows(rules, operation, arguments)
+          and world.is_changed_by(operation, arguments)) {
+        panic("the search found a change that doesn't replay")
+      }
+
+      progress.ever_changes_a_row = true
+    }
+
     spec first_after = after
     spec updated = circuit
     spec earlier = progress
@@ -228,6 +255,20 @@ fn check_sizes(
   } by {
     nothing_was_skipped(attempt, progress, circuit, start, fewest, argument_lists, rules, operation)
   }
+}
+
+// Returns a world in which the required wires are high, and some row differs before and after.
+// It has its own copy of the circuit. Otherwise its gates could reorder those of a later search,
+// and so affect which counterexample is shown.
+fn find_change(
+  take circuit: Circuit,
+  before: OpenWorld,
+  after: OpenWorld,
+  required: [Wire],
+) -> World? {
+  differs = before.differs_from(edit circuit, after)
+  wanted = circuit.all_of(required + [differs])
+  before.with_inputs(try circuit.satisfy(wanted))
 }
 
 // `breaks` is high where the operation can run on these arguments and break the condition at this

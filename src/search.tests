@@ -16,11 +16,12 @@ fn every_world(rules: Rules, sizes: [Size]) -> List<World> {
   worlds
 }
 
-// Tries every world and every argument. Returns whether the operation is ever permitted, and the
-// first sizes at which each condition breaks.
-fn try_everything(rules: Rules, limits: [Size; 2]) -> (Bool, List<List<Size>?>) {
+// Tries every world and every argument. Returns whether the operation is ever permitted, whether
+// it ever changes a row, and the first sizes at which each condition breaks.
+fn try_everything(rules: Rules, limits: [Size; 2]) -> (Bool, Bool, List<List<Size>?>) {
   operation = rules.operations[0]
-  var is_permitted = false, first: List<List<Size>?> = rules.conditions.map(_ => none)
+  var is_permitted = false, is_changed = false
+  var first: List<List<Size>?> = rules.conditions.map(_ => none)
   for people in 0..=limits[0] {
     for addresses in 0..=limits[1] {
       for before in every_world(rules, [people, addresses]) {
@@ -29,6 +30,7 @@ fn try_everything(rules: Rules, limits: [Size; 2]) -> (Bool, List<List<Size>?>) 
           if not before.permits(operation, arguments) { continue }
           is_permitted = true
           after = before.updated(operation, arguments)
+          if after != before { is_changed = true }
           for at, condition in rules.conditions {
             if first[at] is none and not after.satisfies(condition.formula, []) {
               first[at] = before.sizes
@@ -39,7 +41,7 @@ fn try_everything(rules: Rules, limits: [Size; 2]) -> (Bool, List<List<Size>?>) 
     }
   }
 
-  (is_permitted, first)
+  (is_permitted, is_changed, first)
 }
 
 fn first_sizes(finding: Finding) -> List<List<Size>?> {
@@ -56,7 +58,8 @@ test "the search agrees with trying every world" (seed: u32) {
   var rng = random.new(seed)
   rules = random_rules(edit rng)
   finding = check(rules, rules.operations[0], [2, 1])
-  expect (finding.is_ever_permitted, first_sizes(finding)) == try_everything(rules, [2, 1])
+  expect (finding.is_ever_permitted, finding.ever_changes_a_row, first_sizes(finding))
+    == try_everything(rules, [2, 1])
 }
 
 test "a fault that needs five people is found at five, and not before" {
@@ -90,6 +93,31 @@ test "an operation that no valid world permits is told apart from a safe one" {
     """
   expect not check_source(source, [3]).is_ever_permitted
   expect check_source(source.replace("not ", ""), [3]).is_ever_permitted
+}
+
+test "a change that only one size of world has is found just if that's within the limits" {
+  sizes: List<Size> = [each(0..=5), each(0..=4)]
+  change = each("add listed(k) for k: K1", "remove listed(_)")
+  source = """
+    kind K1
+    relation listed(k: K1)
+    condition c: no p: Person | p != p
+    operation o() \{ {change} where {has_sizes(sizes)} }
+    """
+  finding = check_source(source, [4, 3])
+  expect finding.is_ever_permitted
+  expect finding.ever_changes_a_row == (sizes[0] <= 4 and 1 <= sizes[1] <= 3)
+}
+
+test "a change that needs two arguments to be the same, or to differ, is found" {
+  source = """
+    relation knows(a, b: Person)
+    condition c: no p: Person | p != p
+    operation o(a, b, c: Person) \{
+      add knows(a, b) where a {each("=", "!=")} b and b {each("=", "!=")} c
+    }
+    """
+  expect check_source(source, [2]).ever_changes_a_row
 }
 
 test "no row of a counterexample can be left out" (seed: u32) {
