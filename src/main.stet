@@ -8,7 +8,7 @@ import ./meaning { Attempt }
 import ./parser
 import ./report
 import ./rules { Operation, Rules, person }
-import ./search { Finding, is_in_scope }
+import ./search { Finding, can_change, is_in_scope }
 
 // The search counts up to a limit, so one more than it has to be a Size too.
 type Limit = Int where 0 <= it < 1 << 56
@@ -18,7 +18,7 @@ const min_default_others = 3  // Other kinds go as far as people do, and at leas
 
 // Searches small invented populations for a valid state that one permitted operation makes invalid.
 // Exits with 0 if all is clean, 1 if a condition breaks, 2 for a mistake in the command or the
-// file, and 3 if nothing breaks but some operation can never run.
+// file, and 3 if nothing breaks but some operation can never run, or never changes a row.
 data Options {
   file: cli.File,  // the relations, conditions and operations
   people: Limit = default_people,  // try every world of up to N people
@@ -47,12 +47,7 @@ const mistake_exit_code = 2
 
 data Mistake { message: Text }
 
-// Whether some valid world within the limits permits the operation.
-spec fn can_run(operation: Operation, rules: Rules, limits: [Size]) -> Bool {
-  any attempt: Attempt { is_in_scope(attempt, rules, operation, limits) }
-}
-
-// Whether the operation leaves some such world breaking a condition.
+// Whether the operation leaves some valid world within the limits breaking a condition.
 spec fn can_break(operation: Operation, rules: Rules, limits: [Size]) -> Bool {
   any attempt: Attempt {
     is_in_scope(attempt, rules, operation, limits) and any condition in rules.conditions {
@@ -64,16 +59,16 @@ spec fn can_break(operation: Operation, rules: Rules, limits: [Size]) -> Bool {
 // What an exit code tells the reader, in terms of the rules' meaning alone.
 spec fn is_right(verdict: Verdict, operations: [Operation], rules: Rules, limits: [Size]) -> Bool {
   is_broken = any operation in operations { can_break(operation, rules, limits) }
-  is_tested = every operation in operations { can_run(operation, rules, limits) }
+  is_tested = every operation in operations { can_change(operation, rules, limits) }
   verdict.exit_code == if is_broken { 1 } else if is_tested { 0 } else { 3 }
 }
 
 fn verdict_of(finding: Finding) -> Verdict {
   claim (result == :broken) == can_break(finding.operation, finding.rules, finding.limits)
-  claim (result == :untested) == not can_run(finding.operation, finding.rules, finding.limits)
+  claim (result == :untested) == not can_change(finding.operation, finding.rules, finding.limits)
 
   if finding.counterexamples.any(found => found is not none) { return :broken }
-  if finding.is_ever_permitted { :clean } else { :untested }
+  if finding.ever_changes_a_row { :clean } else { :untested }
 }
 
 fn load(path: Path) -> Rules {

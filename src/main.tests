@@ -9,7 +9,7 @@ const tiny = """
   relation lives_at(person: Person, address: Address)
   condition one_home: all p: Person | at most 1 h: Address | lives_at(p, h)
   operation leave(p: Person) \{ remove lives_at(p, _) }
-  operation share(a, b: Person) \{ require a != b }
+  operation evict(a, b: Person) \{ require a != b remove lives_at(b, _) }
 
   """
 
@@ -50,6 +50,53 @@ const coded_wards = """
   operation appoint(g, w: Person) \{ add guardian(g, w) }
   """
 
+const mistyped = """
+  relation guardian(guardian, ward: Person)
+  condition no_cycle: no p: Person | guardian+(p, p)
+  operation hand_over(from, to: Person) \{
+    require from != to and guardian(from, _)
+    add guardian(to, w) for w: Person where guardian(from, w) and guardian(w, from)
+  }
+  operation resign(g: Person) \{
+    remove guardian(g, _)
+    add guardian(g, w) for w: Person where guardian(w, w)
+  }
+  """
+
+const no_effect = """
+  relation alive(person: Person)
+  relation adult(person: Person)
+  relation checked(person: Person)
+  condition adults_are_alive: all p: Person | adult(p) implies alive(p)
+  operation add_again(p: Person) \{ require adult(p) add alive(p) }
+  operation remove_absent(p: Person) \{ require not alive(p) remove adult(p) }
+  operation put_back(p: Person) \{ require alive(p) remove alive(p) add alive(p) }
+  operation look_up(p: Person) \{ require alive(p) }
+  operation never(p: Person) \{ require adult(p) and not alive(p) add checked(p) }
+  operation tick(p: Person) \{ add checked(p) }
+  """
+
+const wards = """
+  relation guardian(guardian, ward: Person)
+  condition not_own_guardian: no p: Person | guardian(p, p)
+  operation drop_second_ward(g, keep: Person) \{
+    require guardian(g, keep)
+    remove guardian(g, w) for w: Person where w != keep
+  }
+  operation only_in_a_pair(g, w: Person) \{
+    require g != w
+    add guardian(g, w) where exactly 2 p: Person | p = p
+  }
+  """
+
+const deaths = """
+  relation alive(person: Person)
+  relation adult(person: Person)
+  condition adults_are_alive: all p: Person | adult(p) implies alive(p)
+  operation die(p: Person) \{ remove alive(p) }
+  operation look_up(p: Person) \{ require alive(p) }
+  """
+
 fn with_tool(scene: fn()) {
   faulty = tiny + "operation move(p: Person, h: Address) \{ add lives_at(p, h) }"
   commented = tiny + "# Someone has a home.\ncondition housed: lives_at(_, _)\n"
@@ -67,6 +114,10 @@ fn with_tool(scene: fn()) {
     ("moves", moves),
     ("reservations", reservations),
     ("coded_wards", coded_wards),
+    ("mistyped", mistyped),
+    ("no_effect", no_effect),
+    ("wards", wards),
+    ("deaths", deaths),
     ("returns", commented.replace("\n", "\r")),
     ("pasted", tiny + "# Someone has a home.\u{2028}condition housed: lives_at(_, _)"),
   ]
@@ -84,7 +135,7 @@ test "a clean run states its size, and exits with 0" with scenarios {
   with_tool(() => {
     size = "in every world of up to 4 people and 4 Address records"
     expect run_command("tiny") == CommandResult {
-      stdout: "CLEAN     leave keeps the condition {size}\nCLEAN     share keeps the condition {size}\n",
+      stdout: "CLEAN     leave keeps the condition {size}\nCLEAN     evict keeps the condition {size}\n",
     }
   })
 }
@@ -114,6 +165,105 @@ test "an operation that can't run exits with 3, unless another is broken" with s
   with_tool(() => {
     expect run_command("tiny --people 1").exit_code == 3
     expect run_command("faulty --people 1").exit_code == 1
+  })
+}
+
+test "an operation whose `where` never holds is untested, but one idle line is fine"
+    with scenarios {
+  with_tool(() => {
+    expect run_command("mistyped") == CommandResult {
+      exit_code: 3,
+      stdout: """
+        UNTESTED  hand_over can run, but changes nothing in any valid world of up to 4 people
+        CLEAN     resign keeps the condition in every world of up to 4 people
+
+        """,
+    }
+  })
+}
+
+test "each way of changing nothing is untested, and any changed row is enough" with scenarios {
+  with_tool(() => {
+    expect run_command("no_effect") == CommandResult {
+      exit_code: 3,
+      stdout: """
+        UNTESTED  add_again can run, but changes nothing in any valid world of up to 4 people
+        UNTESTED  remove_absent can run, but changes nothing in any valid world of up to 4 people
+        UNTESTED  put_back can run, but changes nothing in any valid world of up to 4 people
+        UNTESTED  look_up can run, but changes nothing in any valid world of up to 4 people
+        UNTESTED  never can't run in any valid world of up to 4 people
+        CLEAN     tick keeps the condition in every world of up to 4 people
+
+        """,
+    }
+  })
+}
+
+test "a change counts in a world of any size within the limits, and no larger" with scenarios {
+  with_tool(() => {
+    expect run_command("wards --people 2") == CommandResult {
+      exit_code: 3,
+      stdout: """
+        UNTESTED  drop_second_ward can run, but changes nothing in any valid world of up to 2 people
+        CLEAN     only_in_a_pair keeps the condition in every world of up to 2 people
+
+        """,
+    }
+
+    expect run_command("wards --people 3") == CommandResult {
+      stdout: """
+        CLEAN     drop_second_ward keeps the condition in every world of up to 3 people
+        CLEAN     only_in_a_pair keeps the condition in every world of up to 3 people
+
+        """,
+    }
+  })
+}
+
+test "a broken operation outranks one that changes nothing" with scenarios {
+  with_tool(() => {
+    expect run_command("deaths") == CommandResult {
+      exit_code: 1,
+      stdout: """
+        BROKEN    die breaks adults_are_alive in a world of 1 person
+
+          Operation  die(p = Person1)
+          Condition  all p: Person | adult(p) implies alive(p)
+          Fails for  p = Person1
+
+          alive
+            BEFORE   |  AFTER
+            person   |  person
+            Person1  |          (removed)
+
+          adult (unchanged)
+            BEFORE   |  AFTER
+            person   |  person
+            Person1  |  Person1
+
+        UNTESTED  look_up can run, but changes nothing in any valid world of up to 4 people
+
+        """,
+    }
+  })
+}
+
+test "an operation that changes nothing states the size of every kind" with scenarios {
+  with_tool(() => {
+    expect run_command("moves --up-to Address=1 --people 6") == CommandResult {
+      exit_code: 3,
+      stdout: """
+        UNTESTED  move can run, but changes nothing in any valid world of up to 6 people, 1 Address record and 6 Code records
+
+        """,
+    }
+  })
+}
+
+test "only the chosen operations decide the exit code" with scenarios {
+  with_tool(() => {
+    expect run_command("mistyped --operation resign").exit_code == 0
+    expect run_command("mistyped --operation hand_over").exit_code == 3
   })
 }
 

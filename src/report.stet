@@ -16,6 +16,11 @@ pub fn describe(finding: Finding) -> Text {
     result == "UNTESTED  {name} can't run in any valid " + covered
   }
 
+  claim if finding.is_ever_permitted and not finding.ever_changes_a_row {
+    result == "UNTESTED  {name} can run, but changes nothing in any valid " + covered
+  }
+
+  claim result.starts_with("UNTESTED") == not finding.ever_changes_a_row
   claim result.starts_with("CLEAN") == finding.is_clean()
   claim if finding.is_clean() { result.starts_with("CLEAN     {name} keeps ") }
   claim if 1 < kept_count < finding.counterexamples.size {
@@ -37,9 +42,13 @@ pub fn describe(finding: Finding) -> Text {
 
   operation = finding.operation
   size = "up to {population(finding.rules, finding.limits)}"
-  prove every found in finding.counterexamples { found is none or finding.is_ever_permitted }
+  prove every found in finding.counterexamples { found is none or finding.ever_changes_a_row }
   if not finding.is_ever_permitted {
     return "UNTESTED  {operation.name} can't run in any valid world of {size}\n"
+  }
+
+  if not finding.ever_changes_a_row {
+    return "UNTESTED  {operation.name} can run, but changes nothing in any valid world of {size}\n"
   }
 
   var text = ""

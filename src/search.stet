@@ -65,7 +65,7 @@ pub type Finding {
   }
 
 pub fn Finding.is_clean(self) -> Bool {
-  @is_ever_permitted and @counterexamples.all(found => found is none)
+  @ever_changes_a_row and @counterexamples.all(found => found is none)
 }
 
 // Whether this is a valid world within the limits, with arguments that meet the prerequisites.

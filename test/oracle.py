@@ -247,8 +247,9 @@ def declare(variables):
 
 
 def brute_force(rules):
-    """Returns whether the operation can ever run, and the first sizes that break each condition."""
-    can_run, broken = False, {}
+    """Returns whether the operation can ever run, whether it ever changes a row, and the first
+    sizes that break each condition."""
+    can_run, can_change, broken = False, False, {}
     for sizes in product(range(rules.people + 1), range(rules.addresses + 1)):
         before = every_world(rules.relations, *sizes)
         valid = rules.valid(before)
@@ -257,10 +258,12 @@ def brute_force(rules):
             if not start:
                 continue
             can_run, after = True, rules.updated(before, values)
+            if any(start & (worlds ^ after.facts[fact]) for fact, worlds in before.facts.items()):
+                can_change = True
             for n, (_, meaning) in enumerate(rules.conditions):
                 if n not in broken and start & after.opposite(meaning(after, {})):
                     broken[n] = sizes
-    return can_run, broken
+    return can_run, can_change, broken
 
 
 def individuals(text):
@@ -290,18 +293,23 @@ def replay(rules, block):
 
 
 def compare(rules):
-    """Returns the verdict that the program and brute force agree on."""
+    """Returns the verdict that the program and brute force agree on, or for UNTESTED its reason."""
     with open("case.rules", "w") as file:
         file.write(rules.source())
     options = [f"--people={rules.people}", f"--up-to=Address={rules.addresses}"]
     run = subprocess.run([os.environ["PROGRAM"], "case.rules", *options], capture_output=True, text=True)
-    can_run, broken = brute_force(rules)
-    verdict, code = ("BROKEN", 1) if broken else ("CLEAN", 0) if can_run else ("UNTESTED", 3)
+    can_run, can_change, broken = brute_force(rules)
+    verdict, code = ("BROKEN", 1) if broken else ("CLEAN", 0) if can_change else ("UNTESTED", 3)
     assert (run.returncode, run.stderr) == (code, ""), f"expected {verdict}, but got {run}"
     assert run.stdout.startswith(verdict), run.stdout
     assert dict(replay(rules, block) for block in run.stdout.split("BROKEN    ")[1:]) == broken
+    size = f"up to {rules.people} people and {rules.addresses} Address records\n"
     if len(broken) < len(rules.conditions):
-        assert f"up to {rules.people} people and {rules.addresses} Address records\n" in run.stdout
+        assert size in run.stdout
+    if verdict == "UNTESTED":
+        reason = "can run, but changes nothing" if can_run else "can't run"
+        assert run.stdout == f"UNTESTED  o {reason} in any valid world of {size}", run.stdout
+        return reason
     return verdict
 
 
@@ -315,7 +323,7 @@ def main():
             print(f"seed {seed}:\n{rules.source()}", file=sys.stderr)
             raise
     print(dict(verdicts))
-    assert len(verdicts) == 3 and min(verdicts.values()) >= 20, "too few of some verdict"
+    assert len(verdicts) == 4 and min(verdicts.values()) >= 20, "too few of some verdict"
 
 
 main()
