@@ -1,5 +1,6 @@
 // The only way to make a Counterexample is to replay it, so no slip in the search can report a
 // false one.
+import ./meaning { only_a_change_breaks }
 import ./rules { Condition, Operation, Rules, Variable }
 import ./world { Individual, World, choices }
 
@@ -18,6 +19,8 @@ pub type Counterexample {
   // It ends in the state that the operation makes, which breaks the named condition.
   claim @after.stands_for(@before.state().updated(@operation, @arguments))
   claim not @before.state().keeps(@rules.conditions[@broken_at], @operation, @arguments)
+  // That takes a changed row.
+  claim @before.state().is_changed_by(@operation, @arguments)
   // The relations that the operation doesn't mention are shown exactly as they were.
   claim every relation in 0..@before.tables.size {
     @operation.changes.any(change => change.relation == relation)
@@ -48,6 +51,7 @@ pub fn replay(
 
   after = before.updated(operation, arguments)
   if after.satisfies(rules.conditions[broken_at].formula, []) { return none }
+  proof only_a_change_breaks(before.state(), rules, operation, arguments)
   Counterexample { rules, operation, arguments, broken_at, before, after }
 }
 

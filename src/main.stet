@@ -87,10 +87,19 @@ fn load(path: Path) -> Rules {
   rules
 }
 
+// Whether people have the limit that was given, and so does each kind that no --up-to names, unless
+// that's below 3.
+spec fn follow_people(limits: [Size], rules: Rules, options: Options) -> Bool {
+  limits.size == rules.kinds.size
+    and limits.get(person) == options.people
+    and every kind in 1..rules.kinds.size {
+      options.up_to.any(setting => unicode.nfc(setting.cut('=').0) == rules.kinds[kind])
+        or limits[kind] == max(options.people, 3)
+    }
+}
+
 fn limits_for(rules: Rules, options: Options) -> List<Size> {
-  claim if succeeds {
-    result.size == rules.kinds.size and result.get(person) == options.people
-  }
+  claim if succeeds { follow_people(result, rules, options) }
 
   var limits = List<Size>.filled(rules.kinds.size, max(options.people, min_default_others))
   limits[person] = options.people
@@ -145,7 +154,7 @@ fn run(options: Options) -> Verdict {
     last load returned loaded
       and rules == loaded
       and operations == chosen_by(options, rules)
-      and limits.get(person) == options.people
+      and follow_people(limits, rules, options)
   }
 
   claim if succeeds {
@@ -153,7 +162,7 @@ fn run(options: Options) -> Verdict {
       any limits_for(_, _) returned limits {
         chosen = chosen_by(options, rules)
         path == options.file.path()
-          and limits.get(person) == options.people
+          and follow_people(limits, rules, options)
           and not chosen.is_empty()
           and is_right(result, chosen, rules, limits)
       }

@@ -1,12 +1,12 @@
 // Looks for a valid world that an operation makes invalid, among all worlds up to a size.
 part proofs/search
 
-import ./circuit { Circuit, Wire, high, low }
+import ./circuit { Circuit, Wire, all_high, high, low }
 import ./clauses { Setting, opposite }
 import ./counterexample { Counterexample, replay }
 import ./grounding { OpenWorld, inputs_match, possible_facts, unknown_world }
 import ./kinds { is_well_kinded, operation_fits }
-import ./meaning { Attempt, State }
+import ./meaning { Attempt, Fact, State }
 import ./renamings {
   Arguments, distinct_arguments, facts_of, in_standard_order, is_largest, some_renaming_is_largest,
   with_lowest_arguments,
@@ -44,6 +44,8 @@ pub type Finding {
     == any attempt: Attempt { is_in_scope(attempt, @rules, @operation, @limits) }
   // Likewise, it's said to change a row just if it does in some such world.
   claim @ever_changes_a_row == can_change(@operation, @rules, @limits)
+  // So "changes nothing" never hides a fault.
+  claim every found in @counterexamples { found is none or @ever_changes_a_row }
   // A counterexample is of these rules and this operation, and is kept in its own condition's
   // place.
   claim every at, found in @counterexamples {
@@ -170,7 +172,9 @@ fn check_sizes(
     // Gates are only ever added, so what the solver ruled out for earlier arguments stays ruled
     // out.
     invariant every state: State, setting: Setting {
-      if circuit.agrees(setting) and start.shows(state, setting) {
+      if is_within(fewest, state.sizes)
+          and circuit.agrees(setting)
+          and start.shows(state, setting) {
         every each in argument_lists[..done] {
           if is_searched(state, each, start, rules, operation) {
             progress.accounts_for(state, each, rules, operation)
@@ -203,14 +207,31 @@ fn check_sizes(
     }
 
     var after = before.updated(edit circuit, operation, arguments)
-    if not progress.ever_changes_a_row
-        and find_change(copy circuit, before, after, [allowed, ordered]) is some(world) {
-      if not (world.allows(rules, operation, arguments)
-          and world.is_changed_by(operation, arguments)) {
-        panic("the search found a change that doesn't replay")
+    if not progress.ever_changes_a_row {
+      // In the circuit itself, these gates could reorder those of a later search, and so affect
+      // which counterexample is shown.
+      var trial = copy circuit
+      if find_change(edit trial, before, after, [allowed, ordered]) is some(world) {
+        if not (world.allows(rules, operation, arguments)
+            and world.is_changed_by(operation, arguments)) {
+          panic("the search found a change that doesn't replay")
+        }
+
+        progress.ever_changes_a_row = true
       }
 
-      progress.ever_changes_a_row = true
+      prove every state: State {
+        if is_within(fewest, state.sizes)
+            and is_within(state.sizes, most)
+            and is_searched(state, arguments, start, rules, operation) {
+          progress.ever_changes_a_row or not state.is_changed_by(operation, arguments)
+        }
+      } by {
+        setting = setting_for(state, trial, fewest, most, rules)
+        prove start.shows(state, setting)
+        prove before.shows(state, setting)
+          and after.shows(state.updated(operation, arguments), setting)
+      }
     }
 
     spec first_after = after
@@ -258,14 +279,24 @@ fn check_sizes(
 }
 
 // Returns a world in which the required wires are high, and some row differs before and after.
-// It has its own copy of the circuit. Otherwise its gates could reorder those of a later search,
-// and so affect which counterexample is shown.
 fn find_change(
-  take circuit: Circuit,
+  edit circuit: Circuit,
   before: OpenWorld,
   after: OpenWorld,
   required: [Wire],
 ) -> World? {
+  claim circuit.extends(old circuit)
+  claim if result is some(world) { is_within(world.sizes, before.population.most) }
+  claim every state: State, changed: State, setting: Setting, fact: Fact {
+    if result is none
+        and circuit.agrees(setting)
+        and before.shows(state, setting)
+        and after.shows(changed, setting)
+        and all_high(required, setting) {
+      state.has(fact) == changed.has(fact)
+    }
+  }
+
   differs = before.differs_from(edit circuit, after)
   wanted = circuit.all_of(required + [differs])
   before.with_inputs(try circuit.satisfy(wanted))

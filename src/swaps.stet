@@ -64,7 +64,8 @@ pub spec fn Swap.is_within(self, sizes: [Size]) -> Bool {
   @kind < sizes.size and @first < sizes[@kind] and @second < sizes[@kind]
 }
 
-// Whether `other` is allowed too, in a world of the same size, and breaks the same conditions.
+// Whether `other` is allowed too, in a world of the same size, changes a row just if the attempt
+// does, and breaks the same conditions.
 pub spec fn is_matched(
   attempt: Attempt,
   other: Attempt,
@@ -73,6 +74,8 @@ pub spec fn is_matched(
 ) -> Bool {
   other.state.sizes == attempt.state.sizes
     and other.state.allows(rules, operation, other.arguments)
+    and other.state.is_changed_by(operation, other.arguments)
+      == attempt.state.is_changed_by(operation, attempt.arguments)
     and every condition in rules.conditions {
       other.state.keeps(condition, operation, other.arguments)
         == attempt.state.keeps(condition, operation, attempt.arguments)
@@ -106,6 +109,14 @@ pub proof fn no_rule_notices(swap: Swap, attempt: Attempt, rules: Rules, operati
   after = state.updated(operation, arguments)
   other_after = other.state.updated(operation, other.arguments)
   updates_agree(swap, state, other.state, relations, operation, arguments)
+  prove every fact: Fact {
+    moved = swap.on_fact(fact, relations)
+    (other_after.has(moved) == other.state.has(moved)) == (after.has(fact) == state.has(fact))
+      and (other_after.has(fact) == other.state.has(fact)) == (after.has(moved) == state.has(moved))
+  } by {
+    fact_turns_back(swap, fact, relations)
+  }
+
   prove every condition in rules.conditions {
     other.state.satisfies(condition.formula, [])
       and other_after.satisfies(condition.formula, []) == after.satisfies(condition.formula, [])

@@ -218,7 +218,15 @@ pub fn World.updated(self, operation: Operation, arguments: [Individual]) -> Wor
 pub fn World.is_changed_by(self, operation: Operation, arguments: [Individual]) -> Bool {
   claim result == @state().is_changed_by(operation, arguments)
 
-  @updated(operation, arguments).tables != @tables
+  after = @updated(operation, arguments)
+  prove every relation, rows in @tables {
+    (every row in rows { @state().has(Fact { relation, row }) })
+      and every row in after.tables[relation] {
+        @state().updated(operation, arguments).has(Fact { relation, row })
+      }
+  }
+
+  after.tables != @tables
 }
 
 fn World.rows_of(self, change: Change, arguments: [Individual]) -> Set<Row> {

@@ -40,6 +40,7 @@ spec fn Progress.is_true_of(self, limits: [Size], rules: Rules, operation: Opera
   @counterexamples.size == rules.conditions.size
     and (not @is_ever_permitted
       or any attempt: Attempt { is_in_scope(attempt, rules, operation, limits) })
+    and (not @ever_changes_a_row or (@is_ever_permitted and can_change(operation, rules, limits)))
     and every at, found in @counterexamples { is_right_for(found, rules, operation, at, limits) }
 }
 
@@ -47,6 +48,7 @@ spec fn Progress.is_true_of(self, limits: [Size], rules: Rules, operation: Opera
 spec fn Progress.adds_to(self, earlier: Progress) -> Bool {
   @counterexamples.size == earlier.counterexamples.size
     and (@is_ever_permitted or not earlier.is_ever_permitted)
+    and (@ever_changes_a_row or not earlier.ever_changes_a_row)
     and every at, found in @counterexamples { is_no_worse(found, earlier.counterexamples[at]) }
 }
 
@@ -59,6 +61,7 @@ spec fn Progress.accounts_for(
   operation: Operation,
 ) -> Bool {
   @is_ever_permitted
+    and (@ever_changes_a_row or not state.is_changed_by(operation, arguments))
     and @counterexamples.size == rules.conditions.size
     and every at, condition in rules.conditions {
       is_as_small(@counterexamples[at], state.sizes) or state.keeps(condition, operation, arguments)
@@ -79,6 +82,30 @@ spec fn Progress.covers(
       @accounts_for(attempt.state, attempt.arguments, rules, operation)
     }
   }
+}
+
+// The setting of the circuit whose inputs are the state's individuals and rows.
+spec fn setting_for(
+  state: State,
+  circuit: Circuit,
+  fewest: [Size],
+  most: [Size],
+  rules: Rules,
+) -> Setting {
+  opaque
+
+  spec members = optional_members(fewest, most, most.size)
+  spec facts = possible_facts(rules.relations, most)
+
+  require circuit.input_count == members.size + facts.size
+
+  claim circuit.agrees(result) and members_match(members, state.sizes, result)
+  claim inputs_match(members.size, facts, state, result)
+
+  circuit.settled(
+    optional_members(fewest, most, most.size).map(member => member.exists(state.sizes))
+      + possible_facts(rules.relations, most).map(fact => state.has(fact))
+  )
 }
 
 // Any attempt can be renamed into one that the search looked at, and that's a setting of its
@@ -112,7 +139,7 @@ proof fn nothing_was_skipped(
 
   require renamings.has_all_lowest(argument_lists, operation.parameters, most)
   require every state: State, setting: Setting {
-    if circuit.agrees(setting) and world.shows(state, setting) {
+    if is_within(fewest, state.sizes) and circuit.agrees(setting) and world.shows(state, setting) {
       every each in argument_lists {
         if is_searched(state, each, world, rules, operation) {
           progress.accounts_for(state, each, rules, operation)
@@ -131,11 +158,7 @@ proof fn nothing_was_skipped(
       progress.accounts_for(state, lowest.arguments, rules, operation)
     }
   } by {
-    setting = circuit.settled(
-      members.map(member => member.exists(sizes)) + facts.map(fact => state.has(fact))
-    )
-    prove members_match(members, sizes, setting)
-    prove inputs_match(members.size, facts, state, setting)
+    setting = setting_for(state, circuit, fewest, most, rules)
     prove world.shows(state, setting)
   }
 }
