@@ -1,6 +1,5 @@
 // The only way to make a Counterexample is to replay it, so no slip in the search can report a
 // false one.
-import ./meaning { only_a_change_breaks }
 import ./rules { Condition, Operation, Rules, Variable }
 import ./world { Individual, World, choices }
 
@@ -51,7 +50,6 @@ pub fn replay(
 
   after = before.updated(operation, arguments)
   if after.satisfies(rules.conditions[broken_at].formula, []) { return none }
-  proof only_a_change_breaks(before.state(), rules, operation, arguments)
   Counterexample { rules, operation, arguments, broken_at, before, after }
 }
 

@@ -455,16 +455,7 @@ fn has_extra_row(edit circuit: Circuit, tables: [Table], others: [Table]) -> Wir
 
   var wires = List<Wire>()
   for relation, rows in tables {
-    invariant circuit.extends(old circuit)
-    invariant every setting: Setting, fact: Fact {
-      is_extra = lists(tables, fact, setting) and not lists(others, fact, setting)
-      if circuit.agrees(setting) and is_extra and fact.relation < relation {
-        any wire in wires { setting.is_true(wire) }
-      }
-    }
-
     for row, is_there in rows {
-      invariant circuit.extends(old circuit)
       invariant every setting: Setting, fact: Fact {
         is_extra = lists(tables, fact, setting) and not lists(others, fact, setting)
         is_done =

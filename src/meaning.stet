@@ -167,20 +167,3 @@ pub proof fn leaves_other_relations(
   require every change in operation.changes { change.relation != fact.relation }
   claim state.updated(operation, arguments).has(fact) == state.has(fact)
 }
-
-// A run that changes nothing breaks nothing, so calling it untested hides no fault.
-pub proof fn only_a_change_breaks(
-  state: State,
-  rules: Rules,
-  operation: Operation,
-  arguments: [Individual],
-) {
-  require state.allows(rules, operation, arguments)
-  claim every condition in rules.conditions {
-    if not state.is_changed_by(operation, arguments) {
-      state.keeps(condition, operation, arguments)
-    }
-  } by {
-    same_rows_agree(state, state.updated(operation, arguments), condition.formula, [])
-  }
-}

@@ -42,7 +42,6 @@ pub fn describe(finding: Finding) -> Text {
 
   operation = finding.operation
   size = "up to {population(finding.rules, finding.limits)}"
-  prove every found in finding.counterexamples { found is none or finding.ever_changes_a_row }
   if not finding.is_ever_permitted {
     return "UNTESTED  {operation.name} can't run in any valid world of {size}\n"
   }

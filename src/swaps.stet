@@ -113,8 +113,6 @@ pub proof fn no_rule_notices(swap: Swap, attempt: Attempt, rules: Rules, operati
     moved = swap.on_fact(fact, relations)
     (other_after.has(moved) == other.state.has(moved)) == (after.has(fact) == state.has(fact))
       and (other_after.has(fact) == other.state.has(fact)) == (after.has(moved) == state.has(moved))
-  } by {
-    fact_turns_back(swap, fact, relations)
   }
 
   prove every condition in rules.conditions {

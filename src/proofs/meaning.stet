@@ -102,39 +102,3 @@ pub proof fn chains_join(state: State, relation: RelationId, from: Individual, m
   chains_grow(state, relation, from)
   chains_stay_within(state, relation, middle, to => state.has_chain(relation, from, to))
 }
-
-// A formula can't tell two states apart by the order of their rows, or by repeats.
-proof fn same_rows_agree(state: State, other: State, formula: Formula, values: [Individual]) {
-  require state.sizes == other.sizes, every fact: Fact { state.has(fact) == other.has(fact) }
-  claim state.satisfies(formula, values) == other.satisfies(formula, values)
-
-  if formula is :chain(relation, from, _) {
-    start = value_at(values, from)
-    chains_grow(state, relation, start)
-    chains_grow(other, relation, start)
-    chains_stay_within(state, relation, start, to => other.has_chain(relation, start, to))
-    chains_stay_within(other, relation, start, to => state.has_chain(relation, start, to))
-  }
-
-  if formula is :negation(inner) { same_rows_agree(state, other, inner, values) }
-  if formula is :all_of(parts) | :any_of(parts) {
-    prove every part in parts {
-      state.satisfies(part, values) == other.satisfies(part, values)
-    } by {
-      same_rows_agree(state, other, part, values)
-    }
-  }
-
-  if formula is :equivalent(left, right) {
-    same_rows_agree(state, other, left, values)
-    same_rows_agree(state, other, right, values)
-  }
-
-  if formula is :quantified(quantifier, body) {
-    prove every choice in state.choices(quantifier.variables) {
-      state.satisfies(body, values + choice) == other.satisfies(body, values + choice)
-    } by {
-      same_rows_agree(state, other, body, values + choice)
-    }
-  }
-}
