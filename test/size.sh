@@ -53,3 +53,36 @@ timeout 30 "$PROGRAM" kinds.rules > out || status=$?
 test "$status" -eq 1
 test "$(grep -c "^CLEAN .* all 16 conditions in .* up to 4 people, .* and 4 School records$" out)" -eq 7
 grep -q "^BROKEN    setSchool breaks oneSchool in a world of 1 person, .* 0 Court records and 2 School" out
+
+# Ten people get ten codes. Showing that nothing changes takes a search of every size.
+cat > codes.rules <<'RULES'
+kind Code
+relation alive(person: Person)
+relation has_code(person: Person, code: Code)
+relation guardian(guardian, ward: Person)
+condition one_code: all p: Person | alive(p) implies exactly 1 c: Code | has_code(p, c)
+condition own_code: all c: Code | at most 1 p: Person | has_code(p, c)
+condition living: all g, w: Person | guardian(g, w) implies alive(g) and alive(w)
+condition no_cycle: no p: Person | guardian+(p, p)
+condition three_wards: all g: Person | at most 3 w: Person | guardian(g, w)
+
+operation appoint(g, w: Person) {
+  require g != w and alive(g) and alive(w) and not guardian+(w, g)
+  add guardian(g, w)
+}
+
+operation hand_over(from, to: Person) {
+  add guardian(to, w) for w: Person where guardian(from, w) and guardian(w, from)
+}
+
+operation release_when_crowded(w: Person) {
+  remove guardian(_, w) where at least 10 p: Person | alive(p)
+}
+RULES
+status=0
+timeout 30 "$PROGRAM" codes.rules --people 10 > out || status=$?
+test "$status" -eq 1
+size="world of up to 10 people and 10 Code records"
+grep -qx "BROKEN    appoint breaks three_wards in a world of 5 people and 5 Code records" out
+grep -qx "UNTESTED  hand_over can run, but changes nothing in any valid $size" out
+grep -qx "CLEAN     release_when_crowded keeps all 5 conditions in every $size" out
