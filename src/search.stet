@@ -39,7 +39,7 @@ pub type Finding {
       }
     }
   }
-  // It's only called tested if some such world permits it, and only untested if none does.
+  // It's said to be able to run just if some such world permits it.
   claim @is_ever_permitted
     == any attempt: Attempt { is_in_scope(attempt, @rules, @operation, @limits) }
   // Likewise, it's said to change a row just if it does in some such world.
