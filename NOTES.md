@@ -6,7 +6,7 @@ None.
 ## Rules that must always hold
 1. A counterexample starts in a state that meets every condition and the operation's prerequisites.
 2. A counterexample ends in the state that the operation makes, and that state breaks the condition
-   that's named.
+   or the promise that's named.
 3. Relations that an operation doesn't mention stay exactly as they were.
 4. A clean result always says what population size it covers.
 5. A clean result is true: pruning and skipping renamings never hide a counterexample of that size
@@ -16,16 +16,26 @@ None.
 8. An operation is only clean if it really changes a row in some valid world within the limits, and
    it's only said to change nothing if there's no such world.
 9. The size that a report states is the size that was searched, for every kind.
+10. A promise is only reported as kept if no permitted run from a valid world within the limits
+    breaks it. That includes runs that change nothing, or that break something else.
+11. A promise is checked, never assumed: adding one doesn't change which conditions or other
+    promises break, or at what size.
 
 ## Other rules that a user would notice
 - "Up to" includes zero, for people and for every other kind.
 - Among counterexamples with equally few people, the one shown has the fewest of the first declared
   kind, then of the second, and so on.
-- A file with no condition or no operation is refused, since it would pass without testing anything.
+- A file with no operation is refused, since it would pass without testing anything. So is one with
+  an operation that no condition or promise binds, even if `--operation` leaves that one out.
+- If a promise's name clashes with a condition's or another promise's, the mistake is reported at
+  whichever is lower in the file. A promise may share its name with a kind, relation or operation.
+- `before` only means the earlier state if a name follows it. So `before(a, b)` is a row of a
+  relation called `before`, and `before not …` and `before a = b` are mistakes.
 - Conditions that contradict each other make every operation UNTESTED.
-- An operation that can run, but never changes a row, is UNTESTED. Adding a row that's there,
-  removing one that isn't, and removing and adding back the same row change nothing. One changed row
-  in one world is enough, even if no condition mentions its relation.
+- An operation that can run, but never changes a row, is UNTESTED, unless it breaks a promise.
+  Adding a row that's there, removing one that isn't, and removing and adding back the same row
+  change nothing. One changed row in one world is enough, even if no condition or promise mentions
+  its relation.
 - A search runs until it's done, however long that takes, and shows no progress.
 - Operations are reported in the file's order, each as soon as it's finished.
 - A kind that no `--up-to` names has the same limit as people, or 3 if that's more. `--up-to` sets
