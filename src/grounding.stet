@@ -59,6 +59,19 @@ pub spec fn OpenWorld.extends(self, earlier: OpenWorld, circuit: Circuit) -> Boo
     }
 }
 
+// The world that `before` reads. A formula that sees only one state needs none.
+pub data Past { world: OpenWorld? = none }
+
+pub spec fn Past.shows(self, state: State, setting: Setting) -> Bool {
+  if @world is some(world) { world.shows(state, setting) }
+}
+
+pub spec fn Past.extends(self, earlier: Past, circuit: Circuit) -> Bool {
+  every state: State, setting: Setting {
+    if circuit.agrees(setting) and earlier.shows(state, setting) { @shows(state, setting) }
+  }
+}
+
 // Returns the world in which each individual beyond the fewest, and then each possible row, is an
 // input of a new circuit.
 pub fn unknown_world(rules: Rules, fewest: [Size], most: [Size]) -> (Circuit, OpenWorld) {
@@ -161,13 +174,18 @@ pub fn wire_of(rows: Table, row: [Individual]) -> Wire {
 pub fn OpenWorld.ground(
   edit self,
   edit circuit: Circuit,
+  edit past: Past,
   formula: Formula,
   values: [Individual],
 ) -> Wire {
-  claim circuit.extends(old circuit) and @extends(old self, circuit)
-  claim every state: State, setting: Setting {
-    if circuit.agrees(setting) and (old self).shows(state, setting) {
-      setting.is_true(result) == state.satisfies(formula, values)
+  claim circuit.extends(old circuit)
+    and @extends(old self, circuit)
+    and past.extends(old past, circuit)
+  claim every state: State, earlier: State, setting: Setting {
+    if circuit.agrees(setting)
+        and (old self).shows(state, setting)
+        and (old past).shows(earlier, setting) {
+      setting.is_true(result) == state.satisfies_since(earlier, formula, values)
     }
   }
 
@@ -177,20 +195,25 @@ pub fn OpenWorld.ground(
       chains = @chains.get_or_insert_by(relation, () => closure(edit circuit, @tables, relation))
       wire_of(chains, [values[from], values[to]])
     }
+    :before(inner) => {
+      edit world = past.world else panic("only a promise reads the state before")
+      var no_past = Past {}
+      world.ground(edit circuit, edit no_past, inner, values)
+    }
     :same(left, right) => constant(values[left] == values[right])
-    :negation(inner) => opposite(@ground(edit circuit, inner, values))
-    :all_of(parts) => @ground_all(edit circuit, parts, values)
+    :negation(inner) => opposite(@ground(edit circuit, edit past, inner, values))
+    :all_of(parts) => @ground_all(edit circuit, edit past, parts, values)
     :any_of(options) => {
-      wires = @ground_each(edit circuit, options, values)
+      wires = @ground_each(edit circuit, edit past, options, values)
       circuit.any_of(wires)
     }
     :equivalent(left, right) => {
-      left_wire = @ground(edit circuit, left, values)
-      right_wire = @ground(edit circuit, right, values)
+      left_wire = @ground(edit circuit, edit past, left, values)
+      right_wire = @ground(edit circuit, edit past, right, values)
       circuit.equivalent(left_wire, right_wire)
     }
     :quantified(quantifier, body) => {
-      wires = @ground_for_each_choice(edit circuit, quantifier.variables, body, values)
+      wires = @ground_for_each_choice(edit circuit, edit past, quantifier.variables, body, values)
       count_fits(edit circuit, quantifier, wires)
     }
   }
@@ -199,32 +222,43 @@ pub fn OpenWorld.ground(
 pub fn OpenWorld.ground_all(
   edit self,
   edit circuit: Circuit,
+  edit past: Past,
   formulas: [Formula],
   values: [Individual],
 ) -> Wire {
-  claim circuit.extends(old circuit) and @extends(old self, circuit)
-  claim every state: State, setting: Setting {
-    if circuit.agrees(setting) and (old self).shows(state, setting) {
-      setting.is_true(result) == every formula in formulas { state.satisfies(formula, values) }
+  claim circuit.extends(old circuit)
+    and @extends(old self, circuit)
+    and past.extends(old past, circuit)
+  claim every state: State, earlier: State, setting: Setting {
+    if circuit.agrees(setting)
+        and (old self).shows(state, setting)
+        and (old past).shows(earlier, setting) {
+      setting.is_true(result)
+        == every formula in formulas { state.satisfies_since(earlier, formula, values) }
     }
   }
 
-  wires = @ground_each(edit circuit, formulas, values)
+  wires = @ground_each(edit circuit, edit past, formulas, values)
   circuit.all_of(wires)
 }
 
 pub fn OpenWorld.ground_each(
   edit self,
   edit circuit: Circuit,
+  edit past: Past,
   formulas: [Formula],
   values: [Individual],
 ) -> List<Wire> {
   claim result.size == formulas.size
-  claim circuit.extends(old circuit) and @extends(old self, circuit)
-  claim every state: State, setting: Setting {
-    if circuit.agrees(setting) and (old self).shows(state, setting) {
+  claim circuit.extends(old circuit)
+    and @extends(old self, circuit)
+    and past.extends(old past, circuit)
+  claim every state: State, earlier: State, setting: Setting {
+    if circuit.agrees(setting)
+        and (old self).shows(state, setting)
+        and (old past).shows(earlier, setting) {
       every at, formula in formulas {
-        setting.is_true(result[at]) == state.satisfies(formula, values)
+        setting.is_true(result[at]) == state.satisfies_since(earlier, formula, values)
       }
     }
   }
@@ -233,7 +267,7 @@ pub fn OpenWorld.ground_each(
   for done, formula in formulas {
     invariant wires.size == done
 
-    wires.push(@ground(edit circuit, formula, values))
+    wires.push(@ground(edit circuit, edit past, formula, values))
   }
 
   wires
@@ -242,42 +276,54 @@ pub fn OpenWorld.ground_each(
 fn OpenWorld.ground_for_each_choice(
   edit self,
   edit circuit: Circuit,
+  edit past: Past,
   variables: [Variable],
   body: Formula,
   values: [Individual],
 ) -> List<Wire> {
-  claim circuit.extends(old circuit) and @extends(old self, circuit)
-  claim every state: State, setting: Setting {
-    if circuit.agrees(setting) and (old self).shows(state, setting) {
-      count_high(result, setting)
-        == state.choices(variables).count(choice => state.satisfies(body, values + choice))
+  claim circuit.extends(old circuit)
+    and @extends(old self, circuit)
+    and past.extends(old past, circuit)
+  claim every state: State, earlier: State, setting: Setting {
+    if circuit.agrees(setting)
+        and (old self).shows(state, setting)
+        and (old past).shows(earlier, setting) {
+      count_high(result, setting) == state.choices(variables)
+        .count(choice => state.satisfies_since(earlier, body, values + choice))
     }
   }
 
   var wires = List<Wire>()
   for choice in choices(variables, @population.most) {
-    invariant circuit.extends(old circuit) and @extends(old self, circuit)
-    invariant every state: State, setting: Setting {
-      if circuit.agrees(setting) and (old self).shows(state, setting) {
+    invariant circuit.extends(old circuit)
+      and @extends(old self, circuit)
+      and past.extends(old past, circuit)
+    invariant every state: State, earlier: State, setting: Setting {
+      if circuit.agrees(setting)
+          and (old self).shows(state, setting)
+          and (old past).shows(earlier, setting) {
         count_high(wires, setting) == _rest.done().count(
-          each => state.choices(variables).has(each) and state.satisfies(body, values + each)
+          each => state.choices(variables).has(each)
+            and state.satisfies_since(earlier, body, values + each)
         )
       }
     }
 
-    wires.push(@ground_choice(edit circuit, variables, choice, body, values))
+    wires.push(@ground_choice(edit circuit, edit past, variables, choice, body, values))
   }
 
-  prove every state: State, setting: Setting {
-    if circuit.agrees(setting) and (old self).shows(state, setting) {
-      count_high(wires, setting)
-        == state.choices(variables).count(choice => state.satisfies(body, values + choice))
+  prove every state: State, earlier: State, setting: Setting {
+    if circuit.agrees(setting)
+        and (old self).shows(state, setting)
+        and (old past).shows(earlier, setting) {
+      count_high(wires, setting) == state.choices(variables)
+        .count(choice => state.satisfies_since(earlier, body, values + choice))
     }
   } by {
     counts_within(
       bounds_for(variables, state.sizes),
       bounds_for(variables, @population.most),
-      choice => state.satisfies(body, values + choice),
+      choice => state.satisfies_since(earlier, body, values + choice),
     )
   }
 
@@ -288,21 +334,27 @@ fn OpenWorld.ground_for_each_choice(
 fn OpenWorld.ground_choice(
   edit self,
   edit circuit: Circuit,
+  edit past: Past,
   variables: [Variable],
   choice: [Individual],
   formula: Formula,
   values: [Individual],
 ) -> Wire {
-  claim circuit.extends(old circuit) and @extends(old self, circuit)
-  claim every state: State, setting: Setting {
-    if circuit.agrees(setting) and (old self).shows(state, setting) {
+  claim circuit.extends(old circuit)
+    and @extends(old self, circuit)
+    and past.extends(old past, circuit)
+  claim every state: State, earlier: State, setting: Setting {
+    if circuit.agrees(setting)
+        and (old self).shows(state, setting)
+        and (old past).shows(earlier, setting) {
       setting.is_true(result)
-        == (state.choices(variables).has(choice) and state.satisfies(formula, values + choice))
+        == (state.choices(variables).has(choice)
+          and state.satisfies_since(earlier, formula, values + choice))
     }
   }
 
   all_exist = @population.has_each(edit circuit, variables, choice)
-  holds = @ground(edit circuit, formula, values + choice)
+  holds = @ground(edit circuit, edit past, formula, values + choice)
   circuit.all_of([all_exist, holds])
 }
 
@@ -534,7 +586,9 @@ fn OpenWorld.apply(
     values = arguments + choice
     row = change.arguments.map(slot => values[slot])
     prove fact_for(change.relation, change.arguments, values).row == row
-    applies = @ground_choice(edit circuit, change.variables, choice, change.filter, arguments)
+    var no_past = Past {}
+    applies =
+      @ground_choice(edit circuit, edit no_past, change.variables, choice, change.filter, arguments)
     was_there = wire_of(tables[change.relation], row)
     is_there = match change.effect {
       :remove => circuit.all_of([was_there, opposite(applies)])

@@ -26,9 +26,15 @@ test "a circuit agrees with the plain meaning, before and after an operation" (s
 
   expect known.differs_from(edit circuit, known_after)
     == constant(before.is_changed_by(operation, arguments))
+  var no_past = Past {}, past = Past { world: known }
   for condition in rules.conditions {
     formula = condition.formula
-    expect known.ground(edit circuit, formula, []) == constant(before.satisfies(formula, []))
-    expect known_after.ground(edit circuit, formula, []) == constant(after.satisfies(formula, []))
+    (held, holds) = (before.satisfies(formula, []), after.satisfies(formula, []))
+    expect known.ground(edit circuit, edit no_past, formula, []) == constant(held)
+    expect known_after.ground(edit circuit, edit no_past, formula, []) == constant(holds)
+
+    is_as_it_was: Formula = :equivalent(:before(formula), formula)
+    expect after.satisfies_since(before, is_as_it_was, []) == (held == holds)
+    expect known_after.ground(edit circuit, edit past, is_as_it_was, []) == constant(held == holds)
   }
 }

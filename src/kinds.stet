@@ -28,7 +28,7 @@ pub spec fn formula_fits(formula: Formula, relations: [Relation], scope: [Variab
     :chain(relation, from, to) =>
       row_fits(relation, [from, to], relations, scope) and are_alike(from, to, scope)
     :same(left, right) => are_alike(left, right, scope)
-    :negation(inner) => formula_fits(inner, relations, scope)
+    :before(inner) | :negation(inner) => formula_fits(inner, relations, scope)
     :all_of(parts) => every part in parts { formula_fits(part, relations, scope) }
     :any_of(options) => every option in options { formula_fits(option, relations, scope) }
     :equivalent(left, right) =>
@@ -67,7 +67,10 @@ pub proof fn formula_still_fits(
     formula_fits(formula, relations + [added], scope)
   }
 
-  if formula is :negation(inner) { formula_still_fits(inner, relations, added, scope) }
+  if formula is :before(inner) | :negation(inner) {
+    formula_still_fits(inner, relations, added, scope)
+  }
+
   if formula is :all_of(parts) | :any_of(parts) {
     prove every part in parts {
       if formula_fits(part, relations, scope) { formula_fits(part, relations + [added], scope) }

@@ -39,17 +39,31 @@ pub spec fn State.choices(self, variables: [Variable]) -> [List<Individual>] {
   all_below(bounds_for(variables, @sizes))
 }
 
+// A condition, a prerequisite or a filter sees only one state.
 pub spec fn State.satisfies(self, formula: Formula, values: [Individual]) -> Bool {
+  @satisfies_since(self, formula, values)
+}
+
+// Whether the formula holds in this state, if `before` reads the earlier one.
+pub spec fn State.satisfies_since(
+  self,
+  earlier: State,
+  formula: Formula,
+  values: [Individual],
+) -> Bool {
   match formula {
     :fact(relation, slots) => @has(fact_for(relation, slots, values))
     :chain(relation, from, to) => @has_chain(relation, value_at(values, from), value_at(values, to))
+    :before(inner) => earlier.satisfies_since(earlier, inner, values)
     :same(left, right) => value_at(values, left) == value_at(values, right)
-    :negation(inner) => not @satisfies(inner, values)
-    :all_of(parts) => every part in parts { @satisfies(part, values) }
-    :any_of(options) => any option in options { @satisfies(option, values) }
-    :equivalent(left, right) => @satisfies(left, values) == @satisfies(right, values)
+    :negation(inner) => not @satisfies_since(earlier, inner, values)
+    :all_of(parts) => every part in parts { @satisfies_since(earlier, part, values) }
+    :any_of(options) => any option in options { @satisfies_since(earlier, option, values) }
+    :equivalent(left, right) =>
+      @satisfies_since(earlier, left, values) == @satisfies_since(earlier, right, values)
     :quantified(quantifier, body) => {
-      count = @choices(quantifier.variables).count(choice => @satisfies(body, values + choice))
+      count = @choices(quantifier.variables)
+        .count(choice => @satisfies_since(earlier, body, values + choice))
       admits(quantifier, count)
     }
   }

@@ -17,6 +17,7 @@ pub data Relation { name: Text, columns: List<Variable> }
 pub type Formula =
   | fact(relation: RelationId, arguments: List<Slot>)
   | chain(relation: RelationId, from: Slot, to: Slot)  // Linked by one or more rows.
+  | before(Formula)  // Reads the state from before the operation. Only a promise has these.
   | same(Slot, Slot)
   | negation(Formula)
   | all_of(List<Formula>)

@@ -4,7 +4,7 @@ part proofs/search
 import ./circuit { Circuit, Wire, all_high, high, low }
 import ./clauses { Setting, opposite }
 import ./counterexample { Counterexample, replay }
-import ./grounding { OpenWorld, inputs_match, possible_facts, unknown_world }
+import ./grounding { OpenWorld, Past, inputs_match, possible_facts, unknown_world }
 import ./kinds { is_well_kinded, operation_fits }
 import ./meaning { Attempt, Fact, State }
 import ./renamings {
@@ -160,7 +160,13 @@ fn check_sizes(
 
   var (circuit, before) = unknown_world(rules, fewest, most)
   spec start = before
-  held = before.ground_each(edit circuit, rules.conditions.map(condition => condition.formula), [])
+  var no_past = Past {}
+  held = before.ground_each(
+    edit circuit,
+    edit no_past,
+    rules.conditions.map(condition => condition.formula),
+    [],
+  )
   is_possible = before.is_possible(edit circuit, rules)
   all_held = circuit.all_of(held)
   spec grounded = circuit
@@ -184,7 +190,7 @@ fn check_sizes(
     }
 
     all_exist = before.population.has_each(edit circuit, operation.parameters, arguments)
-    permitted = before.ground_all(edit circuit, operation.prerequisites, arguments)
+    permitted = before.ground_all(edit circuit, edit no_past, operation.prerequisites, arguments)
     allowed = circuit.all_of([is_possible, all_held, all_exist, permitted])
     ordered = in_standard_order(edit circuit, rules, before, operation.parameters, arguments)
     prove every state: State, setting: Setting {
@@ -254,7 +260,7 @@ fn check_sizes(
       // There's no need to build the condition's circuit if it's already broken with fewer people.
       if would_improve(progress.counterexamples[at], edit circuit, before) == low { continue }
 
-      kept = after.ground(edit circuit, condition.formula, [])
+      kept = after.ground(edit circuit, edit no_past, condition.formula, [])
       prove every state: State, setting: Setting {
         if circuit.agrees(setting) and start.shows(state, setting) {
           setting.is_true(kept) == state.keeps(condition, operation, arguments)

@@ -48,25 +48,38 @@ pub fn World.satisfies(self, formula: Formula, values: [Individual]) -> Bool {
     if @stands_for(state) { result == state.satisfies(formula, values) }
   }
 
+  @satisfies_since(self, formula, values)
+}
+
+// The same, for a formula in which `before` reads another world.
+pub fn World.satisfies_since(self, past: World, formula: Formula, values: [Individual]) -> Bool {
+  claim every state: State, earlier: State {
+    if @stands_for(state) and past.stands_for(earlier) {
+      result == state.satisfies_since(earlier, formula, values)
+    }
+  }
+
   match formula {
     :fact(relation, arguments) => @tables[relation].has(arguments.map(slot => values[slot]))
     :chain(relation, from, to) => @reachable(relation, values[from]).has(values[to])
+    :before(inner) => past.satisfies_since(past, inner, values)
     :same(left, right) => values[left] == values[right]
-    :negation(inner) => not @satisfies(inner, values)
-    :all_of(parts) => parts.all(part => @satisfies(part, values))
-    :any_of(options) => options.any(option => @satisfies(option, values))
-    :equivalent(left, right) => @satisfies(left, values) == @satisfies(right, values)
+    :negation(inner) => not @satisfies_since(past, inner, values)
+    :all_of(parts) => parts.all(part => @satisfies_since(past, part, values))
+    :any_of(options) => options.any(option => @satisfies_since(past, option, values))
+    :equivalent(left, right) =>
+      @satisfies_since(past, left, values) == @satisfies_since(past, right, values)
     :quantified(quantifier, body) => {
       var count = 0
       for choice in choices(quantifier.variables, @sizes) {
-        invariant every state: State {
+        invariant every state: State, earlier: State {
           done = _rest.done()
-          if @stands_for(state) {
-            count == done.count(each => state.satisfies(body, values + each))
+          if @stands_for(state) and past.stands_for(earlier) {
+            count == done.count(each => state.satisfies_since(earlier, body, values + each))
           }
         }
 
-        if @satisfies(body, values + choice) { count += 1 }
+        if @satisfies_since(past, body, values + choice) { count += 1 }
       }
 
       quantifier.at_least <= count <= (quantifier.at_most else count)
