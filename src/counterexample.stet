@@ -1,6 +1,6 @@
 // The only way to make a Counterexample is to replay it, so no slip in the search can report a
 // false one.
-import ./rules { Condition, Operation, Rules, Variable }
+import ./rules { Operation, Rules, Statement, Variable }
 import ./world { Individual, World, choices }
 
 pub type Counterexample {
@@ -53,7 +53,7 @@ pub fn replay(
   Counterexample { rules, operation, arguments, broken_at, before, after }
 }
 
-pub fn Counterexample.broken(self) -> read Condition { @rules.conditions[@broken_at] }
+pub fn Counterexample.broken(self) -> read Statement { @rules.conditions[@broken_at] }
 
 // If the broken condition starts with `all` or `no`, returns its variables, and a choice of them
 // for which it fails.

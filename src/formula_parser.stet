@@ -7,6 +7,9 @@ import ./tokens { Token, Tokens }
 // Far more than anyone writes by hand, and far less than would overflow the stack.
 const max_nesting = 500
 
+// Which states a formula may read. Only a promise has both.
+pub type View = one_state | before_and_after
+
 // A row as it's written. Each `_` in it is a new variable, whose slot follows those in scope.
 pub data RowPattern { arguments: List<Slot>, blanks: List<Variable> }
 
@@ -102,13 +105,13 @@ pub fn resolve_row(
   row
 }
 
-pub fn parse_formula(edit input: Tokens, rules: Rules, scope: [Variable]) -> Formula {
+pub fn parse_formula(edit input: Tokens, rules: Rules, scope: [Variable], view: View) -> Formula {
   claim if succeeds { formula_fits(result, rules.relations, scope) }
 
-  left = parse_implication(edit input, rules, scope)
+  left = parse_implication(edit input, rules, scope, view)
   if not input.eat("iff") { return left }
 
-  right = parse_implication(edit input, rules, scope)
+  right = parse_implication(edit input, rules, scope, view)
   if input.peek().text == "iff" {
     fail input.error(input.peek(), "a second `iff` needs parentheses")
   }
@@ -117,12 +120,12 @@ pub fn parse_formula(edit input: Tokens, rules: Rules, scope: [Variable]) -> For
 }
 
 // `a implies b implies c` means `a implies (b implies c)`, which is `not a or not b or c`.
-fn parse_implication(edit input: Tokens, rules: Rules, scope: [Variable]) -> Formula {
+fn parse_implication(edit input: Tokens, rules: Rules, scope: [Variable], view: View) -> Formula {
   claim if succeeds { formula_fits(result, rules.relations, scope) }
 
   var options = List<Formula>()
   loop {
-    side = parse_disjunction(edit input, rules, scope)
+    side = parse_disjunction(edit input, rules, scope, view)
     if not input.eat("implies") {
       return if options.is_empty() { side } else { :any_of(options + [side]) }
     }
@@ -131,41 +134,43 @@ fn parse_implication(edit input: Tokens, rules: Rules, scope: [Variable]) -> For
   }
 }
 
-fn parse_disjunction(edit input: Tokens, rules: Rules, scope: [Variable]) -> Formula {
+fn parse_disjunction(edit input: Tokens, rules: Rules, scope: [Variable], view: View) -> Formula {
   claim if succeeds { formula_fits(result, rules.relations, scope) }
 
-  var options: List<Formula> = [parse_conjunction(edit input, rules, scope)]
-  while input.eat("or") { options.push(parse_conjunction(edit input, rules, scope)) }
+  var options: List<Formula> = [parse_conjunction(edit input, rules, scope, view)]
+  while input.eat("or") {
+    options.push(parse_conjunction(edit input, rules, scope, view))
+  }
 
   if options.size == 1 { options.remove(0) } else { :any_of(options) }
 }
 
-fn parse_conjunction(edit input: Tokens, rules: Rules, scope: [Variable]) -> Formula {
+fn parse_conjunction(edit input: Tokens, rules: Rules, scope: [Variable], view: View) -> Formula {
   claim if succeeds { formula_fits(result, rules.relations, scope) }
 
-  var parts: List<Formula> = [parse_term(edit input, rules, scope)]
-  while input.eat("and") { parts.push(parse_term(edit input, rules, scope)) }
+  var parts: List<Formula> = [parse_term(edit input, rules, scope, view)]
+  while input.eat("and") { parts.push(parse_term(edit input, rules, scope, view)) }
 
   if parts.size == 1 { parts.remove(0) } else { :all_of(parts) }
 }
 
-fn parse_term(edit input: Tokens, rules: Rules, scope: [Variable]) -> Formula {
+fn parse_term(edit input: Tokens, rules: Rules, scope: [Variable], view: View) -> Formula {
   max_depth max_nesting
   claim if succeeds { formula_fits(result, rules.relations, scope) }
 
-  if input.eat("not") { return :negation(parse_term(edit input, rules, scope)) }
+  if input.eat("not") { return :negation(parse_term(edit input, rules, scope, view)) }
   if input.eat("(") {
-    inner = parse_formula(edit input, rules, scope)
+    inner = parse_formula(edit input, rules, scope, view)
     input.skip(")")
     return inner
   }
 
   is_universal = input.eat("all")
   counts = if is_universal { (0, some(0)) } else { parse_counts(edit input) }
-  (at_least, at_most) = counts else return parse_atom(edit input, rules, scope)
+  (at_least, at_most) = counts else return parse_atom(edit input, rules, scope, view)
   variables = parse_variables(edit input, rules, scope)
   input.skip("|")
-  body = parse_formula(edit input, rules, scope + variables)
+  body = parse_formula(edit input, rules, scope + variables, view)
   quantifier = Quantifier { variables, at_least, at_most }
   :quantified(quantifier, if is_universal { :negation(body) } else { body })
 }
@@ -185,7 +190,7 @@ fn parse_counts(edit input: Tokens) -> (Size, Size?)? {
   fail input.expected("`least` or `most`")
 }
 
-fn parse_atom(edit input: Tokens, rules: Rules, scope: [Variable]) -> Formula {
+fn parse_atom(edit input: Tokens, rules: Rules, scope: [Variable], view: View) -> Formula {
   claim if succeeds { formula_fits(result, rules.relations, scope) }
 
   name = input.name("a formula")
@@ -193,6 +198,39 @@ fn parse_atom(edit input: Tokens, rules: Rules, scope: [Variable]) -> Formula {
   if input.eat("!=") {
     return :negation(parse_comparison(edit input, rules, scope, name))
   }
+
+  if name.text == "before" { return parse_before(edit input, rules, scope, view, name) }
+  parse_row_or_chain(edit input, rules, scope, name)
+}
+
+// Reads what follows the word `before`. That isn't reserved, so it could be a relation's name too,
+// but a relation's name is never followed by another name.
+fn parse_before(
+  edit input: Tokens,
+  rules: Rules,
+  scope: [Variable],
+  view: View,
+  word: Token,
+) -> Formula {
+  claim if succeeds { formula_fits(result, rules.relations, scope) }
+
+  misplaced = "`before` goes directly in front of a row or a chain"
+  if input.peek().category != :name {
+    is_relation = rules.relations.any(relation => relation.name == word.text)
+    if view == :before_and_after and not is_relation { fail input.error(word, misplaced) }
+    return parse_row_or_chain(edit input, rules, scope, word)
+  }
+
+  if view == :one_state { fail input.error(word, "only a promise can use `before`") }
+
+  name = input.name("a relation")
+  if input.peek().text is "=" | "!=" { fail input.error(word, misplaced) }
+  :before(parse_row_or_chain(edit input, rules, scope, name))
+}
+
+// Reads `(a, _)` or `+(a, b)`, after a relation's name.
+fn parse_row_or_chain(edit input: Tokens, rules: Rules, scope: [Variable], name: Token) -> Formula {
+  claim if succeeds { formula_fits(result, rules.relations, scope) }
 
   relation = find_relation(input, rules, name)
   is_chain = input.eat("+")

@@ -4,11 +4,15 @@ import ./rules { Change, Formula, Operation, Relation, RelationId, Rules, Slot, 
 
 pub spec fn is_well_kinded(rules: Rules) -> Bool {
   (every condition in rules.conditions { formula_fits(condition.formula, rules.relations, []) })
+    and (every promise in rules.promises { formula_fits(promise.formula, rules.relations, []) })
     and every operation in rules.operations { operation_fits(operation, rules.relations) }
 }
 
 pub spec fn operation_fits(operation: Operation, relations: [Relation]) -> Bool {
   all_fit(operation.prerequisites, relations, operation.parameters)
+    and (every promise in operation.promises {
+      formula_fits(promise.formula, relations, operation.parameters)
+    })
     and every change in operation.changes { change_fits(change, relations, operation.parameters) }
 }
 

@@ -3,7 +3,7 @@
 part proofs/meaning
 
 import ./rules {
-  Change, Condition, Effect, Formula, Operation, Quantifier, RelationId, Rules, Slot, Variable,
+  Change, Effect, Formula, Operation, Quantifier, RelationId, Rules, Slot, Statement, Variable,
 }
 import ./tuples { all_below, is_below }
 import ./world { Individual }
@@ -164,7 +164,7 @@ pub spec fn State.is_changed_by(self, operation: Operation, arguments: [Individu
 // Whether the condition holds once the operation has run.
 pub spec fn State.keeps(
   self,
-  condition: Condition,
+  condition: Statement,
   operation: Operation,
   arguments: [Individual],
 ) -> Bool {

@@ -1,9 +1,9 @@
 // Reads a rules file. A name has to be declared above its first use.
 import ./formula_parser {
-  find_relation, parse_arguments, parse_formula, parse_variables, resolve_row,
+  View, find_relation, parse_arguments, parse_formula, parse_variables, resolve_row,
 }
 import ./kinds { change_fits, formula_fits, is_well_kinded, operation_fits }
-import ./rules { Change, Condition, Effect, Formula, Operation, Relation, Rules, Variable }
+import ./rules { Change, Effect, Formula, Operation, Relation, Rules, Statement, Variable }
 import ./tokens { Tokens, normalized }
 
 pub fn parse(file_text: Str) -> Rules {
@@ -28,11 +28,13 @@ fn parse_declaration(edit input: Tokens, edit rules: Rules) {
   } else if input.eat("relation") {
     rules.relations.push(parse_relation(edit input, rules))
   } else if input.eat("condition") {
-    rules.conditions.push(parse_condition(edit input, rules))
+    rules.conditions.push(parse_shared_statement(edit input, rules, "condition", :one_state))
+  } else if input.eat("promise") {
+    rules.promises.push(parse_shared_statement(edit input, rules, "promise", :before_and_after))
   } else if input.eat("operation") {
     rules.operations.push(parse_operation(edit input, rules))
   } else {
-    fail input.expected("`kind`, `relation`, `condition` or `operation`")
+    fail input.expected("`kind`, `relation`, `condition`, `promise` or `operation`")
   }
 }
 
@@ -53,14 +55,39 @@ fn parse_relation(edit input: Tokens, rules: Rules) -> Relation {
   Relation { name, columns }
 }
 
-fn parse_condition(edit input: Tokens, rules: Rules) -> Condition {
+// Reads a condition or a promise that binds every operation.
+fn parse_shared_statement(edit input: Tokens, rules: Rules, noun: Str, view: View) -> Statement {
   claim if succeeds { formula_fits(result.formula, rules.relations, []) }
 
-  name = parse_new_name(edit input, "condition", rules.conditions.map(known => known.name))
+  for operation in rules.operations { refuse_taken_name(input, "promise", operation.promises) }
+  parse_statement(edit input, rules, [], noun, view)
+}
+
+// Reads `name: formula`.
+fn parse_statement(
+  edit input: Tokens,
+  rules: Rules,
+  scope: [Variable],
+  noun: Str,
+  view: View,
+) -> Statement {
+  claim if succeeds { formula_fits(result.formula, rules.relations, scope) }
+
+  refuse_taken_name(input, "condition", rules.conditions)
+  refuse_taken_name(input, "promise", rules.promises)
+  name = input.name("the {noun}'s name")
   input.skip(":")
   start = input.position
-  formula = parse_formula(edit input, rules, [])
-  Condition { name, text: input.text_since(start), formula }
+  formula = parse_formula(edit input, rules, scope, view)
+  Statement { name: name.text, text: input.text_since(start), formula }
+}
+
+// Fails if the next token is the name of one of these.
+fn refuse_taken_name(input: Tokens, noun: Str, taken: [Statement]) {
+  name = input.peek()
+  if taken.any(known => known.name == name.text) {
+    fail input.error(name, "the {noun} `{name.text}` already exists")
+  }
 }
 
 fn parse_operation(edit input: Tokens, rules: Rules) -> Operation {
@@ -73,26 +100,35 @@ fn parse_operation(edit input: Tokens, rules: Rules) -> Operation {
   input.skip(")")
   input.skip("\{")
 
-  var prerequisites = List<Formula>(), changes = List<Change>()
+  var prerequisites = List<Formula>(), changes = List<Change>(), promises = List<Statement>()
   while not input.eat("}") {
     keyword = input.peek()
+    if not promises.is_empty() and keyword.text is "require" | "add" | "remove" {
+      fail input.error(keyword, "`{keyword.text}` goes above the promises")
+    }
+
     if input.eat("require") {
       // Below a change, a reader could take it for a test of the changed state.
       if not changes.is_empty() {
         fail input.error(keyword, "`require` goes above the changes")
       }
 
-      prerequisites.push(parse_formula(edit input, rules, parameters))
+      prerequisites.push(parse_formula(edit input, rules, parameters, :one_state))
     } else if input.eat("add") {
       changes.push(parse_change(edit input, rules, parameters, :add))
     } else if input.eat("remove") {
       changes.push(parse_change(edit input, rules, parameters, :remove))
+    } else if input.eat("promise") {
+      refuse_taken_name(input, "promise", promises)
+      promises.push(parse_statement(edit input, rules, parameters, "promise", :before_and_after))
+    } else if promises.is_empty() {
+      fail input.expected("`require`, `add`, `remove`, `promise` or `}`")
     } else {
-      fail input.expected("`require`, `add`, `remove` or `}`")
+      fail input.expected("`promise` or `}`")
     }
   }
 
-  Operation { name, parameters, prerequisites, changes }
+  Operation { name, parameters, prerequisites, changes, promises }
 }
 
 // Reads `relation(a, b) for b: Kind where formula`, in which `for` and `where` are optional.
@@ -118,7 +154,7 @@ fn parse_change(
 
   var filter: Formula = :all_of([])
   if input.eat("where") {
-    filter = parse_formula(edit input, rules, parameters + variables)
+    filter = parse_formula(edit input, rules, parameters + variables, :one_state)
   }
 
   Change { effect, relation, arguments: row.arguments, variables, filter }

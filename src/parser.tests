@@ -51,7 +51,7 @@ test mistake {
   "relation r(p, p: Person)"                          => "15: the name `p` is already in use here"
   "relation r()"                                      => "12: expected a name, but found `)`"
   "relation r(p Person)"                              => "14: expected `:`, but found `Person`"
-  "rule c: alive(_)"                                  => "1: expected `kind`, `relation`, `condition` or `operation`, but found `rule`"
+  "rule c: alive(_)"                                  => "1: expected `kind`, `relation`, `condition`, `promise` or `operation`, but found `rule`"
   "condition c: at most p: Person | p = p"            => "22: expected a number, but found `p`"
   "condition c: dead(_)"                              => "14: no relation `dead` is declared above"
   "condition c: alive(p)"                             => "20: there is no variable `p` here"
@@ -94,7 +94,81 @@ test mistake {
   "operation o() \{ add alive(_) }"                     => "27: `add` needs a variable here. To add many rows, use `for`"
   "operation o() \{ add alive(p) }"                     => "27: there is no variable `p` here"
   "operation o() \{ remove alive(_) require alive(_) }" => "33: `require` goes above the changes"
-  "operation o() \{ alive(_) }"                         => "17: expected `require`, `add`, `remove` or `}`, but found `alive`"
+  "operation o() \{ alive(_) }"                         => "17: expected `require`, `add`, `remove`, `promise` or `}`, but found `alive`"
+}
+
+test "an operation's own promise sees its parameters, and a top-level one doesn't" {
+  rules = parse(
+    declarations + """
+      operation o(p: Person) \{ promise own: some c: Person | before parent+(p, c) }
+      promise shared: some p: Person | before  alive(p) and not alive(p)
+      """
+  )
+  expect rules.operations[0].promises is [own]
+    and own.formula is :quantified(_, body)
+    and body == :before(:chain(2, 0, 1))
+  expect rules.promises is [shared]
+    and shared.text == "some p: Person | before alive(p) and not alive(p)"
+    and shared.formula is :quantified(_, both)
+    and both == :all_of([:before(:fact(0, [0])), :negation(:fact(0, [0]))])
+}
+
+// Where `before` may go.
+test mistake {
+  "promise x: not before parent(_, _)"                       => "accepted"
+  "condition c: before alive(_)"                             => "14: only a promise can use `before`"
+  "condition c: not (no p: Person | before alive(p))"        => "34: only a promise can use `before`"
+  "operation o() \{ require before alive(_) }"               => "25: only a promise can use `before`"
+  "operation o() \{ remove alive(_) where before alive(_) }" => "39: only a promise can use `before`"
+  "operation o() \{ remove before alive(_) }"                => "24: no relation `before` is declared above"
+  "promise x: before not alive(_)"                           => "12: `before` goes directly in front of a row or a chain"
+  "promise x: before (alive(_))"                             => "12: `before` goes directly in front of a row or a chain"
+  "promise x: all p: Person | before p = p"                  => "28: `before` goes directly in front of a row or a chain"
+  "promise x: before before alive(_)"                        => "19: no relation `before` is declared above"
+}
+
+// Where a promise may go.
+test mistake {
+  "operation o() \{ promise x: alive(_) require alive(_) }" => "37: `require` goes above the promises"
+  "operation o() \{ promise x: alive(_) add alive(_) }"     => "37: `add` goes above the promises"
+  "operation o() \{ promise x: alive(_) remove alive(_) }"  => "37: `remove` goes above the promises"
+  "operation o() \{ promise x: alive(_) alive(_) }"         => "37: expected `promise` or `}`, but found `alive`"
+  "operation o(p: Person) \{} promise x: alive(p)"          => "44: there is no variable `p` here"
+}
+
+test "a name can't bind an operation twice, and the lower one is the mistake" {
+  own = "operation o() \{ promise x: alive(_) }"
+  (first, noun) = each(
+    ("condition x: alive(_)", "condition"),
+    ("promise x: alive(_)", "promise"),
+    ("operation other() \{ promise x: alive(_) }", "promise"),
+  )
+  second = each("condition x: alive(_)", "promise x: alive(_)", own)
+  column = 1 + (second.find('x') else panic("each has the name"))
+  are_apart = first.starts_with("operation") and second == own
+  expect mistake("{first}\n{second}")
+    == if are_apart { "accepted" } else { "{column}: the {noun} `x` already exists" }
+}
+
+expect mistake("operation o() \{ promise x: alive(_) promise x: alive(_) }")
+  == "45: the promise `x` already exists"
+
+test "`promise` and `before` can name anything" {
+  word = each("promise", "before")
+  source = """
+    kind X
+    relation X(X, b: X)
+    condition X: all X, b: X | X = b or X != b or X(X, b) or X+(b, X)
+    operation X(X: X) \{
+      require X(X, X) and X = X
+      add X(X, b) for b: X where b = X
+      remove X(X, b) for b: X
+      promise p: before X(X, _) or before X+(X, X) or X(X, X) or X+(X, X) or X = X
+      promise q: X != X
+    }
+    """
+  (plain, named) = (parse(source), parse(source.replace("X", word)))
+  expect "{named}" == "{plain}".replace("X", word)
 }
 
 // Unicode's white space is the tab, the spaces, and whatever can end a line.

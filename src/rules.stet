@@ -29,8 +29,8 @@ pub type Formula =
 // count: `some` is at least one, and `all` is at most none that satisfy the opposite.
 pub data Quantifier { variables: List<Variable>, at_least: Size = 0, at_most: Size? = none }
 
-// `text` is the formula as its author wrote it.
-pub data Condition { name: Text, text: Text, formula: Formula }
+// A condition or a promise. `text` is the formula as its author wrote it.
+pub data Statement { name: Text, text: Text, formula: Formula }
 
 pub type Effect = add | remove
 
@@ -49,11 +49,13 @@ pub data Operation {
   parameters: List<Variable>,
   prerequisites: List<Formula> = [],
   changes: List<Change> = [],
+  promises: List<Statement> = [],  // In these, the parameters take the first slots.
 }
 
 pub data Rules {
   kinds: List<Text> = ["Person"],
   relations: List<Relation> = [],
-  conditions: List<Condition> = [],
+  conditions: List<Statement> = [],
+  promises: List<Statement> = [],  // These bind every operation, and see no parameters.
   operations: List<Operation> = [],
 }
