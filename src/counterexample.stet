@@ -1,23 +1,24 @@
 // The only way to make a Counterexample is to replay it, so no slip in the search can report a
 // false one.
-import ./rules { Operation, Rules, Statement, Variable }
-import ./world { Individual, World, choices }
+import ./meaning { obligations_of, values_for }
+import ./rules { Obligation, Operation, Rules, Variable }
+import ./world { Individual, World, choices, visible_to }
 
 pub type Counterexample {
   pub readonly rules: Rules,
   pub readonly operation: Operation,
   pub readonly arguments: List<Individual>,
-  pub readonly broken_at: Size,  // A position in rules.conditions.
+  pub readonly broken: Obligation,
   pub readonly before: World,
   pub readonly after: World,
 }
-  claim @broken_at < @rules.conditions.size
+  claim obligations_of(@rules, @operation).has(@broken)
   claim @before.tables.size == @rules.relations.size and @after.tables.size == @before.tables.size
   // It starts in a possible state that meets every condition and the prerequisites.
   claim @before.state().allows(@rules, @operation, @arguments)
-  // It ends in the state that the operation makes, which breaks the named condition.
+  // It ends in the state that the operation makes, which breaks the named condition or promise.
   claim @after.stands_for(@before.state().updated(@operation, @arguments))
-  claim not @before.state().keeps(@rules.conditions[@broken_at], @operation, @arguments)
+  claim not @before.state().keeps(@broken, @operation, @arguments)
   // That takes a changed row.
   claim @before.state().is_changed_by(@operation, @arguments)
   // The relations that the operation doesn't mention are shown exactly as they were.
@@ -26,7 +27,8 @@ pub type Counterexample {
       or identical(@after.tables[relation], @before.tables[relation])
   }
 
-// Returns none unless `before` is valid, permits the operation, and is left breaking the condition.
+// Returns none unless `before` is valid, permits the operation, and is left breaking the
+// obligation at that position.
 pub fn replay(
   rules: Rules,
   operation: Operation,
@@ -34,44 +36,54 @@ pub fn replay(
   broken_at: Size,
   before: World,
 ) -> Counterexample? {
-  require broken_at < rules.conditions.size
+  spec obligations = obligations_of(rules, operation)
+  claim broken_at < obligations.size
   claim (result is not none)
     == (before.state().allows(rules, operation, arguments)
-      and not before.state().keeps(rules.conditions[broken_at], operation, arguments))
+      and not before.state().keeps(obligations[broken_at], operation, arguments))
   claim if result is some(found) {
     found.rules == rules
       and found.operation == operation
       and found.arguments == arguments
-      and found.broken_at == broken_at
+      and found.broken == obligations[broken_at]
       and identical(found.before, before)
   }
 
+  broken = rules.obligations(operation)[broken_at]
   if not before.allows(rules, operation, arguments) { return none }
 
   after = before.updated(operation, arguments)
-  if after.satisfies(rules.conditions[broken_at].formula, []) { return none }
-  Counterexample { rules, operation, arguments, broken_at, before, after }
+  if after.satisfies_since(before, broken.statement.formula, visible_to(broken, arguments)) {
+    return none
+  }
+
+  Counterexample { rules, operation, arguments, broken, before, after }
 }
 
-pub fn Counterexample.broken(self) -> read Statement { @rules.conditions[@broken_at] }
-
-// If the broken condition starts with `all` or `no`, returns its variables, and a choice of them
+// If the broken formula starts with `all` or `no`, returns its variables, and a choice of them
 // for which it fails.
 pub fn Counterexample.culprits(self) -> (List<Variable>, List<Individual>)? {
   claim if result is some((variables, choice)) {
     after = @before.state().updated(@operation, @arguments)
-    @rules.conditions[@broken_at].formula is :quantified(quantifier, forbidden)
+    @broken.statement.formula is :quantified(quantifier, forbidden)
       and quantifier.variables == variables
       and quantifier.at_most == 0
       and after.choices(variables).has(choice)
-      and after.satisfies(forbidden, choice)
+      and after.satisfies_since(
+        @before.state(),
+        forbidden,
+        values_for(@broken, @arguments) + choice,
+      )
   }
 
-  :quantified(quantifier, body) = @broken().formula else return none
+  :quantified(quantifier, body) = @broken.statement.formula else return none
   if quantifier.at_most != 0 { return none }
 
+  values = visible_to(@broken, @arguments)
   for choice in choices(quantifier.variables, @after.sizes) {
-    if @after.satisfies(body, choice) { return (quantifier.variables, choice) }
+    if @after.satisfies_since(@before, body, values + choice) {
+      return (quantifier.variables, choice)
+    }
   }
 
   panic("a count of at most 0 only fails if some choice is counted")

@@ -40,6 +40,25 @@ test "a condition with no quantifier in front has no culprit" {
   rules = parser.parse(source + " condition childless: not parent(_, _)")
   before = World { sizes: [2], tables: [Set<Row>()] }
   expect replay(rules, rules.operations[0], [0, 1], 3, before) is some(found)
-    and found.broken().name == "childless"
+    and found.broken.statement.name == "childless"
     and found.culprits() is none
+}
+
+test "a promise is replayed on both states, and names who breaks it" {
+  rules = parser.parse("""
+    relation alive(person: Person)
+    promise nobody_dies: all q: Person | before alive(q) implies alive(q)
+    operation spare(p: Person) \{
+      remove alive(q) for q: Person where q != p
+      promise others_live: no q: Person | q != p and before alive(q) and not alive(q)
+    }
+    """)
+  (operation, promise) = (rules.operations[0], each(0..2))
+  crowd = World { sizes: [3], tables: [Set<Row>.of([[0], [2]])] }
+  expect replay(rules, operation, [0], promise, crowd) is some(found)
+    and found.culprits() is some((_, choice))
+    and choice == [2]
+
+  alone = World { sizes: [3], tables: [Set<Row>.of([[0]])] }
+  expect replay(rules, operation, [0], promise, alone) is none
 }

@@ -4,7 +4,7 @@ import scan
 import system
 import unicode
 import ./kinds { is_well_kinded }
-import ./meaning { Attempt }
+import ./meaning { Attempt, obligations_of }
 import ./parser
 import ./report
 import ./rules { Operation, Rules, person }
@@ -47,12 +47,14 @@ const mistake_exit_code = 2
 
 data Mistake { message: Text }
 
-// Whether the operation leaves some valid world within the limits breaking a condition.
+// Whether the operation leaves some valid world within the limits breaking a condition or a
+// promise.
 spec fn can_break(operation: Operation, rules: Rules, limits: [Size]) -> Bool {
   any attempt: Attempt {
-    is_in_scope(attempt, rules, operation, limits) and any condition in rules.conditions {
-      not attempt.state.keeps(condition, operation, attempt.arguments)
-    }
+    is_in_scope(attempt, rules, operation, limits)
+      and any obligation in obligations_of(rules, operation) {
+        not attempt.state.keeps(obligation, operation, attempt.arguments)
+      }
   }
 }
 
@@ -65,9 +67,10 @@ spec fn is_right(verdict: Verdict, operations: [Operation], rules: Rules, limits
 
 fn verdict_of(finding: Finding) -> Verdict {
   claim (result == :broken) == can_break(finding.operation, finding.rules, finding.limits)
-  claim (result == :untested) == not can_change(finding.operation, finding.rules, finding.limits)
+  claim (result == :untested)
+    == (result != :broken and not can_change(finding.operation, finding.rules, finding.limits))
 
-  if finding.counterexamples.any(found => found is not none) { return :broken }
+  if finding.is_broken() { return :broken }
   if finding.ever_changes_a_row { :clean } else { :untested }
 }
 

@@ -124,6 +124,11 @@ fn with_tool(scene: fn()) {
   scenarios.run(main, autostart: false, files: files, scene)
 }
 
+fn with_rules(source: Str, scene: fn()) {
+  files: [(Str, [u8])] = [("r.rules", source)]
+  scenarios.run(main, autostart: false, files: files, scene)
+}
+
 fn refusal(message: Str) -> CommandResult { CommandResult { exit_code: 2, stderr: "{message}\n" } }
 
 fn verdict_lines(result: CommandResult) -> List<Text> {
@@ -413,6 +418,171 @@ test "a name is the same whether or not its accents are separate characters" wit
     (operation, kind) = each(("tühista", "Tõend"), ("tu\u{308}hista", "To\u{303}end"))
     expect run_command("accented --operation {operation} --up-to {kind}=2") == CommandResult {
       stdout: "CLEAN     tühista keeps the condition in every world of up to 4 people and 2 Tõend records\n",
+    }
+  })
+}
+
+test "an operation's own promise binds it alone" with scenarios {
+  source = """
+    relation guardian(guardian, ward: Person)
+    condition not_own_guardian: no p: Person | guardian(p, p)
+    operation hand_over(from, to, w: Person) \{
+      require guardian(from, w) and to != from and to != w
+      remove guardian(from, w)
+      promise handed_over: guardian(to, w) and not guardian(from, w)
+    }
+    operation hand_over_fully(from, to, w: Person) \{
+      require guardian(from, w) and to != from and to != w
+      remove guardian(from, w)
+      add guardian(to, w)
+      promise handed_over: guardian(to, w) and not guardian(from, w)
+      promise others_untouched: all g, x: Person | x != w implies (guardian(g, x) iff before guardian(g, x))
+    }
+    operation resign(g: Person) \{
+      remove guardian(g, _)
+    }
+    """
+  with_rules(source, () => {
+    expect run_command("r.rules") == CommandResult {
+      exit_code: 1,
+      stdout: """
+        BROKEN    hand_over breaks handed_over in a world of 3 people
+
+          Operation  hand_over(from = Person1, to = Person2, w = Person3)
+          Promise    guardian(to, w) and not guardian(from, w)
+
+          guardian
+            BEFORE             |  AFTER
+            guardian  ward     |  guardian  ward
+            Person1   Person3  |                  (removed)
+
+                  hand_over keeps the condition in every world of up to 4 people
+        CLEAN     hand_over_fully keeps the condition and both promises in every world of up to 4 people
+        CLEAN     resign keeps the condition in every world of up to 4 people
+
+        """,
+    }
+  })
+}
+
+test "a top-level promise binds the operations above it" with scenarios {
+  source = """
+    kind Code
+    relation alive(person: Person)
+    relation code(person: Person, code: Code)
+    condition living_have_a_code: all p: Person | alive(p) implies code(p, _)
+    condition code_is_unique: all c: Code | at most 1 p: Person | code(p, c)
+    operation register_birth(p: Person, c: Code) \{
+      require not code(p, _) and not code(_, c)
+      add alive(p)
+      add code(p, c)
+    }
+    operation register_death(p: Person) \{
+      require alive(p)
+      remove alive(p)
+      remove code(p, _)
+    }
+    promise code_is_for_life: all p: Person, c: Code | before code(p, c) implies code(p, c)
+    promise dead_stay_dead: no p: Person | before code(p, _) and not before alive(p) and alive(p)
+    """
+  with_rules(source, () => {
+    expect run_command("r.rules --people 3") == CommandResult {
+      exit_code: 1,
+      stdout: """
+        CLEAN     register_birth keeps both conditions and both promises in every world of up to 3 people and 3 Code records
+        BROKEN    register_death breaks code_is_for_life in a world of 1 person and 1 Code record
+
+          Operation  register_death(p = Person1)
+          Promise    all p: Person, c: Code | before code(p, c) implies code(p, c)
+          Fails for  p = Person1, c = Code1
+
+          alive
+            BEFORE   |  AFTER
+            person   |  person
+            Person1  |          (removed)
+
+          code
+            BEFORE          |  AFTER
+            person   code   |  person  code
+            Person1  Code1  |                (removed)
+
+                  register_death keeps both conditions and the other promise in every world of up to 3 people and 3 Code records
+
+        """,
+    }
+  })
+}
+
+test "an operation that changes nothing is broken if it breaks a promise" with scenarios {
+  source = """
+    relation alive(person: Person)
+    relation adult(person: Person)
+    condition adults_are_alive: all p: Person | adult(p) implies alive(p)
+    operation come_of_age(p: Person) \{
+      require alive(p)
+      add adult(p) where adult(p)
+      promise is_adult: adult(p)
+    }
+    operation confirm(p: Person) \{
+      require adult(p)
+      add adult(p)
+      promise is_adult: adult(p)
+    }
+    operation never(p: Person) \{
+      require adult(p) and not alive(p)
+      add alive(p)
+      promise is_minor: not adult(p)
+    }
+    """
+  with_rules(source, () => {
+    expect run_command("r.rules") == CommandResult {
+      exit_code: 1,
+      stdout: """
+        BROKEN    come_of_age breaks is_adult in a world of 1 person
+
+          Operation  come_of_age(p = Person1)
+          Promise    adult(p)
+
+          alive (unchanged)
+            BEFORE   |  AFTER
+            person   |  person
+            Person1  |  Person1
+
+          Empty before and after: adult
+
+                  come_of_age keeps the condition in every world of up to 4 people
+        UNTESTED  confirm can run, but changes nothing in any valid world of up to 4 people
+        UNTESTED  never can't run in any valid world of up to 4 people
+
+        """,
+    }
+  })
+}
+
+test "a clean line counts the promises that bind the operation" with scenarios {
+  source = """
+    relation alive(person: Person)
+    relation guardian(guardian, ward: Person)
+    condition not_own_guardian: no p: Person | guardian(p, p)
+    condition guardians_are_alive: all g: Person | guardian(g, _) implies alive(g)
+    promise nobody_is_revived: all p: Person | alive(p) implies before alive(p)
+    operation appoint(g, w: Person) \{
+      require g != w and alive(g) and not guardian(_, w)
+      add guardian(g, w)
+      promise one_guardian: exactly 1 x: Person | guardian(x, w)
+      promise was_unguarded: not before guardian(_, w)
+    }
+    operation resign(g: Person) \{
+      remove guardian(g, _)
+    }
+    """
+  with_rules(source, () => {
+    expect run_command("r.rules --people 3") == CommandResult {
+      stdout: """
+        CLEAN     appoint keeps both conditions and all 3 promises in every world of up to 3 people
+        CLEAN     resign keeps both conditions and the promise in every world of up to 3 people
+
+        """,
     }
   })
 }

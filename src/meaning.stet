@@ -3,7 +3,8 @@
 part proofs/meaning
 
 import ./rules {
-  Change, Effect, Formula, Operation, Quantifier, RelationId, Rules, Slot, Statement, Variable,
+  Change, Effect, Formula, Obligation, Operation, Quantifier, RelationId, Rules, Slot, Statement,
+  Variable,
 }
 import ./tuples { all_below, is_below }
 import ./world { Individual }
@@ -161,14 +162,27 @@ pub spec fn State.is_changed_by(self, operation: Operation, arguments: [Individu
   any fact: Fact { @updated(operation, arguments).has(fact) != @has(fact) }
 }
 
-// Whether the condition holds once the operation has run.
+// All that an operation has to keep: the conditions, the top-level promises and its own.
+pub spec fn obligations_of(rules: Rules, operation: Operation) -> [Obligation] {
+  rules.conditions.map(statement => Obligation { sort: :condition, statement })
+    + rules.promises.map(statement => Obligation { sort: :shared_promise, statement })
+    + operation.promises.map(statement => Obligation { sort: :own_promise, statement })
+}
+
+// Only an operation's own promises see its arguments.
+pub spec fn values_for(obligation: Obligation, arguments: [Individual]) -> [Individual] {
+  if obligation.sort == :own_promise { arguments } else { [] }
+}
+
+// Whether the condition or the promise holds once the operation has run.
 pub spec fn State.keeps(
   self,
-  condition: Statement,
+  obligation: Obligation,
   operation: Operation,
   arguments: [Individual],
 ) -> Bool {
-  @updated(operation, arguments).satisfies(condition.formula, [])
+  after = @updated(operation, arguments)
+  after.satisfies_since(self, obligation.statement.formula, values_for(obligation, arguments))
 }
 
 // Relations that an operation doesn't mention stay exactly as they were, in the search too.

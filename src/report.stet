@@ -9,6 +9,7 @@ pub fn describe(finding: Finding) -> Text {
   spec name = finding.operation.name
   spec covered = "world of up to " + population_words(finding.rules, finding.limits) + "\n"
   spec kept_count = finding.counterexamples.count(found => found is none)
+  spec is_untested = not finding.ever_changes_a_row and not finding.is_broken()
 
   // Whatever is cleared is reported with the size that was searched.
   claim if kept_count > 0 { result.ends_with(covered) }
@@ -16,22 +17,18 @@ pub fn describe(finding: Finding) -> Text {
     result == "UNTESTED  {name} can't run in any valid " + covered
   }
 
-  claim if finding.is_ever_permitted and not finding.ever_changes_a_row {
+  claim if finding.is_ever_permitted and is_untested {
     result == "UNTESTED  {name} can run, but changes nothing in any valid " + covered
   }
 
-  claim result.starts_with("UNTESTED") == not finding.ever_changes_a_row
+  claim result.starts_with("UNTESTED") == is_untested
   claim result.starts_with("CLEAN") == finding.is_clean()
   claim if finding.is_clean() { result.starts_with("CLEAN     {name} keeps ") }
-  claim if 1 < kept_count < finding.counterexamples.size {
-    result.ends_with("{name} keeps the other {kept_count} conditions in every " + covered)
+  claim if kept_count > 0 and not is_untested {
+    result.ends_with("{name} keeps " + kept_words(finding) + " in every " + covered)
   }
 
-  claim if 1 == kept_count < finding.counterexamples.size {
-    result.ends_with("{name} keeps the other condition in every " + covered)
-  }
-
-  // If every condition breaks, the report ends with the last counterexample, and clears nothing.
+  // If everything breaks, the report ends with the last counterexample, and clears nothing.
   claim if kept_count == 0 and finding.counterexamples.last() is some(some(example)) {
     result.ends_with(counterexample_text(example))
   }
@@ -46,7 +43,7 @@ pub fn describe(finding: Finding) -> Text {
     return "UNTESTED  {operation.name} can't run in any valid world of {size}\n"
   }
 
-  if not finding.ever_changes_a_row {
+  if not finding.ever_changes_a_row and not finding.is_broken() {
     return "UNTESTED  {operation.name} can run, but changes nothing in any valid world of {size}\n"
   }
 
@@ -67,24 +64,62 @@ pub fn describe(finding: Finding) -> Text {
     if found is some(example) { append(edit text, counterexample_text(example)) }
   }
 
-  total = finding.counterexamples.size
-  kept = finding.counterexamples.count(found => found is none)
-  if kept == total {
-    conditions = match total {
-      1 => "the condition"
-      2 => "both conditions"
-      else => "all {total} conditions"
-    }
-
-    return "CLEAN     {operation.name} keeps {conditions} in every world of {size}\n"
-  }
-
-  if kept > 0 {
-    others = if kept == 1 { "the other condition" } else { "the other {kept} conditions" }
-    append(edit text, "          {operation.name} keeps {others} in every world of {size}\n")
-  }
+  kept = all_that_is_kept(finding)
+  line = "{operation.name} keeps {kept} in every world of {size}\n"
+  if not finding.is_broken() { return "CLEAN     {line}" }
+  if not kept.is_empty() { append(edit text, "          {line}") }
 
   text
+}
+
+// The conditions that are kept, and then the promises. A sort with none kept is left out.
+spec fn kept_words(finding: Finding) -> [u8] {
+  split = finding.rules.conditions.size
+  conditions = tally_words(finding.counterexamples[..split], "condition")
+  promises = tally_words(finding.counterexamples[split..], "promise")
+  if promises.is_empty() { return conditions }
+  if conditions.is_empty() { promises } else { conditions + " and " + promises }
+}
+
+spec fn tally_words(counterexamples: [Counterexample?], noun: [u8]) -> [u8] {
+  kept = counterexamples.count(found => found is none)
+  is_any_broken = kept < counterexamples.size
+  if kept == 0 { return [] }
+  if kept == 1 {
+    return if is_any_broken { "the other " + noun } else { "the " + noun }
+  }
+
+  if is_any_broken {
+    return "the other " + signed_decimal(kept) + " " + noun + "s"
+  }
+
+  if kept == 2 { "both " + noun + "s" } else { "all " + signed_decimal(kept) + " " + noun + "s" }
+}
+
+// Returns "both conditions and the other 2 promises", or nothing if nothing is kept.
+fn all_that_is_kept(finding: Finding) -> Text {
+  claim result == kept_words(finding)
+
+  split = finding.rules.conditions.size
+  conditions = tally(finding.counterexamples[..split], "condition")
+  promises = tally(finding.counterexamples[split..], "promise")
+  separator = if conditions.is_empty() or promises.is_empty() { "" } else { " and " }
+  "{conditions}{separator}{promises}"
+}
+
+fn tally(counterexamples: [Counterexample?], noun: Str) -> Text {
+  claim result == tally_words(counterexamples, noun)
+
+  kept = counterexamples.count(found => found is none)
+  are_all_kept = kept == counterexamples.size
+  match (kept, are_all_kept) {
+    (0, _) => ""
+    (1, true) => "the {noun}"
+    (2, true) => "both {noun}s"
+    (_, true) => "all {kept} {noun}s"
+    (1, false) => "the other {noun}"
+    (_, false) => "the other {kept} {noun}s"
+  }
 }
 
 spec fn counted(count: Int, one: [u8], many: [u8]) -> [u8] {
@@ -123,7 +158,7 @@ fn population(rules: Rules, sizes: [Size]) -> Text {
 
 fn counterexample_text(example: Counterexample) -> Text {
   claim result.starts_with(
-    "BROKEN    {example.operation.name} breaks {example.rules.conditions[example.broken_at].name} in a world of "
+    "BROKEN    {example.operation.name} breaks {example.broken.statement.name} in a world of "
       + population_words(example.rules, example.before.sizes)
   )
   claim result.contains(bindings(example.rules, example.operation.parameters, example.arguments))
@@ -135,13 +170,14 @@ fn counterexample_text(example: Counterexample) -> Text {
       or result.contains(before_and_after(example.rules, relation, before, after))
   }
 
-  (rules, name) = (example.rules, example.operation.name)
+  (rules, name, broken) = (example.rules, example.operation.name, example.broken.statement)
   size = population(rules, example.before.sizes)
-  var text = "BROKEN    {name} breaks {example.broken().name} in a world of {size}\n\n"
+  var text = "BROKEN    {name} breaks {broken.name} in a world of {size}\n\n"
   arguments = bindings(rules, example.operation.parameters, example.arguments)
   text.add("  Operation  {name}(")
   append(edit text, arguments)
-  append(edit text, ")\n  Condition  {example.broken().text}\n")
+  label = if example.broken.sort == :condition { "Condition" } else { "Promise  " }
+  append(edit text, ")\n  {label}  {broken.text}\n")
   if example.culprits() is some((variables, choice)) {
     append(edit text, "  Fails for  {bindings(rules, variables, choice)}\n")
   }

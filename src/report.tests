@@ -76,3 +76,32 @@ test "the conditions that a broken operation keeps are counted, and state the si
     "unlist keeps the other 3 conditions in every world of up to 5 people and 1 Address record\n"
   )
 }
+
+// Returns what an operation is said to keep. Each letter is a condition or a promise, which is a
+// capital if it's broken.
+fn kept_of(letters: Str) -> Text {
+  var source = "relation r(p: Person) operation o(p: Person) \{ add r(p) }"
+  for at, letter in letters.bytes {
+    sort = if letter is 'c' | 'C' { "condition" } else { "promise" }
+    source.add(" {sort} s{at}: not r(_){if letter is 'c' | 'p' { " or r(_)" } else { "" }}")
+  }
+
+  rules = parser.parse(source)
+  report = describe(search.check(rules, rules.operations[0], [2]))
+  kept = report.cut_text(" o keeps ").1 else return "no line"
+  kept.trim_suffix(" in every world of up to 2 people\n")
+}
+
+test kept_of {
+  "p"     => "the promise"
+  "pp"    => "both promises"
+  "cppp"  => "the condition and all 3 promises"
+  "cccp"  => "all 3 conditions and the promise"
+  "ccPpp" => "both conditions and the other 2 promises"
+  "Ccpp"  => "the other condition and both promises"
+  "cCcpP" => "the other 2 conditions and the other promise"
+  "Cp"    => "the promise"
+  "cP"    => "the condition"
+  "CP"    => "no line"
+  "P"     => "no line"
+}

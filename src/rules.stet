@@ -1,4 +1,5 @@
 // What a rules file declares. The parser has resolved every name, and checked every kind.
+import ./meaning { obligations_of }
 
 pub type KindId = Size      // A position in Rules.kinds.
 pub type RelationId = Size  // A position in Rules.relations.
@@ -58,4 +59,18 @@ pub data Rules {
   conditions: List<Statement> = [],
   promises: List<Statement> = [],  // These bind every operation, and see no parameters.
   operations: List<Operation> = [],
+}
+
+pub type Sort = condition | shared_promise | own_promise
+
+// Something that an operation has to keep.
+pub data Obligation { sort: Sort, statement: Statement }
+
+// Returns them in the order that they're reported.
+pub fn Rules.obligations(self, operation: Operation) -> List<Obligation> {
+  claim result == obligations_of(self, operation)
+
+  @conditions.map(statement => Obligation { sort: :condition, statement })
+    + @promises.map(statement => Obligation { sort: :shared_promise, statement })
+    + operation.promises.map(statement => Obligation { sort: :own_promise, statement })
 }

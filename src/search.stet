@@ -1,4 +1,5 @@
-// Looks for a valid world that an operation makes invalid, among all worlds up to a size.
+// Looks for a valid world in which an operation breaks a condition or a promise, among all worlds
+// up to a size.
 part proofs/search
 
 import ./circuit { Circuit, Wire, all_high, high, low }
@@ -6,7 +7,7 @@ import ./clauses { Setting, opposite }
 import ./counterexample { Counterexample, replay }
 import ./grounding { OpenWorld, Past, inputs_match, possible_facts, unknown_world }
 import ./kinds { is_well_kinded, operation_fits }
-import ./meaning { Attempt, Fact, State }
+import ./meaning { Attempt, Fact, State, obligations_of }
 import ./renamings {
   Arguments, distinct_arguments, facts_of, in_standard_order, is_largest, some_renaming_is_largest,
   with_lowest_arguments,
@@ -14,7 +15,7 @@ import ./renamings {
 import ./population { Sizes, members_match, optional_members }
 import ./rules { Operation, Rules, person }
 import ./tuples { is_within, precedes }
-import ./world { Individual, Row, World }
+import ./world { Individual, Row, World, visible_to }
 
 // Only `check` makes one, so the size that it states is the size that was searched.
 pub type Finding {
@@ -26,45 +27,51 @@ pub type Finding {
   pub readonly is_ever_permitted: Bool,
   // Whether it changes a row in any such world. If it doesn't, no condition could have broken.
   pub readonly ever_changes_a_row: Bool,
-  // For each condition, a counterexample with as few people as any, if there is one.
+  // For each obligation, a counterexample with as few people as any, if there is one.
   pub readonly counterexamples: List<Counterexample?>,
 }
-  claim @counterexamples.size == @rules.conditions.size
-  // A clean result is true: no world within the limits lets the operation break that condition.
+  claim @counterexamples.size == obligations_of(@rules, @operation).size
+  // A clean result is true: no world within the limits lets the operation break that obligation.
   claim every attempt: Attempt {
     if is_in_scope(attempt, @rules, @operation, @limits) {
-      every at, condition in @rules.conditions {
+      every at, obligation in obligations_of(@rules, @operation) {
         @counterexamples[at] is not none
-          or attempt.state.keeps(condition, @operation, attempt.arguments)
+          or attempt.state.keeps(obligation, @operation, attempt.arguments)
       }
     }
   }
   // It's said to be able to run just if some such world permits it.
   claim @is_ever_permitted
     == any attempt: Attempt { is_in_scope(attempt, @rules, @operation, @limits) }
-  // Likewise, it's said to change a row just if it does in some such world.
+  // Likewise, it's said to change a row just if it does in some such world. But the search stops
+  // looking for one once everything is broken.
   claim @ever_changes_a_row == can_change(@operation, @rules, @limits)
-  // So "changes nothing" never hides a fault.
-  claim every found in @counterexamples { found is none or @ever_changes_a_row }
-  // A counterexample is of these rules and this operation, and is kept in its own condition's
+    or (not @ever_changes_a_row and are_all_broken(@counterexamples))
+  // Only a promise can break without a changed row.
+  claim every at, found in @counterexamples {
+    found is none or @ever_changes_a_row or at >= @rules.conditions.size
+  }
+  // A counterexample is of these rules and this operation, and is kept in its own obligation's
   // place.
   claim every at, found in @counterexamples {
     if found is some(example) {
       is_about(example, @rules, @operation, at) and is_within(example.before.sizes, @limits)
     }
   }
-  // No world that breaks the same condition has fewer people, or as many and fewer of the next
+  // No world that breaks the same obligation has fewer people, or as many and fewer of the next
   // kind.
   claim every attempt: Attempt {
     if is_in_scope(attempt, @rules, @operation, @limits) {
-      every at, condition in @rules.conditions {
+      every at, obligation in obligations_of(@rules, @operation) {
         if @counterexamples[at] is some(example)
             and precedes(attempt.state.sizes, example.before.sizes) {
-          attempt.state.keeps(condition, @operation, attempt.arguments)
+          attempt.state.keeps(obligation, @operation, attempt.arguments)
         }
       }
     }
   }
+
+pub fn Finding.is_broken(self) -> Bool { @counterexamples.any(found => found is not none) }
 
 pub fn Finding.is_clean(self) -> Bool {
   @ever_changes_a_row and @counterexamples.all(found => found is none)
@@ -89,13 +96,14 @@ pub spec fn can_change(operation: Operation, rules: Rules, limits: [Size]) -> Bo
   }
 }
 
-pub spec fn is_about(
-  example: Counterexample,
-  rules: Rules,
-  operation: Operation,
-  condition: Int,
-) -> Bool {
-  example.rules == rules and example.operation == operation and example.broken_at == condition
+pub spec fn is_about(example: Counterexample, rules: Rules, operation: Operation, at: Int) -> Bool {
+  example.rules == rules
+    and example.operation == operation
+    and obligations_of(rules, operation).get(at) == example.broken
+}
+
+fn are_all_broken(counterexamples: [Counterexample?]) -> Bool {
+  not counterexamples.is_empty() and counterexamples.all(found => found is not none)
 }
 
 // What has been found so far.
@@ -112,7 +120,7 @@ pub fn check(rules: Rules, operation: Operation, limits: [Size]) -> Finding {
   var progress = Progress {
     is_ever_permitted: false,
     ever_changes_a_row: false,
-    counterexamples: rules.conditions.map(_ => none),
+    counterexamples: rules.obligations(operation).map(_ => none),
   }
 
   // A condition can break in a small world and hold in every larger one, so no size is left out.
@@ -131,7 +139,7 @@ pub fn check(rules: Rules, operation: Operation, limits: [Size]) -> Finding {
     most[person] = people
     check_sizes(rules, operation, fewest, most, edit progress)
     prove progress.covers(people + 1, limits, rules, operation)
-    if progress.ever_changes_a_row and progress.counterexamples.all(found => found is not none) {
+    if are_all_broken(progress.counterexamples) {
       prove progress.covers(limits[person] + 1, limits, rules, operation)
       break
     }
@@ -160,10 +168,10 @@ fn check_sizes(
 
   var (circuit, before) = unknown_world(rules, fewest, most)
   spec start = before
-  var no_past = Past {}
+  var past = Past { world: before }
   held = before.ground_each(
     edit circuit,
-    edit no_past,
+    edit past,
     rules.conditions.map(condition => condition.formula),
     [],
   )
@@ -171,6 +179,7 @@ fn check_sizes(
   all_held = circuit.all_of(held)
   spec grounded = circuit
 
+  obligations = rules.obligations(operation)
   argument_lists = distinct_arguments(operation.parameters, most)
   for done, arguments in argument_lists {
     invariant circuit.extends(grounded) and before.extends(start, circuit)
@@ -190,7 +199,7 @@ fn check_sizes(
     }
 
     all_exist = before.population.has_each(edit circuit, operation.parameters, arguments)
-    permitted = before.ground_all(edit circuit, edit no_past, operation.prerequisites, arguments)
+    permitted = before.ground_all(edit circuit, edit past, operation.prerequisites, arguments)
     allowed = circuit.all_of([is_possible, all_held, all_exist, permitted])
     ordered = in_standard_order(edit circuit, rules, before, operation.parameters, arguments)
     prove every state: State, setting: Setting {
@@ -243,7 +252,7 @@ fn check_sizes(
     spec first_after = after
     spec updated = circuit
     spec earlier = progress
-    for at, condition in rules.conditions {
+    for at, obligation in obligations {
       invariant circuit.extends(updated) and after.extends(first_after, circuit)
       invariant progress.is_true_of(most, rules, operation) and progress.adds_to(earlier)
       invariant every state: State, setting: Setting {
@@ -252,25 +261,27 @@ fn check_sizes(
             and is_searched(state, arguments, start, rules, operation) {
           every i in 0..at {
             is_as_small(progress.counterexamples[i], state.sizes)
-              or state.keeps(rules.conditions[i], operation, arguments)
+              or state.keeps(obligations[i], operation, arguments)
           }
         }
       }
 
-      // There's no need to build the condition's circuit if it's already broken with fewer people.
+      // There's no need to build the formula's circuit if it's already broken with fewer people.
       if would_improve(progress.counterexamples[at], edit circuit, before) == low { continue }
 
-      kept = after.ground(edit circuit, edit no_past, condition.formula, [])
+      values = visible_to(obligation, arguments)
+      kept = after.ground(edit circuit, edit past, obligation.statement.formula, values)
       prove every state: State, setting: Setting {
         if circuit.agrees(setting) and start.shows(state, setting) {
-          setting.is_true(kept) == state.keeps(condition, operation, arguments)
+          setting.is_true(kept) == state.keeps(obligation, operation, arguments)
         }
       }
 
-      if kept == held[at] { continue }  // The operation touches no row that the condition reads.
+      // A condition held before, so it's kept if the operation touches no row that it reads.
+      if at < held.size and kept == held[at] { continue }
 
       breaks = circuit.all_of([allowed, opposite(kept)])
-      goal = Goal { arguments, condition: at, breaks, ordered }
+      goal = Goal { arguments, obligation: at, breaks, ordered }
       improve(edit progress.counterexamples[at], edit circuit, before, goal, rules, operation)
     }
   }
@@ -308,9 +319,9 @@ fn find_change(
   before.with_inputs(try circuit.satisfy(wanted))
 }
 
-// `breaks` is high where the operation can run on these arguments and break the condition at this
+// `breaks` is high where the operation can run on these arguments and break the obligation at this
 // position, and `ordered` is high unless the world is a renaming that's skipped.
-data Goal { arguments: [Individual], condition: Size, breaks: Wire, ordered: Wire }
+data Goal { arguments: [Individual], obligation: Size, breaks: Wire, ordered: Wire }
 
 // Replaces the best counterexample by one in a smaller world, for as long as the goal has one.
 fn improve(
@@ -322,8 +333,8 @@ fn improve(
   operation: Operation,
 ) {
   spec most = before.population.most
-  proved require is_right_for(best, rules, operation, goal.condition, most)
-  claim is_right_for(best, rules, operation, goal.condition, most)
+  proved require is_right_for(best, rules, operation, goal.obligation, most)
+  claim is_right_for(best, rules, operation, goal.obligation, most)
   claim circuit.extends(old circuit) and is_no_worse(best, old best)
   claim every state: State, setting: Setting {
     if circuit.agrees(setting)
@@ -335,7 +346,7 @@ fn improve(
   }
 
   loop {
-    invariant is_right_for(best, rules, operation, goal.condition, most)
+    invariant is_right_for(best, rules, operation, goal.obligation, most)
     invariant circuit.extends(old circuit) and is_no_worse(best, old best)
 
     is_better = would_improve(best, edit circuit, before)
@@ -346,7 +357,7 @@ fn improve(
       panic("the search found a counterexample that's no smaller")
     }
 
-    best = replay(rules, operation, goal.arguments, goal.condition, world)
+    best = replay(rules, operation, goal.arguments, goal.obligation, world)
       else panic("the search found a counterexample that doesn't replay")
   }
 }

@@ -123,14 +123,13 @@ test "a change that needs two arguments to be the same, or to differ, is found" 
 test "no row of a counterexample can be left out" (seed: u32) {
   var rng = random.new(seed)
   rules = random_rules(edit rng)
-  for found in check(rules, rules.operations[0], [4, 2]).counterexamples {
+  for at, found in check(rules, rules.operations[0], [4, 2]).counterexamples {
     example = found else continue
     for relation, rows in example.before.tables {
       for row in rows {
         var smaller = copy example.before
         smaller.tables[relation].swap_remove(row)
-        expect replay(rules, example.operation, example.arguments, example.broken_at, smaller)
-          is none
+        expect replay(rules, example.operation, example.arguments, at, smaller) is none
       }
     }
   }

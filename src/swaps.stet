@@ -3,7 +3,7 @@ part proofs/swaps
 
 import ./kinds { change_fits, formula_fits, is_well_kinded, operation_fits, row_fits }
 import ./meaning {
-  Attempt, Fact, State, bounds_for, chains_grow, chains_stay_within, fact_for, link,
+  Attempt, Fact, State, bounds_for, chains_grow, chains_stay_within, fact_for, link, obligations_of,
 }
 import ./rules { Change, Formula, KindId, Operation, Relation, RelationId, Rules, Slot, Variable }
 import ./tuples { count_by_partners, is_below }
@@ -65,7 +65,7 @@ pub spec fn Swap.is_within(self, sizes: [Size]) -> Bool {
 }
 
 // Whether `other` is allowed too, in a world of the same size, changes a row just if the attempt
-// does, and breaks the same conditions.
+// does, and breaks the same conditions and promises.
 pub spec fn is_matched(
   attempt: Attempt,
   other: Attempt,
@@ -76,9 +76,9 @@ pub spec fn is_matched(
     and other.state.allows(rules, operation, other.arguments)
     and other.state.is_changed_by(operation, other.arguments)
       == attempt.state.is_changed_by(operation, attempt.arguments)
-    and every condition in rules.conditions {
-      other.state.keeps(condition, operation, other.arguments)
-        == attempt.state.keeps(condition, operation, attempt.arguments)
+    and every obligation in obligations_of(rules, operation) {
+      other.state.keeps(obligation, operation, other.arguments)
+        == attempt.state.keeps(obligation, operation, attempt.arguments)
     }
 }
 

@@ -1,7 +1,7 @@
 // Works out formulas and operations in the plainest way, on one complete world.
 // The search has its own, faster account of them, and this one is what replays its answers.
 import ./meaning { Fact, State, bounds_for, chains_grow, chains_stay_within, link }
-import ./rules { Change, Formula, Operation, RelationId, Rules, Variable }
+import ./rules { Change, Formula, Obligation, Operation, RelationId, Rules, Variable }
 import ./tuples
 
 // The individuals of each kind are numbered from 0.
@@ -40,6 +40,14 @@ pub fn choices(variables: [Variable], sizes: [Size]) -> tuples.Tuples {
   claim result.bounds == bounds_for(variables, sizes) and result.position() == 0
 
   tuples.below(variables.map(variable => sizes[variable.kind]))
+}
+
+// Returns those of an operation's arguments that are in scope for a condition or a promise.
+pub fn visible_to(obligation: Obligation, arguments: [Individual]) -> [Individual] {
+  match obligation.sort {
+    :condition | :shared_promise => []
+    :own_promise => arguments
+  }
 }
 
 // `values` has an individual for each variable that's in scope.

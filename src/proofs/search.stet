@@ -27,17 +27,17 @@ spec fn is_right_for(
   found: Counterexample?,
   rules: Rules,
   operation: Operation,
-  condition: Int,
+  obligation: Int,
   limits: [Size],
 ) -> Bool {
   if found is some(example) {
-    is_about(example, rules, operation, condition) and is_within(example.before.sizes, limits)
+    is_about(example, rules, operation, obligation) and is_within(example.before.sizes, limits)
   }
 }
 
 // Whether all that has been found is of these rules and this operation, and within the limits.
 spec fn Progress.is_true_of(self, limits: [Size], rules: Rules, operation: Operation) -> Bool {
-  @counterexamples.size == rules.conditions.size
+  @counterexamples.size == obligations_of(rules, operation).size
     and (not @is_ever_permitted
       or any attempt: Attempt { is_in_scope(attempt, rules, operation, limits) })
     and (not @ever_changes_a_row or (@is_ever_permitted and can_change(operation, rules, limits)))
@@ -62,9 +62,10 @@ spec fn Progress.accounts_for(
 ) -> Bool {
   @is_ever_permitted
     and (@ever_changes_a_row or not state.is_changed_by(operation, arguments))
-    and @counterexamples.size == rules.conditions.size
-    and every at, condition in rules.conditions {
-      is_as_small(@counterexamples[at], state.sizes) or state.keeps(condition, operation, arguments)
+    and @counterexamples.size == obligations_of(rules, operation).size
+    and every at, obligation in obligations_of(rules, operation) {
+      is_as_small(@counterexamples[at], state.sizes)
+        or state.keeps(obligation, operation, arguments)
     }
 }
 
