@@ -75,12 +75,18 @@ fn verdict_of(finding: Finding) -> Verdict {
 }
 
 fn load(path: Path) -> Rules {
-  claim if succeeds { is_well_kinded(result) and not result.conditions.is_empty() }
-  claim if succeeds { not result.operations.is_empty() }
+  claim if succeeds { is_well_kinded(result) and not result.operations.is_empty() }
+  claim if succeeds {
+    every operation in result.operations { not obligations_of(result, operation).is_empty() }
+  }
 
   rules = parser.parse(io.read_text(path))
-  if rules.conditions.is_empty() {
-    fail Mistake { message: "the file has no conditions to check" }
+  if rules.conditions.is_empty() and rules.promises.is_empty() {
+    message = "the file has no conditions to check"
+    if rules.operations.is_empty() { fail Mistake { message } }
+    if rules.operations.first_where(operation => operation.promises.is_empty()) is some(unbound) {
+      fail Mistake { message: "{message}, and `{unbound.name}` has no promise to keep" }
+    }
   }
 
   if rules.operations.is_empty() {

@@ -586,3 +586,185 @@ test "a clean line counts the promises that bind the operation" with scenarios {
     }
   })
 }
+
+test "conditions are reported first, then top-level promises, and then an operation's own"
+    with scenarios {
+  source = """
+    relation alive(person: Person)
+    relation adult(person: Person)
+    operation erase(p: Person) \{
+      require adult(p)
+      remove alive(p)
+      promise is_gone: not alive(p)
+      promise leaves_no_trace: not adult(p)
+    }
+    promise nobody_vanishes: all p: Person | before alive(p) implies alive(p)
+    promise nobody_gets_younger: all p: Person | before adult(p) implies adult(p)
+    condition adults_are_alive: all p: Person | adult(p) implies alive(p)
+    condition few_adults: at most 3 p: Person | adult(p)
+    """
+  with_rules(source, () => {
+    expect run_command("r.rules") == CommandResult {
+      exit_code: 1,
+      stdout: """
+        BROKEN    erase breaks adults_are_alive in a world of 1 person
+
+          Operation  erase(p = Person1)
+          Condition  all p: Person | adult(p) implies alive(p)
+          Fails for  p = Person1
+
+          alive
+            BEFORE   |  AFTER
+            person   |  person
+            Person1  |          (removed)
+
+          adult (unchanged)
+            BEFORE   |  AFTER
+            person   |  person
+            Person1  |  Person1
+
+        BROKEN    erase breaks nobody_vanishes in a world of 1 person
+
+          Operation  erase(p = Person1)
+          Promise    all p: Person | before alive(p) implies alive(p)
+          Fails for  p = Person1
+
+          alive
+            BEFORE   |  AFTER
+            person   |  person
+            Person1  |          (removed)
+
+          adult (unchanged)
+            BEFORE   |  AFTER
+            person   |  person
+            Person1  |  Person1
+
+        BROKEN    erase breaks leaves_no_trace in a world of 1 person
+
+          Operation  erase(p = Person1)
+          Promise    not adult(p)
+
+          alive
+            BEFORE   |  AFTER
+            person   |  person
+            Person1  |          (removed)
+
+          adult (unchanged)
+            BEFORE   |  AFTER
+            person   |  person
+            Person1  |  Person1
+
+                  erase keeps the other condition and the other 2 promises in every world of up to 4 people
+
+        """,
+    }
+  })
+}
+
+test "a file needs no condition, and can use `promise` and `before` as names" with scenarios {
+  source = """
+    relation parent(parent, child: Person)
+    relation before(a, b: Person)
+    operation skip_generation(before, promise, c: Person) \{
+      require before != promise and promise != c and c != before
+      require parent(before, promise) and parent(promise, c)
+      remove parent(promise, c)
+      add parent(before, c)
+      promise promise: before parent+(before, c) and parent(before, c)
+      promise keeps_ancestors: all a: Person | before parent+(a, c) implies parent+(a, c)
+    }
+    operation swap(a, b: Person) \{
+      require a != b and before(a, b) and not before(b, a)
+      remove before(a, b)
+      add before(b, a)
+      promise was_first: before before(a, b) and not before before(b, a)
+      promise is_second: before(b, a) and not before(a, b)
+      promise same_parents: all x, y: Person | parent(x, y) iff before parent(x, y)
+    }
+    """
+  with_rules(source, () => {
+    expect run_command("r.rules --people 3") == CommandResult {
+      exit_code: 1,
+      stdout: """
+        BROKEN    skip_generation breaks keeps_ancestors in a world of 3 people
+
+          Operation  skip_generation(before = Person1, promise = Person2, c = Person3)
+          Promise    all a: Person | before parent+(a, c) implies parent+(a, c)
+          Fails for  a = Person2
+
+          parent
+            BEFORE            |  AFTER
+            parent   child    |  parent   child
+            Person1  Person2  |  Person1  Person2
+                              |  Person1  Person3  (added)
+            Person2  Person3  |                    (removed)
+
+          Empty before and after: before
+
+                  skip_generation keeps the other promise in every world of up to 3 people
+        CLEAN     swap keeps all 3 promises in every world of up to 3 people
+
+        """,
+    }
+  })
+}
+
+test "`before` in a prerequisite is a mistake" with scenarios {
+  source = """
+    relation alive(person: Person)
+    promise nobody_is_revived: all p: Person | alive(p) implies before alive(p)
+    operation register_death(p: Person) \{
+      require before alive(p)
+      remove alive(p)
+    }
+    """
+  with_rules(source, () => {
+    expect run_command("r.rules") == refusal("r.rules:4:11: only a promise can use `before`")
+  })
+}
+
+test "an operation with nothing to keep is refused" with scenarios {
+  source = """
+    relation alive(person: Person)
+    operation register_death(p: Person) \{
+      remove alive(p)
+      promise is_dead: not alive(p)
+    }
+    operation register_birth(p: Person) \{
+      add alive(p)
+    }
+    """
+  with_rules(source, () => {
+    expect run_command("r.rules") == refusal(
+      "regcheck: the file has no conditions to check, and `register_birth` has no promise to keep"
+    )
+  })
+}
+
+test "the first operation with nothing to keep is named, whichever is chosen" with scenarios {
+  source = """
+    relation alive(person: Person)
+    operation bound() \{ remove alive(_) promise gone: not alive(_) }
+    operation first() \{}
+    operation second() \{}
+    """
+  with_rules(source, () => {
+    expect run_command("r.rules --operation {each("bound", "second")}") == refusal(
+      "regcheck: the file has no conditions to check, and `first` has no promise to keep"
+    )
+  })
+}
+
+test "a promise with no operation to bind is refused" with scenarios {
+  with_rules("relation alive(p: Person) promise someone: alive(_)", () => {
+    expect run_command("r.rules") == refusal("regcheck: the file has no operations to check")
+  })
+}
+
+test "the search stops once every promise is broken, even if no row has changed" with scenarios {
+  with_rules("relation alive(p: Person) operation idle() \{ promise someone: alive(_) }", () => {
+    result = run_command("r.rules --people 72057594037927935")
+    expect verdict_lines(result) == ["BROKEN    idle breaks someone in a world of 0 people"]
+    expect result.exit_code == 1
+  })
+}
