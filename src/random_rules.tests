@@ -1,5 +1,6 @@
 // Makes random rules, which use every part of the language.
 import random { Rng }
+import ./formula_parser { View }
 import ./parser
 import ./rules { Rules }
 
@@ -36,29 +37,30 @@ fn row(edit rng: Rng, scope: Scope) -> Text {
   "{name}({arguments.join(", ")})"
 }
 
-fn formula(edit rng: Rng, scope: Scope, depth: Int) -> Text {
+fn formula(edit rng: Rng, scope: Scope, depth: Int, view: View = :one_state) -> Text {
+  when = if view == :before_and_after and rng.below(2) == 0 { "before " } else { "" }
   match if depth == 0 { rng.below(3) } else { rng.below(10) } {
-    0 | 1 => row(edit rng, scope)
+    0 | 1 => when + row(edit rng, scope)
     2 => {
       people = scope.filter(variable => variable[0] == 'p')
-      if people.is_empty() { return "knows+(_, _)" }
+      if people.is_empty() { return "{when}knows+(_, _)" }
       (a, b) = (pick(edit rng, people), pick(edit rng, people))
-      pick(edit rng, ["{a} = {b}", "{a} != {b}", "knows+({a}, {b})"])
+      pick(edit rng, ["{a} = {b}", "{a} != {b}", "{when}knows+({a}, {b})"])
     }
-    3 => "not {formula(edit rng, scope, depth - 1)}"
+    3 => "not {formula(edit rng, scope, depth - 1, view)}"
     4..=6 => {
-      left = formula(edit rng, scope, depth - 1)
+      left = formula(edit rng, scope, depth - 1, view)
       operator = pick(edit rng, ["and", "or", "implies", "iff"])
-      "({left} {operator} {formula(edit rng, scope, depth - 1)})"
+      "({left} {operator} {formula(edit rng, scope, depth - 1, view)})"
     }
-    else => quantified(edit rng, scope, depth)
+    else => quantified(edit rng, scope, depth, view)
   }
 }
 
-fn quantified(edit rng: Rng, take scope: Scope, depth: Int) -> Text {
+fn quantified(edit rng: Rng, take scope: Scope, depth: Int, view: View = :one_state) -> Text {
   word = pick(edit rng, ["all", "all", "no", "some", "at most 1", "at least 2", "exactly 1"])
   variables = List.filled_by(1 + rng.below(2), _ => declare(edit rng, edit scope))
-  "({word} {variables.join(", ")} | {formula(edit rng, scope, depth - 1)})"
+  "({word} {variables.join(", ")} | {formula(edit rng, scope, depth - 1, view)})"
 }
 
 fn change(edit rng: Rng, take scope: Scope) -> Text {
@@ -75,7 +77,7 @@ fn change(edit rng: Rng, take scope: Scope) -> Text {
   "{effect} {target}{suffix}"
 }
 
-// Returns rules with two conditions and one operation.
+// Returns rules with two conditions, a promise, and one operation with a promise of its own.
 pub fn random_rules(edit rng: Rng) -> Rules {
   var source = copy declarations, scope = Scope()
   for number in 0..2 {
@@ -86,5 +88,7 @@ pub fn random_rules(edit rng: Rng) -> Rules {
   source.add("operation o({parameters.join(", ")}) \{\n")
   for _ in 0..rng.below(2) { source.add("require {formula(edit rng, scope, 1)}\n") }
   for _ in 0..1 + rng.below(3) { source.add("{change(edit rng, scope)}\n") }
-  parser.parse(source + "}") catch e { panic("{e} in {source}") }
+  source.add("promise own: {formula(edit rng, scope, 2, :before_and_after)}\n}\n")
+  source.add("promise shared: {quantified(edit rng, [], 2, :before_and_after)}\n")
+  parser.parse(source) catch e { panic("{e} in {source}") }
 }

@@ -17,11 +17,12 @@ fn every_world(rules: Rules, sizes: [Size]) -> List<World> {
 }
 
 // Tries every world and every argument. Returns whether the operation is ever permitted, whether
-// it ever changes a row, and the first sizes at which each condition breaks.
+// it ever changes a row, and the first sizes at which each condition and promise breaks.
 fn try_everything(rules: Rules, limits: [Size; 2]) -> (Bool, Bool, List<List<Size>?>) {
   operation = rules.operations[0]
   var is_permitted = false, is_changed = false
-  var first: List<List<Size>?> = rules.conditions.map(_ => none)
+  var first: List<List<Size>?> =
+    (rules.conditions + rules.promises + operation.promises).map(_ => none)
   for people in 0..=limits[0] {
     for addresses in 0..=limits[1] {
       for before in every_world(rules, [people, addresses]) {
@@ -31,10 +32,11 @@ fn try_everything(rules: Rules, limits: [Size; 2]) -> (Bool, Bool, List<List<Siz
           is_permitted = true
           after = before.updated(operation, arguments)
           if after != before { is_changed = true }
-          for at, condition in rules.conditions {
-            if first[at] is none and not after.satisfies(condition.formula, []) {
-              first[at] = before.sizes
-            }
+          kept = rules.conditions.map(condition => after.satisfies(condition.formula, []))
+            + rules.promises.map(shared => after.satisfies_since(before, shared.formula, []))
+            + operation.promises.map(own => after.satisfies_since(before, own.formula, arguments))
+          for at, is_kept in kept {
+            if first[at] is none and not is_kept { first[at] = before.sizes }
           }
         }
       }
@@ -60,6 +62,32 @@ test "the search agrees with trying every world" (seed: u32) {
   finding = check(rules, rules.operations[0], [2, 1])
   expect (finding.is_ever_permitted, finding.ever_changes_a_row, first_sizes(finding))
     == try_everything(rules, [2, 1])
+}
+
+test "leaving out a promise changes nothing else that breaks, nor its size" (seed: u32) {
+  set_time_limit(120s)
+  var rng = random.new(seed)
+  var rules = random_rules(edit rng)
+  var expected = first_sizes(check(rules, rules.operations[0], [3, 2]))
+  if rng.below(2) == 0 {
+    rules.promises.clear()
+    _ = expected.remove(rules.conditions.size)
+  } else {
+    rules.operations[0].promises.clear()
+    _ = expected.pop()
+  }
+
+  expect first_sizes(check(rules, rules.operations[0], [3, 2])) == expected
+}
+
+test "a promise that can never hold hides no fault, though every run breaks it" {
+  source = """
+    relation listed(person: Person)
+    condition few: at most 2 p: Person | listed(p)
+    promise absurd: before listed(_) and not before listed(_)
+    operation list(p: Person) \{ add listed(p) promise fewer: at most 3 q: Person | q = q }
+    """
+  expect first_sizes(check_source(source, [5])) == [[3], [1], [4]]
 }
 
 test "a fault that needs five people is found at five, and not before" {

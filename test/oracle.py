@@ -32,8 +32,9 @@ SETUPS = [
 
 
 class State:
-    def __init__(self, sizes, facts, everything):
+    def __init__(self, sizes, facts, everything, before=None):
         self.sizes, self.facts, self.everything = sizes, facts, everything
+        self.before = before  # The state that an operation made this one from.
         self.known_chains = None
 
     def opposite(self, worlds):
@@ -96,15 +97,37 @@ class Phrase(str):
 
 
 class RandomRules:
-    def __init__(self, seed):
+    def __init__(self, seed, has_promises):
         self.rng = rng = random.Random(seed)
         self.is_terse = seed % 2 == 1  # Whether to leave out the parentheses that aren't needed.
         relations, self.people, self.addresses = rng.choice(SETUPS)
         self.relations = tuple(relations)
-        self.conditions = [self.quantified({}, 3) for _ in range(rng.randint(1, 3))]
+        self.mixes_states = False  # Whether an atom may have `before`.
+        self.conditions = [self.quantified({}, 3) for _ in range(rng.randint(0 if has_promises else 1, 3))]
         self.parameters = self.variables({}, rng.randint(0, 3))
         self.prerequisites = [self.formula(self.parameters, 1) for _ in range(rng.randint(0, 2))]
         self.changes = [self.change() for _ in range(rng.randint(1, 3))]
+        self.shared, self.own = [], []
+        for _ in range(rng.randint(1, 3) if has_promises else 0):
+            if rng.random() < 0.5:
+                self.shared.append(self.promise(lambda: self.quantified({}, 3)))
+            else:
+                self.own.append(self.promise(lambda: self.formula(self.parameters, 2)))
+
+    def promise(self, draw):
+        """Few operations keep a random formula, so half say that one stays true if it was."""
+        self.mixes_states = self.rng.random() < 0.5
+        text, meaning = draw()
+        if self.mixes_states:
+            return text, meaning
+        earlier = re.sub(r"\w+\+?\(", r"before \g<0>", text)
+        return f"({earlier}) implies ({text})", lambda s, e: s.opposite(meaning(s.before, e)) | meaning(s, e)
+
+    def obligations(self, values):
+        """Yields each one's name, its meaning and the values that it sees, in the report's order."""
+        for letter, group, seen in ("c", self.conditions, {}), ("s", self.shared, {}), ("o", self.own, values):
+            for n, (_, meaning) in enumerate(group):
+                yield f"{letter}{n}", meaning, seen
 
     def variables(self, scope, count):
         kinds = [P, P, A] if self.addresses else [P]
@@ -118,6 +141,12 @@ class RandomRules:
         ]
 
     def atom(self, scope):
+        text, meaning = self.plain_atom(scope)
+        if not self.mixes_states or "=" in text or self.rng.random() < 0.5:
+            return text, meaning
+        return f"before {text}", lambda s, e: meaning(s.before, e)
+
+    def plain_atom(self, scope):
         people = [v for v in scope if scope[v] == P]
         if people and self.rng.random() < 0.3:
             a, b = self.rng.choice(people), self.rng.choice(people)
@@ -218,10 +247,13 @@ class RandomRules:
         lines.append(f"operation o({declare(self.parameters)}) {{")
         lines += [f"  require {text}" for text, _ in self.prerequisites]
         lines += [f"  {change[0]}" for change in self.changes]
-        return "\n".join(lines + ["}\n"])
+        lines += [f"  promise o{n}: {text}" for n, (text, _) in enumerate(self.own)]
+        lines.append("}")
+        lines += [f"promise s{n}: {text}" for n, (text, _) in enumerate(self.shared)]
+        return "\n".join(lines) + "\n"
 
     def valid(self, state):
-        return reduce(and_, (meaning(state, {}) for _, meaning in self.conditions))
+        return reduce(and_, (meaning(state, {}) for _, meaning in self.conditions), state.everything)
 
     def permitted(self, state, values):
         return reduce(and_, (m(state, values) for _, m in self.prerequisites), state.everything)
@@ -239,7 +271,7 @@ class RandomRules:
             fact: worlds & state.opposite(touched["remove"][fact]) | touched["add"][fact]
             for fact, worlds in state.facts.items()
         }
-        return State(state.sizes, facts, state.everything)
+        return State(state.sizes, facts, state.everything, state)
 
 
 def declare(variables):
@@ -248,7 +280,7 @@ def declare(variables):
 
 def brute_force(rules):
     """Returns whether the operation can ever run, whether it ever changes a row, and the first
-    sizes that break each condition."""
+    sizes that break each condition and promise."""
     can_run, can_change, broken = False, False, {}
     for sizes in product(range(rules.people + 1), range(rules.addresses + 1)):
         before = every_world(rules.relations, *sizes)
@@ -260,9 +292,9 @@ def brute_force(rules):
             can_run, after = True, rules.updated(before, values)
             if any(start & (worlds ^ after.facts[fact]) for fact, worlds in before.facts.items()):
                 can_change = True
-            for n, (_, meaning) in enumerate(rules.conditions):
-                if n not in broken and start & after.opposite(meaning(after, {})):
-                    broken[n] = sizes
+            for name, meaning, seen in rules.obligations(values):
+                if name not in broken and start & after.opposite(meaning(after, seen)):
+                    broken[name] = sizes
     return can_run, can_change, broken
 
 
@@ -271,9 +303,9 @@ def individuals(text):
 
 
 def replay(rules, block):
-    """Checks one printed counterexample, and returns its condition and its sizes."""
-    header = re.match(r"o breaks c(\d) in a world of (\d) \w+ and (\d) Address", block)
-    condition, people, addresses = map(int, header.groups())
+    """Checks one printed counterexample, and returns the name of what it breaks, and its sizes."""
+    header = re.match(r"o breaks (\w+) in a world of (\d) \w+ and (\d) Address", block)
+    broken, people, addresses = header[1], int(header[2]), int(header[3])
     sizes = {P: people, A: addresses}
     before = dict.fromkeys(possible_rows(rules.relations, sizes), 0)
     after = dict(before)
@@ -288,8 +320,17 @@ def replay(rules, block):
     state = State(sizes, before, 1)
     assert rules.valid(state) and rules.permitted(state, values), "it starts from a forbidden state"
     assert rules.updated(state, values).facts == after, "AFTER isn't what the operation makes"
-    assert not rules.conditions[condition][1](State(sizes, after, 1), {}), "the condition holds"
-    return condition, (people, addresses)
+    [(meaning, seen)] = [(m, seen) for name, m, seen in rules.obligations(values) if name == broken]
+    assert not meaning(State(sizes, after, 1, state), seen), f"{broken} holds"
+    assert ("\n  Condition  " if broken[0] == "c" else "\n  Promise    ") in block
+    return broken, (people, addresses)
+
+
+def kept_words(noun, names, broken):
+    kept = sum(name not in broken for name in names)
+    if kept < len(names):
+        return {0: "", 1: f"the other {noun}"}.get(kept, f"the other {kept} {noun}s")
+    return {0: "", 1: f"the {noun}", 2: f"both {noun}s"}.get(kept, f"all {kept} {noun}s")
 
 
 def compare(rules):
@@ -302,21 +343,26 @@ def compare(rules):
     verdict, code = ("BROKEN", 1) if broken else ("CLEAN", 0) if can_change else ("UNTESTED", 3)
     assert (run.returncode, run.stderr) == (code, ""), f"expected {verdict}, but got {run}"
     assert run.stdout.startswith(verdict), run.stdout
-    assert dict(replay(rules, block) for block in run.stdout.split("BROKEN    ")[1:]) == broken
+    names = [name for name, _, _ in rules.obligations({})]
+    shown = [replay(rules, block) for block in run.stdout.split("BROKEN    ")[1:]]
+    assert shown == [(name, broken[name]) for name in names if name in broken]
     size = f"up to {rules.people} people and {rules.addresses} Address records\n"
-    if len(broken) < len(rules.conditions):
-        assert size in run.stdout
     if verdict == "UNTESTED":
         reason = "can run, but changes nothing" if can_run else "can't run"
         assert run.stdout == f"UNTESTED  o {reason} in any valid world of {size}", run.stdout
         return reason
+
+    split = len(rules.conditions)
+    kept = [kept_words("condition", names[:split], broken), kept_words("promise", names[split:], broken)]
+    line = f" o keeps {' and '.join(filter(None, kept))} in every world of {size}"
+    assert run.stdout.endswith(line) if any(kept) else " keeps " not in run.stdout, run.stdout
     return verdict
 
 
-def main():
+def compare_many(has_promises):
     verdicts = Counter()
     for seed in range(int(sys.argv[1]) if len(sys.argv) > 1 else 400):
-        rules = RandomRules(seed)
+        rules = RandomRules(seed, has_promises)
         try:
             verdicts[compare(rules)] += 1
         except AssertionError:
@@ -326,4 +372,5 @@ def main():
     assert len(verdicts) == 4 and min(verdicts.values()) >= 20, "too few of some verdict"
 
 
-main()
+compare_many(has_promises=False)
+compare_many(has_promises=True)
