@@ -39,3 +39,10 @@ operation appoint_guardian(g, w: Person) {
   require g != w and not guardian(w, g)
   add guardian(g, w)
 }
+
+# Drops the old guardian and forgets the new one. Every condition still holds.
+operation hand_over(from, to, w: Person) {
+  require guardian(from, w) and to != from and to != w and not guardian+(w, to)
+  remove guardian(from, w)
+  promise handed_over: guardian(to, w)
+}

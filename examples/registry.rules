@@ -36,6 +36,9 @@ condition minors_live_with_a_guardian:
   all p: Person, home: Address | resides(p, home) and not adult(p)
     implies some g: Person | guardian(g, p) and resides(g, home)
 
+promise parents_are_for_life:
+  all p, child: Person | before parent(p, child) implies parent(p, child)
+
 operation marry(a, b: Person) {
   require a != b and alive(a) and alive(b) and adult(a) and adult(b)
   require not married(a, _) and not married(b, _)
@@ -57,6 +60,7 @@ operation move(p: Person, to: Address) {
   add resides(p, to)
   remove resides(w, _) for w: Person where guardian(p, w) and not adult(w)
   add resides(w, to) for w: Person where guardian(p, w) and not adult(w)
+  promise has_moved: resides(p, to)
 }
 
 operation register_birth(child, mother: Person) {
@@ -66,6 +70,8 @@ operation register_birth(child, mother: Person) {
   add parent(mother, child)
   add guardian(mother, child)
   add resides(child, home) for home: Address where resides(mother, home)
+  promise is_born: alive(child) and not before alive(child)
+  promise mother_is_recorded: parent(mother, child)
 }
 
 operation come_of_age(p: Person) {

@@ -17,10 +17,15 @@ const default_people = 4
 const min_default_others = 3  // Other kinds go as far as people do, and at least this far.
 
 // Searches small invented populations for a valid state that one permitted operation makes invalid.
-// Exits with 0 if all is clean, 1 if a condition breaks, 2 for a mistake in the command or the
-// file, and 3 if nothing breaks but some operation can never run, or never changes a row.
+// It also checks promises, which compare the states before and after an operation, as in
+// `promise for_life: all p: Person, c: Code | before code(p, c) implies code(p, c)`.
+// A row reads the state after, unless `before` is in front of it. At the top level, a promise binds
+// every operation. At the end of an operation, it binds that one, and may use its parameters.
+// Exits with 0 if all is clean, 1 if a condition or a promise breaks, 2 for a mistake in the
+// command or the file, and 3 if nothing breaks but some operation can never run, or never changes
+// a row.
 data Options {
-  file: cli.File,  // the relations, conditions and operations
+  file: cli.File,  // the relations, conditions, promises and operations
   people: Limit = default_people,  // try every world of up to N people
   up_to: List<Text>,  // try up to N of another kind (by default as --people, or 3 if that's more)
   operations: List<Text>,  // check only the operations named this way

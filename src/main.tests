@@ -153,6 +153,14 @@ test "the example registry is clean" with scenarios {
   })
 }
 
+test "the example registry's promises catch a birth that forgets the mother" with scenarios {
+  with_rules(registry.utf8_lossy().replace("  add parent(mother, child)\n", ""), () => {
+    expect verdict_lines(run_command("r.rules --people 3 --operation register_birth")) == [
+      "BROKEN    register_birth breaks mother_is_recorded in a world of 2 people and 1 Address record",
+    ]
+  })
+}
+
 test "each faulty draft is caught at its smallest size, and the run exits with 1" with scenarios {
   with_tool(() => {
     result = run_command("drafts")
@@ -162,6 +170,7 @@ test "each faulty draft is caught at its smallest size, and the run exits with 1
       "CLEAN     divorce keeps all 4 conditions in every world of up to 4 people",
       "BROKEN    register_death breaks marriage_is_mutual in a world of 2 people",
       "BROKEN    appoint_guardian breaks no_guardianship_cycle in a world of 3 people",
+      "BROKEN    hand_over breaks handed_over in a world of 3 people",
     ]
   })
 }
@@ -352,6 +361,12 @@ test "everyone can have a code of their own, as if the limit were given by hand"
 test "--help gives the default for other kinds" with scenarios {
   with_tool(() => {
     expect run_command("--help").stdout.contains("as --people, or 3 if that's more")
+  })
+}
+
+test "--help explains promises" with scenarios {
+  with_tool(() => {
+    expect run_command("--help").stdout.contains("before code(p, c) implies code(p, c)")
   })
 }
 
