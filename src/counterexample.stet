@@ -19,8 +19,8 @@ pub type Counterexample {
   // It ends in the state that the operation makes, which breaks the named condition or promise.
   claim @after.stands_for(@before.state().updated(@operation, @arguments))
   claim not @before.state().keeps(@broken, @operation, @arguments)
-  // That takes a changed row.
-  claim @before.state().is_changed_by(@operation, @arguments)
+  // Breaking a condition takes a changed row.
+  claim if @broken.sort == :condition { @before.state().is_changed_by(@operation, @arguments) }
   // The relations that the operation doesn't mention are shown exactly as they were.
   claim every relation in 0..@before.tables.size {
     @operation.changes.any(change => change.relation == relation)

@@ -56,11 +56,17 @@ data Mistake { message: Text }
 // promise.
 spec fn can_break(operation: Operation, rules: Rules, limits: [Size]) -> Bool {
   any attempt: Attempt {
-    is_in_scope(attempt, rules, operation, limits)
-      and any obligation in obligations_of(rules, operation) {
-        not attempt.state.keeps(obligation, operation, attempt.arguments)
-      }
+    is_in_scope(attempt, rules, operation, limits) and not breaks_nothing(attempt, operation, rules)
   }
+}
+
+// This doesn't use the search's list of obligations, so nothing can be left out of that unnoticed.
+spec fn breaks_nothing(attempt: Attempt, operation: Operation, rules: Rules) -> Bool {
+  Attempt { state, arguments } = attempt
+  after = state.updated(operation, arguments)
+  (every condition in rules.conditions { after.satisfies_since(state, condition.formula, []) })
+    and (every shared in rules.promises { after.satisfies_since(state, shared.formula, []) })
+    and every own in operation.promises { after.satisfies_since(state, own.formula, arguments) }
 }
 
 // What an exit code tells the reader, in terms of the rules' meaning alone.

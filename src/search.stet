@@ -14,7 +14,7 @@ import ./renamings {
 }
 import ./population { Sizes, members_match, optional_members }
 import ./rules { Operation, Rules, person }
-import ./tuples { is_within, precedes }
+import ./tuples { is_within, one_comes_first, precedes }
 import ./world { Individual, Row, World, visible_to }
 
 // Only `check` makes one, so the size that it states is the size that was searched.
@@ -75,6 +75,35 @@ pub fn Finding.is_broken(self) -> Bool { @counterexamples.any(found => found is 
 
 pub fn Finding.is_clean(self) -> Bool {
   @ever_changes_a_row and @counterexamples.all(found => found is none)
+}
+
+// Whether these are the same obligation, under limits and rules that differ only in their promises.
+pub spec fn ask_the_same(one: Finding, at: Size, other: Finding, other_at: Size) -> Bool {
+  one.limits == other.limits
+    and one.rules.relations == other.rules.relations
+    and one.rules.conditions == other.rules.conditions
+    and one.operation.parameters == other.operation.parameters
+    and one.operation.prerequisites == other.operation.prerequisites
+    and one.operation.changes == other.operation.changes
+    and obligations_of(one.rules, one.operation).get(at) is some(obligation)
+    and obligations_of(other.rules, other.operation).get(other_at) == obligation
+}
+
+// Adding a promise doesn't change which conditions or other promises break, or at what size.
+pub proof fn promises_are_never_assumed(one: Finding, at: Size, other: Finding, other_at: Size) {
+  require ask_the_same(one, at, other, other_at)
+  claim (one.counterexamples[at] is none) == (other.counterexamples[other_at] is none)
+  claim if one.counterexamples[at] is some(example)
+      and other.counterexamples[other_at] is some(other_example) {
+    example.before.sizes == other_example.before.sizes
+  }
+
+  a_fault_carries_over(one, at, other, other_at)
+  a_fault_carries_over(other, other_at, one, at)
+  if one.counterexamples[at] is some(example)
+      and other.counterexamples[other_at] is some(other_example) {
+    one_comes_first(example.before.sizes, other_example.before.sizes)
+  }
 }
 
 // Whether this is a valid world within the limits, with arguments that meet the prerequisites.
@@ -139,10 +168,7 @@ pub fn check(rules: Rules, operation: Operation, limits: [Size]) -> Finding {
     most[person] = people
     check_sizes(rules, operation, fewest, most, edit progress)
     prove progress.covers(people + 1, limits, rules, operation)
-    if are_all_broken(progress.counterexamples) {
-      prove progress.covers(limits[person] + 1, limits, rules, operation)
-      break
-    }
+    if are_all_broken(progress.counterexamples) { break }
   }
 
   Progress { is_ever_permitted, ever_changes_a_row, counterexamples } = take progress
@@ -169,6 +195,7 @@ fn check_sizes(
   var (circuit, before) = unknown_world(rules, fewest, most)
   spec start = before
   var past = Past { world: before }
+  spec first_past = past
   held = before.ground_each(
     edit circuit,
     edit past,
@@ -183,6 +210,7 @@ fn check_sizes(
   argument_lists = distinct_arguments(operation.parameters, most)
   for done, arguments in argument_lists {
     invariant circuit.extends(grounded) and before.extends(start, circuit)
+    invariant past.extends(first_past, circuit)
 
     // Gates are only ever added, so what the solver ruled out for earlier arguments stays ruled
     // out.
@@ -254,6 +282,7 @@ fn check_sizes(
     spec earlier = progress
     for at, obligation in obligations {
       invariant circuit.extends(updated) and after.extends(first_after, circuit)
+      invariant past.extends(first_past, circuit)
       invariant progress.is_true_of(most, rules, operation) and progress.adds_to(earlier)
       invariant every state: State, setting: Setting {
         if circuit.agrees(setting)

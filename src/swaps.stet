@@ -4,6 +4,7 @@ part proofs/swaps
 import ./kinds { change_fits, formula_fits, is_well_kinded, operation_fits, row_fits }
 import ./meaning {
   Attempt, Fact, State, bounds_for, chains_grow, chains_stay_within, fact_for, link, obligations_of,
+  values_for,
 }
 import ./rules { Change, Formula, KindId, Operation, Relation, RelationId, Rules, Slot, Variable }
 import ./tuples { count_by_partners, is_below }
@@ -103,7 +104,10 @@ pub proof fn no_rule_notices(swap: Swap, attempt: Attempt, rules: Rules, operati
   prove every formula in operation.prerequisites {
     other.state.satisfies(formula, other.arguments)
   } by {
-    formula_agrees(swap, state, other.state, relations, formula, operation.parameters, arguments)
+    formula_agrees(
+      swap, state, other.state, state, other.state, relations, formula, operation.parameters,
+      arguments,
+    )
   }
 
   after = state.updated(operation, arguments)
@@ -115,11 +119,27 @@ pub proof fn no_rule_notices(swap: Swap, attempt: Attempt, rules: Rules, operati
       and (other_after.has(fact) == other.state.has(fact)) == (after.has(moved) == state.has(moved))
   }
 
-  prove every condition in rules.conditions {
-    other.state.satisfies(condition.formula, [])
-      and other_after.satisfies(condition.formula, []) == after.satisfies(condition.formula, [])
+  prove every condition in rules.conditions { other.state.satisfies(condition.formula, []) } by {
+    formula_agrees(
+      swap,
+      state,
+      other.state,
+      state,
+      other.state,
+      relations,
+      condition.formula,
+      [],
+      [],
+    )
+  }
+
+  prove every obligation in obligations_of(rules, operation) {
+    other.state.keeps(obligation, operation, other.arguments)
+      == state.keeps(obligation, operation, arguments)
   } by {
-    formula_agrees(swap, state, other.state, relations, condition.formula, [], [])
-    formula_agrees(swap, after, other_after, relations, condition.formula, [], [])
+    formula = obligation.statement.formula
+    scope = if obligation.sort == :own_promise { operation.parameters } else { [] }
+    values = values_for(obligation, arguments)
+    formula_agrees(swap, after, other_after, state, other.state, relations, formula, scope, values)
   }
 }

@@ -163,3 +163,22 @@ proof fn nothing_was_skipped(
     prove world.shows(state, setting)
   }
 }
+
+// One finding's counterexample is among the worlds that the other searched.
+proof fn a_fault_carries_over(one: Finding, at: Size, other: Finding, other_at: Size) {
+  require ask_the_same(one, at, other, other_at)
+  claim if one.counterexamples[at] is some(example) {
+    is_as_small(other.counterexamples[other_at], example.before.sizes)
+  }
+
+  if one.counterexamples[at] is some(example) {
+    (state, arguments) = (example.before.state(), example.arguments)
+    prove is_in_scope(Attempt { state, arguments }, other.rules, other.operation, other.limits)
+    prove state.updated(one.operation, arguments) == state.updated(other.operation, arguments) by {
+      unfold state.updated(one.operation, arguments)
+      unfold state.updated(other.operation, arguments)
+    }
+
+    prove not state.keeps(example.broken, other.operation, arguments)
+  }
+}

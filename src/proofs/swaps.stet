@@ -129,6 +129,8 @@ proof fn formula_agrees(
   swap: Swap,
   state: State,
   renamed: State,
+  past: State,
+  renamed_past: State,
   relations: [Relation],
   formula: Formula,
   scope: [Variable],
@@ -137,9 +139,11 @@ proof fn formula_agrees(
   others = swap.on_row(values, scope)
 
   require swap.turns(state, renamed, relations), swap.is_within(state.sizes)
+  require swap.turns(past, renamed_past, relations), swap.is_within(past.sizes)
   require formula_fits(formula, relations, scope), values.size == scope.size
 
-  claim renamed.satisfies(formula, others) == state.satisfies(formula, values)
+  claim renamed.satisfies_since(renamed_past, formula, others)
+    == state.satisfies_since(past, formula, values)
 
   if formula is :fact(relation, slots) {
     facts_agree(swap, relations, relation, slots, scope, values)
@@ -158,39 +162,54 @@ proof fn formula_agrees(
     )
   }
 
+  if formula is :before(inner) {
+    formula_agrees(swap, past, renamed_past, past, renamed_past, relations, inner, scope, values)
+  }
+
   if formula is :negation(inner) {
-    formula_agrees(swap, state, renamed, relations, inner, scope, values)
+    formula_agrees(swap, state, renamed, past, renamed_past, relations, inner, scope, values)
   }
 
   if formula is :all_of(parts) | :any_of(parts) {
     prove every part in parts {
-      renamed.satisfies(part, others) == state.satisfies(part, values)
+      renamed.satisfies_since(renamed_past, part, others)
+        == state.satisfies_since(past, part, values)
     } by {
-      formula_agrees(swap, state, renamed, relations, part, scope, values)
+      formula_agrees(swap, state, renamed, past, renamed_past, relations, part, scope, values)
     }
   }
 
   if formula is :equivalent(left, right) {
-    formula_agrees(swap, state, renamed, relations, left, scope, values)
-    formula_agrees(swap, state, renamed, relations, right, scope, values)
+    formula_agrees(swap, state, renamed, past, renamed_past, relations, left, scope, values)
+    formula_agrees(swap, state, renamed, past, renamed_past, relations, right, scope, values)
   }
 
   if formula is :quantified(quantifier, body) {
     variables = quantifier.variables
     prove every choice in state.choices(variables) {
-      renamed.satisfies(body, others + swap.on_row(choice, variables))
-        == state.satisfies(body, values + choice)
+      renamed.satisfies_since(renamed_past, body, others + swap.on_row(choice, variables))
+        == state.satisfies_since(past, body, values + choice)
     } by {
       rows_join(swap, values, scope, choice, variables)
-      formula_agrees(swap, state, renamed, relations, body, scope + variables, values + choice)
+      formula_agrees(
+        swap,
+        state,
+        renamed,
+        past,
+        renamed_past,
+        relations,
+        body,
+        scope + variables,
+        values + choice,
+      )
     }
 
     counts_agree(
       swap,
       state,
       variables,
-      choice => state.satisfies(body, values + choice),
-      choice => renamed.satisfies(body, others + choice),
+      choice => state.satisfies_since(past, body, values + choice),
+      choice => renamed.satisfies_since(renamed_past, body, others + choice),
     )
   }
 }
@@ -219,7 +238,17 @@ proof fn selections_carry_over(
     scope = parameters + change.variables
     a_choice_stays_one(swap, state, change.variables, choice)
     rows_join(swap, arguments, parameters, choice, change.variables)
-    formula_agrees(swap, state, renamed, relations, change.filter, scope, arguments + choice)
+    formula_agrees(
+      swap,
+      state,
+      renamed,
+      state,
+      renamed,
+      relations,
+      change.filter,
+      scope,
+      arguments + choice,
+    )
     facts_agree(swap, relations, change.relation, change.arguments, scope, arguments + choice)
   }
 }

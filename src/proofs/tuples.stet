@@ -122,3 +122,12 @@ pub proof fn counts_within(bounds: [Size], larger: [Size], passes: fn(List<Size>
   count_by_partners(few, passes, many, tuple => few.has(tuple) and passes(tuple), tuple => tuple)
   count_by_partners(many, tuple => few.has(tuple) and passes(tuple), few, passes, tuple => tuple)
 }
+
+pub proof fn one_comes_first(first: [Size], second: [Size]) {
+  require first.size == second.size
+  claim first == second or precedes(first, second) or precedes(second, first)
+
+  if not first.is_empty() {
+    one_comes_first(first[..first.size - 1], second[..second.size - 1])
+  }
+}
