@@ -86,3 +86,22 @@ size="world of up to 10 people and 10 Code records"
 grep -qx "BROKEN    appoint breaks three_wards in a world of 5 people and 5 Code records" out
 grep -qx "UNTESTED  hand_over can run, but changes nothing in any valid $size" out
 grep -qx "CLEAN     release_when_crowded keeps all 5 conditions in every $size" out
+
+# Promises about chains before and after, and one that takes ten people to break.
+cat > promises.rules <<'RULES'
+relation parent(parent, child: Person)
+condition no_cycle: no p: Person | parent+(p, p)
+promise ancestors_stay: all a, b: Person | before parent+(a, b) implies parent+(a, b)
+
+operation adopt(p, c: Person) {
+  require p != c and not parent+(c, p)
+  add parent(p, c)
+  promise gains_ancestors: all a: Person | before parent+(a, p) implies parent+(a, c)
+  promise few_siblings: at most 7 s: Person | s != c and before parent(p, s)
+}
+RULES
+status=0
+timeout 30 "$PROGRAM" promises.rules --people 11 > out || status=$?
+test "$status" -eq 1
+grep -qx "BROKEN    adopt breaks few_siblings in a world of 10 people" out
+grep -qx " *adopt keeps the condition and the other 2 promises in every world of up to 11 people" out
