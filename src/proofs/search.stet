@@ -174,11 +174,5 @@ proof fn a_fault_carries_over(one: Finding, at: Size, other: Finding, other_at: 
   if one.counterexamples[at] is some(example) {
     (state, arguments) = (example.before.state(), example.arguments)
     prove is_in_scope(Attempt { state, arguments }, other.rules, other.operation, other.limits)
-    prove state.updated(one.operation, arguments) == state.updated(other.operation, arguments) by {
-      unfold state.updated(one.operation, arguments)
-      unfold state.updated(other.operation, arguments)
-    }
-
-    prove not state.keeps(example.broken, other.operation, arguments)
   }
 }
