@@ -1,10 +1,14 @@
 # Notes
 
 ## Open questions about the spec
-None.
+- Should a skipped condition still have to hold *before* an operation? The ticket for `--skip` only
+  says that it's left "out of the check". Here it still does, since SPEC.md and rule 1 say that a
+  counterexample starts in a state that meets all conditions. So skipping a condition isn't the same
+  as commenting it out, and a check doesn't cover records that already break it.
 
 ## Rules that must always hold
 1. A counterexample starts in a state that meets every condition and the operation's prerequisites.
+   That includes a condition that's skipped.
 2. A counterexample ends in the state that the operation makes, and that state breaks the condition
    or the promise that's named.
 3. Relations that an operation doesn't mention stay exactly as they were.
@@ -20,6 +24,9 @@ None.
     breaks it. That includes runs that change nothing, or that break something else.
 11. A promise is checked, never assumed: adding one doesn't change which conditions or other
     promises break, or at what size.
+12. A skipped condition or promise is never reported as broken, nor counted as kept.
+13. A check that skips something always says so.
+14. Skipping one condition or promise doesn't change which others break, or at what size.
 
 ## Other rules that a user would notice
 - "Up to" includes zero, for people and for every other kind.
@@ -31,11 +38,14 @@ None.
   whichever is lower in the file. A promise may share its name with a kind, relation or operation.
 - `before` only means the earlier state if a name follows it. So `before(a, b)` is a row of a
   relation called `before`, and `before not …` and `before a = b` are mistakes.
-- Conditions that contradict each other make every operation UNTESTED.
-- An operation that can run, but never changes a row, is UNTESTED, unless it breaks a promise.
-  Adding a row that's there, removing one that isn't, and removing and adding back the same row
-  change nothing. One changed row in one world is enough, even if no condition or promise mentions
-  its relation.
+- Conditions that contradict each other make every operation UNTESTED, even if they're skipped.
+- An operation that can run, but never changes a row, is UNTESTED, unless it breaks a promise that
+  isn't skipped. Adding a row that's there, removing one that isn't, and removing and adding back
+  the same row change nothing. One changed row in one world is enough, even if no condition or
+  promise mentions its relation.
+- If `--skip` gives an unknown name, and also leaves an operation with nothing to keep, the unknown
+  name is the mistake that's reported.
+- With `--skip`, another rule's counterexample may be a different one of the same size.
 - A search runs until it's done, however long that takes, and shows no progress.
 - Operations are reported in the file's order, each as soon as it's finished.
 - A kind that no `--up-to` names has the same limit as people, or 3 if that's more. `--up-to` sets
