@@ -8,7 +8,7 @@ import ./world { Individual, Row }
 pub fn describe(finding: Finding) -> Text {
   spec name = finding.operation.name
   spec covered = "world of up to " + population_words(finding.rules, finding.limits) + "\n"
-  spec kept_count = finding.counterexamples.count(found => found is none)
+  spec kept_count = finding.kept().count(is_kept => is_kept)
   spec is_untested = not finding.ever_changes_a_row and not finding.is_broken()
 
   // Whatever is cleared is reported with the size that was searched.
@@ -28,9 +28,11 @@ pub fn describe(finding: Finding) -> Text {
     result.ends_with("{name} keeps " + kept_words(finding) + " in every " + covered)
   }
 
-  // If everything breaks, the report ends with the last counterexample, and clears nothing.
-  claim if kept_count == 0 and finding.counterexamples.last() is some(some(example)) {
-    result.ends_with(counterexample_text(example))
+  // If nothing is kept, the report ends with the last counterexample, and clears nothing.
+  claim every at, found in finding.counterexamples {
+    if kept_count == 0 and found is some(example) and is_last_found(finding.counterexamples, at) {
+      result.ends_with(counterexample_text(example))
+    }
   }
 
   claim every found in finding.counterexamples {
@@ -49,8 +51,11 @@ pub fn describe(finding: Finding) -> Text {
 
   var text = ""
   for at, found in finding.counterexamples {
-    invariant if at > 0 and finding.counterexamples[at - 1] is some(example) {
-      text.ends_with(counterexample_text(example))
+    invariant every i in 0..at {
+      if finding.counterexamples[i] is some(example)
+          and is_last_found(finding.counterexamples[..at], i) {
+        text.ends_with(counterexample_text(example))
+      }
     }
 
     invariant every each in finding.counterexamples[..at] {
@@ -72,24 +77,28 @@ pub fn describe(finding: Finding) -> Text {
   text
 }
 
+spec fn is_last_found(counterexamples: [Counterexample?], at: Size) -> Bool {
+  every later in at + 1..counterexamples.size { counterexamples[later] is none }
+}
+
 // The conditions that are kept, and then the promises. A sort with none kept is left out.
 spec fn kept_words(finding: Finding) -> [u8] {
   split = finding.rules.conditions.size
-  conditions = tally_words(finding.counterexamples[..split], "condition")
-  promises = tally_words(finding.counterexamples[split..], "promise")
+  conditions = tally_words(finding.kept()[..split], "condition")
+  promises = tally_words(finding.kept()[split..], "promise")
   if promises.is_empty() { return conditions }
   if conditions.is_empty() { promises } else { conditions + " and " + promises }
 }
 
-spec fn tally_words(counterexamples: [Counterexample?], noun: [u8]) -> [u8] {
-  kept = counterexamples.count(found => found is none)
-  is_any_broken = kept < counterexamples.size
+spec fn tally_words(are_kept: [Bool], noun: [u8]) -> [u8] {
+  kept = are_kept.count(is_kept => is_kept)
+  is_any_left_out = kept < are_kept.size
   if kept == 0 { return [] }
   if kept == 1 {
-    return if is_any_broken { "the other " + noun } else { "the " + noun }
+    return if is_any_left_out { "the other " + noun } else { "the " + noun }
   }
 
-  if is_any_broken {
+  if is_any_left_out {
     return "the other " + signed_decimal(kept) + " " + noun + "s"
   }
 
@@ -101,17 +110,18 @@ fn all_that_is_kept(finding: Finding) -> Text {
   claim result == kept_words(finding)
 
   split = finding.rules.conditions.size
-  conditions = tally(finding.counterexamples[..split], "condition")
-  promises = tally(finding.counterexamples[split..], "promise")
+  are_kept = finding.kept()
+  conditions = tally(are_kept[..split], "condition")
+  promises = tally(are_kept[split..], "promise")
   separator = if conditions.is_empty() or promises.is_empty() { "" } else { " and " }
   "{conditions}{separator}{promises}"
 }
 
-fn tally(counterexamples: [Counterexample?], noun: Str) -> Text {
-  claim result == tally_words(counterexamples, noun)
+fn tally(are_kept: [Bool], noun: Str) -> Text {
+  claim result == tally_words(are_kept, noun)
 
-  kept = counterexamples.count(found => found is none)
-  are_all_kept = kept == counterexamples.size
+  kept = are_kept.count(is_kept => is_kept)
+  are_all_kept = kept == are_kept.size
   match (kept, are_all_kept) {
     (0, _) => ""
     (1, true) => "the {noun}"

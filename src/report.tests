@@ -78,8 +78,8 @@ test "the conditions that a broken operation keeps are counted, and state the si
 }
 
 // Returns what an operation is said to keep. Each letter is a condition or a promise, which is a
-// capital if it's broken.
-fn kept_of(letters: Str) -> Text {
+// capital if it's broken. Those at the given positions are skipped.
+fn kept_of(letters: Str, skipped: [Int] = []) -> Text {
   var source = "relation r(p: Person) operation o(p: Person) \{ add r(p) }"
   for at, letter in letters.bytes {
     sort = if letter is 'c' | 'C' { "condition" } else { "promise" }
@@ -87,7 +87,7 @@ fn kept_of(letters: Str) -> Text {
   }
 
   rules = parser.parse(source)
-  report = describe(search.check(rules, rules.operations[0], [2]))
+  report = describe(search.check(rules, rules.operations[0], [2], skipped.map(at => "s{at}")))
   kept = report.cut_text(" o keeps ").1 else return "no line"
   kept.trim_suffix(" in every world of up to 2 people\n")
 }
@@ -104,4 +104,15 @@ test kept_of {
   "cP"    => "the condition"
   "CP"    => "no line"
   "P"     => "no line"
+}
+
+test "what's skipped isn't counted, whether or not it would be kept" {
+  (condition, promise) = (each("c", "C"), each("p", "P"))
+  expect kept_of("{condition}ccpp", [0]) == "the other 2 conditions and both promises"
+  expect kept_of("cc{promise}p", [2]) == "both conditions and the other promise"
+  expect kept_of("c{condition}Cpp{promise}", [1, 5])
+    == "the other condition and the other 2 promises"
+  expect kept_of("{condition}p", [0]) == "the promise"
+  expect kept_of("c{promise}", [1]) == "the condition"
+  expect kept_of("C{condition}{promise}", [1, 2]) == "no line"
 }

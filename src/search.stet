@@ -13,7 +13,7 @@ import ./renamings {
   with_lowest_arguments,
 }
 import ./population { Sizes, members_match, optional_members }
-import ./rules { Operation, Rules, person }
+import ./rules { Obligation, Operation, Rules, person }
 import ./tuples { is_within, one_comes_first, precedes }
 import ./world { Individual, Row, World, visible_to }
 
@@ -23,11 +23,14 @@ pub type Finding {
   pub readonly operation: Operation,
   // The most individuals of each kind that were tried.
   pub readonly limits: List<Size>,
+  // The names of the obligations that weren't checked. A valid world still meets every condition.
+  pub readonly skipped: List<Text>,
   // Whether any valid world meets the prerequisites. If none does, nothing was put to the test.
   pub readonly is_ever_permitted: Bool,
   // Whether it changes a row in any such world. If it doesn't, no condition could have broken.
   pub readonly ever_changes_a_row: Bool,
-  // For each obligation, a counterexample with as few people as any, if there is one.
+  // For each obligation, a counterexample with as few people as any, if there is one and it isn't
+  // skipped.
   pub readonly counterexamples: List<Counterexample?>,
 }
   claim @counterexamples.size == obligations_of(@rules, @operation).size
@@ -35,18 +38,24 @@ pub type Finding {
   claim every attempt: Attempt {
     if is_in_scope(attempt, @rules, @operation, @limits) {
       every at, obligation in obligations_of(@rules, @operation) {
-        @counterexamples[at] is not none
+        @skipped.has(obligation.statement.name)
+          or @counterexamples[at] is not none
           or attempt.state.keeps(obligation, @operation, attempt.arguments)
       }
     }
+  }
+  // What's skipped is never reported as broken.
+  claim every found in @counterexamples {
+    if found is some(example) { not @skipped.has(example.broken.statement.name) }
   }
   // It's said to be able to run just if some such world permits it.
   claim @is_ever_permitted
     == any attempt: Attempt { is_in_scope(attempt, @rules, @operation, @limits) }
   // Likewise, it's said to change a row just if it does in some such world. But the search stops
-  // looking for one once everything is broken.
+  // looking for one once everything is broken or skipped.
   claim @ever_changes_a_row == can_change(@operation, @rules, @limits)
-    or (not @ever_changes_a_row and are_all_broken(@counterexamples))
+    or (not @ever_changes_a_row
+      and are_all_broken(@counterexamples, @rules.obligations(@operation), @skipped))
   // Only a promise can break without a changed row.
   claim every at, found in @counterexamples {
     found is none or @ever_changes_a_row or at >= @rules.conditions.size
@@ -77,7 +86,31 @@ pub fn Finding.is_clean(self) -> Bool {
   @ever_changes_a_row and @counterexamples.all(found => found is none)
 }
 
-// Whether these are the same obligation, under limits and rules that differ only in their promises.
+// For each obligation, whether it was checked and didn't break.
+pub fn Finding.kept(self) -> List<Bool> {
+  spec all = obligations_of(@rules, @operation)
+  claim result.size == all.size
+  claim every at, is_kept in result {
+    is_kept == (@counterexamples[at] is none and not @skipped.has(all[at].statement.name))
+  }
+
+  // Nothing is counted as kept that some run within the limits breaks.
+  claim every attempt: Attempt {
+    if is_in_scope(attempt, @rules, @operation, @limits) {
+      every at, is_kept in result {
+        if is_kept { attempt.state.keeps(all[at], @operation, attempt.arguments) }
+      }
+    }
+  }
+
+  obligations = @rules.obligations(@operation)
+  List.filled_by(obligations.size, at => {
+    @counterexamples[at] is none and not @skipped.has(obligations[at].statement.name)
+  })
+}
+
+// Whether both checked the same obligation, under limits and rules that differ only in their
+// promises. They may have skipped different ones.
 pub spec fn ask_the_same(one: Finding, at: Size, other: Finding, other_at: Size) -> Bool {
   one.limits == other.limits
     and one.rules.relations == other.rules.relations
@@ -87,9 +120,12 @@ pub spec fn ask_the_same(one: Finding, at: Size, other: Finding, other_at: Size)
     and one.operation.changes == other.operation.changes
     and obligations_of(one.rules, one.operation).get(at) is some(obligation)
     and obligations_of(other.rules, other.operation).get(other_at) == obligation
+    and not one.skipped.has(obligation.statement.name)
+    and not other.skipped.has(obligation.statement.name)
 }
 
-// Adding a promise doesn't change which conditions or other promises break, or at what size.
+// Adding a promise doesn't change which conditions or other promises break, or at what size. Nor
+// does skipping a condition or a promise.
 pub proof fn promises_are_never_assumed(one: Finding, at: Size, other: Finding, other_at: Size) {
   require ask_the_same(one, at, other, other_at)
   claim (one.counterexamples[at] is none) == (other.counterexamples[other_at] is none)
@@ -131,25 +167,36 @@ pub spec fn is_about(example: Counterexample, rules: Rules, operation: Operation
     and obligations_of(rules, operation).get(at) == example.broken
 }
 
-fn are_all_broken(counterexamples: [Counterexample?]) -> Bool {
-  not counterexamples.is_empty() and counterexamples.all(found => found is not none)
+// Whether some obligation is broken, and so is every one that isn't skipped.
+fn are_all_broken(
+  counterexamples: [Counterexample?],
+  obligations: [Obligation],
+  skipped: [Text],
+) -> Bool {
+  counterexamples.any(found => found is not none) and every at, obligation in obligations {
+    skipped.has(obligation.statement.name) or counterexamples[at] is not none
+  }
 }
 
-// What has been found so far.
+// What has been found so far, and the names of what isn't looked for.
 data Progress {
+  skipped: List<Text>,
   is_ever_permitted: Bool,
   ever_changes_a_row: Bool,
   counterexamples: List<Counterexample?>,
 }
 
-pub fn check(rules: Rules, operation: Operation, limits: [Size]) -> Finding {
+pub fn check(rules: Rules, operation: Operation, limits: [Size], skipped: [Text] = []) -> Finding {
   proved require is_well_kinded(rules), operation_fits(operation, rules.relations)
   claim result.rules == rules and result.operation == operation and result.limits == limits
+  claim result.skipped == skipped
 
+  obligations = rules.obligations(operation)
   var progress = Progress {
+    skipped,
     is_ever_permitted: false,
     ever_changes_a_row: false,
-    counterexamples: rules.obligations(operation).map(_ => none),
+    counterexamples: obligations.map(_ => none),
   }
 
   // A condition can break in a small world and hold in every larger one, so no size is left out.
@@ -161,18 +208,26 @@ pub fn check(rules: Rules, operation: Operation, limits: [Size]) -> Finding {
 
     // Every search spans the whole range of each other kind.
     invariant every kind in 1..limits.size { fewest[kind] == 0 and most[kind] == limits[kind] }
-    invariant progress.is_true_of(most, rules, operation)
+    invariant progress.is_true_of(most, rules, operation) and progress.skipped == skipped
     invariant progress.covers(people, limits, rules, operation)
 
     fewest[person] = people
     most[person] = people
     check_sizes(rules, operation, fewest, most, edit progress)
     prove progress.covers(people + 1, limits, rules, operation)
-    if are_all_broken(progress.counterexamples) { break }
+    if are_all_broken(progress.counterexamples, obligations, skipped) { break }
   }
 
-  Progress { is_ever_permitted, ever_changes_a_row, counterexamples } = take progress
-  Finding { rules, operation, limits, is_ever_permitted, ever_changes_a_row, counterexamples }
+  Progress { is_ever_permitted, ever_changes_a_row, counterexamples, .. } = take progress
+  Finding {
+    rules,
+    operation,
+    limits,
+    skipped,
+    is_ever_permitted,
+    ever_changes_a_row,
+    counterexamples,
+  }
 }
 
 // Searches every world that has between the fewest and the most individuals of each kind.
@@ -289,11 +344,14 @@ fn check_sizes(
             and start.shows(state, setting)
             and is_searched(state, arguments, start, rules, operation) {
           every i in 0..at {
-            is_as_small(progress.counterexamples[i], state.sizes)
+            progress.skipped.has(obligations[i].statement.name)
+              or is_as_small(progress.counterexamples[i], state.sizes)
               or state.keeps(obligations[i], operation, arguments)
           }
         }
       }
+
+      if progress.skipped.has(obligation.statement.name) { continue }
 
       // There's no need to build the formula's circuit if it's already broken with fewer people.
       if would_improve(progress.counterexamples[at], edit circuit, before) == low { continue }

@@ -50,9 +50,9 @@ fn first_sizes(finding: Finding) -> List<List<Size>?> {
   finding.counterexamples.map(found => found.map(example => copy example.before.sizes))
 }
 
-fn check_source(source: Str, limits: [Size]) -> Finding {
+fn check_source(source: Str, limits: [Size], skipped: [Text] = []) -> Finding {
   rules = parser.parse(source)
-  check(rules, rules.operations[0], limits)
+  check(rules, rules.operations[0], limits, skipped)
 }
 
 test "the search agrees with trying every world" (seed: u32) {
@@ -78,6 +78,37 @@ test "leaving out a promise changes nothing else that breaks, nor its size" (see
   }
 
   expect first_sizes(check(rules, rules.operations[0], [3, 2])) == expected
+}
+
+test "skipping changes nothing else that breaks, nor its size" (seed: u32) {
+  set_time_limit(120s)
+  var rng = random.new(seed)
+  rules = random_rules(edit rng)
+  operation = rules.operations[0]
+  full = check(rules, operation, [3, 2])
+  var sizes = first_sizes(full), kept = full.kept(), skipped = List<Text>()
+  for at, obligation in rules.obligations(operation) {
+    if rng.below(2) == 0 { continue }
+    skipped.push(obligation.statement.name)
+    sizes[at] = none
+    kept[at] = false
+  }
+
+  finding = check(rules, operation, [3, 2], skipped)
+  expect (first_sizes(finding), finding.kept()) == (sizes, kept)
+  expect finding.is_ever_permitted == full.is_ever_permitted
+}
+
+test "a skipped condition still holds in every world that a run starts from" {
+  source = """
+    relation alive(person: Person)
+    relation adult(person: Person)
+    relation votes(person: Person)
+    condition adults_are_alive: all p: Person | adult(p) implies alive(p)
+    condition voters_are_alive: all p: Person | votes(p) implies alive(p)
+    operation enroll(p: Person) \{ require adult(p) add votes(p) }
+    """
+  expect check_source(source, [3], ["adults_are_alive"]).kept() == [false, true]
 }
 
 test "a promise that can never hold hides no fault, though every run breaks it" {

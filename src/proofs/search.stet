@@ -35,18 +35,23 @@ spec fn is_right_for(
   }
 }
 
-// Whether all that has been found is of these rules and this operation, and within the limits.
+// Whether all that has been found is of these rules and this operation, is within the limits, and
+// isn't skipped.
 spec fn Progress.is_true_of(self, limits: [Size], rules: Rules, operation: Operation) -> Bool {
   @counterexamples.size == obligations_of(rules, operation).size
     and (not @is_ever_permitted
       or any attempt: Attempt { is_in_scope(attempt, rules, operation, limits) })
     and (not @ever_changes_a_row or (@is_ever_permitted and can_change(operation, rules, limits)))
+    and (every at, obligation in obligations_of(rules, operation) {
+      if @skipped.has(obligation.statement.name) { @counterexamples[at] is none }
+    })
     and every at, found in @counterexamples { is_right_for(found, rules, operation, at, limits) }
 }
 
 // Whether this has all that was found earlier, or something smaller in its place.
 spec fn Progress.adds_to(self, earlier: Progress) -> Bool {
   @counterexamples.size == earlier.counterexamples.size
+    and @skipped == earlier.skipped
     and (@is_ever_permitted or not earlier.is_ever_permitted)
     and (@ever_changes_a_row or not earlier.ever_changes_a_row)
     and every at, found in @counterexamples { is_no_worse(found, earlier.counterexamples[at]) }
@@ -64,7 +69,8 @@ spec fn Progress.accounts_for(
     and (@ever_changes_a_row or not state.is_changed_by(operation, arguments))
     and @counterexamples.size == obligations_of(rules, operation).size
     and every at, obligation in obligations_of(rules, operation) {
-      is_as_small(@counterexamples[at], state.sizes)
+      @skipped.has(obligation.statement.name)
+        or is_as_small(@counterexamples[at], state.sizes)
         or state.keeps(obligation, operation, arguments)
     }
 }
