@@ -7,7 +7,7 @@ import ./kinds { is_well_kinded }
 import ./meaning { Attempt, obligations_of }
 import ./parser
 import ./report
-import ./rules { Operation, Rules, person }
+import ./rules { Operation, Rules, Statement, person }
 import ./search { Finding, can_change, is_in_scope }
 
 // The search counts up to a limit, so one more than it has to be a Size too.
@@ -21,6 +21,8 @@ const min_default_others = 3  // Other kinds go as far as people do, and at leas
 // `promise for_life: all p: Person, c: Code | before code(p, c) implies code(p, c)`.
 // A row reads the state after, unless `before` is in front of it. At the top level, a promise binds
 // every operation. At the end of an operation, it binds that one, and may use its parameters.
+// A condition or a promise that's skipped is listed first, and is neither broken nor kept. Every
+// world that an operation starts from still meets a skipped condition.
 // Exits with 0 if all is clean, 1 if a condition or a promise breaks, 2 for a mistake in the
 // command or the file, and 3 if nothing breaks but some operation can never run, or never changes
 // a row.
@@ -29,17 +31,29 @@ data Options {
   people: Limit = default_people,  // try every world of up to N people
   up_to: List<Text>,  // try up to N of another kind (by default as --people, or 3 if that's more)
   operations: List<Text>,  // check only the operations named this way
+  skipped: List<Text>,  // leave the condition or the promises of this name out of the check
 }
 
 Options is cli.Cli {
   file as "FILE",
   people as "--people N",
   up_to as "--up-to KIND=N",
-  operations as "--operation NAME"
+  operations as "--operation NAME",
+  skipped as "--skip NAME"
 }
 
 // Spells the names as the parser does.
 fn Options.operation_names(self) -> List<Text> { @operations.map(name => unicode.nfc(name)) }
+
+// Spells the names as the parser does, and gives each once, in the order first given.
+fn Options.skipped_names(self) -> List<Text> {
+  claim every name in result { @skipped.any(given => unicode.nfc(given) == name) }
+  claim every given in @skipped { result.count(name => name == unicode.nfc(given)) == 1 }
+
+  var names = List<Text>()
+  for given in @skipped { names.push_unique(unicode.nfc(given)) }
+  names
+}
 
 // From best to worst. A run exits with the code of its worst operation.
 table Verdict | exit_code: u8 {
@@ -53,31 +67,50 @@ const mistake_exit_code = 2
 data Mistake { message: Text }
 
 // Whether the operation leaves some valid world within the limits breaking a condition or a
-// promise.
-spec fn can_break(operation: Operation, rules: Rules, limits: [Size]) -> Bool {
+// promise that isn't skipped.
+spec fn can_break(operation: Operation, rules: Rules, limits: [Size], skipped: [Text]) -> Bool {
   any attempt: Attempt {
-    is_in_scope(attempt, rules, operation, limits) and not breaks_nothing(attempt, operation, rules)
+    is_in_scope(attempt, rules, operation, limits)
+      and not breaks_nothing(attempt, operation, rules, skipped)
   }
 }
 
 // This doesn't use the search's list of obligations, so nothing can be left out of that unnoticed.
-spec fn breaks_nothing(attempt: Attempt, operation: Operation, rules: Rules) -> Bool {
+spec fn breaks_nothing(
+  attempt: Attempt,
+  operation: Operation,
+  rules: Rules,
+  skipped: [Text],
+) -> Bool {
   Attempt { state, arguments } = attempt
   after = state.updated(operation, arguments)
-  (every condition in rules.conditions { after.satisfies_since(state, condition.formula, []) })
-    and (every shared in rules.promises { after.satisfies_since(state, shared.formula, []) })
-    and every own in operation.promises { after.satisfies_since(state, own.formula, arguments) }
+  (every condition in rules.conditions {
+    skipped.has(condition.name) or after.satisfies_since(state, condition.formula, [])
+  })
+    and (every shared in rules.promises {
+      skipped.has(shared.name) or after.satisfies_since(state, shared.formula, [])
+    })
+    and every own in operation.promises {
+      skipped.has(own.name) or after.satisfies_since(state, own.formula, arguments)
+    }
 }
 
 // What an exit code tells the reader, in terms of the rules' meaning alone.
-spec fn is_right(verdict: Verdict, operations: [Operation], rules: Rules, limits: [Size]) -> Bool {
-  is_broken = any operation in operations { can_break(operation, rules, limits) }
+spec fn is_right(
+  verdict: Verdict,
+  operations: [Operation],
+  rules: Rules,
+  limits: [Size],
+  skipped: [Text],
+) -> Bool {
+  is_broken = any operation in operations { can_break(operation, rules, limits, skipped) }
   is_tested = every operation in operations { can_change(operation, rules, limits) }
   verdict.exit_code == if is_broken { 1 } else if is_tested { 0 } else { 3 }
 }
 
 fn verdict_of(finding: Finding) -> Verdict {
-  claim (result == :broken) == can_break(finding.operation, finding.rules, finding.limits)
+  claim (result == :broken)
+    == can_break(finding.operation, finding.rules, finding.limits, finding.skipped)
   claim (result == :untested)
     == (result != :broken and not can_change(finding.operation, finding.rules, finding.limits))
 
@@ -168,13 +201,56 @@ spec fn chosen_by(options: Options, rules: Rules) -> [Operation] {
   rules.operations.filter(each => names.is_empty() or names.has(each.name))
 }
 
+// Whether a condition or a promise anywhere in the file has this name.
+spec fn is_declared(name: Text, rules: Rules) -> Bool {
+  (any condition in rules.conditions { condition.name == name })
+    or (any shared in rules.promises { shared.name == name })
+    or any operation in rules.operations {
+      any own in operation.promises { own.name == name }
+    }
+}
+
+// Whether every name is the file's, and each operation is still left with something to keep.
+spec fn can_skip(skipped: [Text], operations: [Operation], rules: Rules) -> Bool {
+  (every name in skipped { is_declared(name, rules) }) and every operation in operations {
+    any obligation in obligations_of(rules, operation) {
+      not skipped.has(obligation.statement.name)
+    }
+  }
+}
+
+fn validate_skipped(skipped: [Text], operations: [Operation], rules: Rules) {
+  claim succeeds == can_skip(skipped, operations, rules)
+
+  for name in skipped {
+    is_named = has_name(rules.conditions, name)
+      or has_name(rules.promises, name)
+      or rules.operations.any(operation => has_name(operation.promises, name))
+    if not is_named {
+      fail Mistake { message: "the file has no condition or promise `{name}`" }
+    }
+  }
+
+  for operation in operations {
+    if rules.obligations(operation).all(obligation => skipped.has(obligation.statement.name)) {
+      fail Mistake { message: "--skip leaves `{operation.name}` with nothing to keep" }
+    }
+  }
+}
+
+fn has_name(statements: [Statement], name: Str) -> Bool {
+  statements.any(statement => statement.name == name)
+}
+
 fn run(options: Options) -> Verdict {
   claim if succeeds { check_all.calls.size == 1 }
-  claim before check_all(operations, rules, limits) {
+  claim before check_all(operations, rules, limits, skipped) {
     last load returned loaded
       and rules == loaded
       and operations == chosen_by(options, rules)
       and follow_people(limits, rules, options)
+      and skipped == options.skipped_names()
+      and can_skip(skipped, operations, rules)
   }
 
   claim if succeeds {
@@ -184,37 +260,46 @@ fn run(options: Options) -> Verdict {
         path == options.file.path()
           and follow_people(limits, rules, options)
           and not chosen.is_empty()
-          and is_right(result, chosen, rules, limits)
+          and is_right(result, chosen, rules, limits, options.skipped_names())
       }
     }
   }
 
   rules = load(options.file.path())
   limits = limits_for(rules, options)
-  check_all(chosen_operations(rules, options.operation_names()), rules, limits)
+  operations = chosen_operations(rules, options.operation_names())
+  skipped = options.skipped_names()
+  validate_skipped(skipped, operations, rules)
+  check_all(operations, rules, limits, skipped)
 }
 
-fn check_all(operations: [Operation], rules: Rules, limits: [Size]) -> Verdict {
+fn check_all(operations: [Operation], rules: Rules, limits: [Size], skipped: [Text]) -> Verdict {
   proved require is_well_kinded(rules),
     every operation in operations { rules.operations.has(operation) }
-  claim if succeeds { is_right(result, operations, rules, limits) }
+  claim if succeeds { is_right(result, operations, rules, limits, skipped) }
 
-  // Each operation's finding is printed, in order, and nothing else is.
+  // What's skipped is printed first, then each operation's finding, in order, and nothing else.
   claim never uses Stdout except [io.write_stdout]
-  claim if succeeds { io.write_stdout.calls.size == operations.size }
+  claim if succeeds { io.write_stdout.calls.size == 1 + operations.size }
   claim before io.write_stdout(text) {
-    last search.check returned finding
-      and operations.get(io.write_stdout.calls.size) == finding.operation
-      and finding.rules == rules
-      and finding.limits == limits
-      and text == report.describe(finding).bytes
+    if io.write_stdout.calls.size == 0 {
+      text == report.describe_skipped(skipped).bytes
+    } else {
+      last search.check returned finding
+        and operations.get(io.write_stdout.calls.size - 1) == finding.operation
+        and finding.rules == rules
+        and finding.limits == limits
+        and finding.skipped == skipped
+        and text == report.describe(finding).bytes
+    }
   }
 
+  io.write_stdout(report.describe_skipped(skipped))
   var worst = Verdict.clean
   for at, operation in operations {
-    invariant io.write_stdout.calls.size == at
+    invariant io.write_stdout.calls.size == 1 + at
 
-    finding = search.check(rules, operation, limits)
+    finding = search.check(rules, operation, limits, skipped)
     io.write_stdout(report.describe(finding))
     verdict = verdict_of(finding)
     if Int(verdict) > Int(worst) { worst = verdict }

@@ -5,6 +5,15 @@ import ./rules { Relation, Rules, Variable, person }
 import ./search { Finding }
 import ./world { Individual, Row }
 
+// The lines that a check's output begins with.
+pub fn describe_skipped(names: [Text]) -> Text {
+  claim result == names.flat_map(name => "SKIPPED   " + name + "\n")
+
+  var text = ""
+  for name in names { text.add("SKIPPED   {name}\n") }
+  text
+}
+
 pub fn describe(finding: Finding) -> Text {
   spec name = finding.operation.name
   spec covered = "world of up to " + population_words(finding.rules, finding.limits) + "\n"
