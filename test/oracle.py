@@ -4,6 +4,7 @@
 This shares nothing with the program. It makes each formula's text and meaning together, tries every
 world and every argument with no pruning, and replays each counterexample from its printed tables.
 Half of the files have only the parentheses that they need, which tests how the operators group.
+Each file with promises is checked a second time, with some of its conditions and promises skipped.
 
 A set of worlds is an integer with one bit for each world, so one `&` handles all of them at once.
 A meaning is a function from a State and the variables' values to such a set.
@@ -326,50 +327,67 @@ def replay(rules, block):
     return broken, (people, addresses)
 
 
-def kept_words(noun, names, broken):
-    kept = sum(name not in broken for name in names)
+def kept_words(noun, names, left_out):
+    kept = sum(name not in left_out for name in names)
     if kept < len(names):
         return {0: "", 1: f"the other {noun}"}.get(kept, f"the other {kept} {noun}s")
     return {0: "", 1: f"the {noun}", 2: f"both {noun}s"}.get(kept, f"all {kept} {noun}s")
 
 
-def compare(rules):
+def compare(rules, truth, skips=()):
     """Returns the verdict that the program and brute force agree on, or for UNTESTED its reason."""
     with open("case.rules", "w") as file:
         file.write(rules.source())
     options = [f"--people={rules.people}", f"--up-to=Address={rules.addresses}"]
+    options += [f"--skip={name}" for name in skips]
     run = subprocess.run([os.environ["PROGRAM"], "case.rules", *options], capture_output=True, text=True)
-    can_run, can_change, broken = brute_force(rules)
+    names = [name for name, _, _ in rules.obligations({})]
+    if set(skips) == set(names):
+        assert (run.returncode, run.stdout) == (2, "") and "`o`" in run.stderr, run
+        return "refused"
+
+    heading = "".join(f"SKIPPED   {name}\n" for name in dict.fromkeys(skips))
+    assert run.stdout.startswith(heading), run
+    report = run.stdout[len(heading):]
+    can_run, can_change, faults = truth
+    broken = {name: sizes for name, sizes in faults.items() if name not in skips}
     verdict, code = ("BROKEN", 1) if broken else ("CLEAN", 0) if can_change else ("UNTESTED", 3)
     assert (run.returncode, run.stderr) == (code, ""), f"expected {verdict}, but got {run}"
-    assert run.stdout.startswith(verdict), run.stdout
-    names = [name for name, _, _ in rules.obligations({})]
-    shown = [replay(rules, block) for block in run.stdout.split("BROKEN    ")[1:]]
+    assert report.startswith(verdict), report
+    shown = [replay(rules, block) for block in report.split("BROKEN    ")[1:]]
     assert shown == [(name, broken[name]) for name in names if name in broken]
     size = f"up to {rules.people} people and {rules.addresses} Address records\n"
     if verdict == "UNTESTED":
         reason = "can run, but changes nothing" if can_run else "can't run"
-        assert run.stdout == f"UNTESTED  o {reason} in any valid world of {size}", run.stdout
+        assert report == f"UNTESTED  o {reason} in any valid world of {size}", report
         return reason
 
-    split = len(rules.conditions)
-    kept = [kept_words("condition", names[:split], broken), kept_words("promise", names[split:], broken)]
+    split, left_out = len(rules.conditions), {*broken, *skips}
+    kept = [kept_words("condition", names[:split], left_out), kept_words("promise", names[split:], left_out)]
     line = f" o keeps {' and '.join(filter(None, kept))} in every world of {size}"
-    assert run.stdout.endswith(line) if any(kept) else " keeps " not in run.stdout, run.stdout
+    assert report.endswith(line) if any(kept) else " keeps " not in report, report
     return verdict
 
 
 def compare_many(has_promises):
-    verdicts = Counter()
+    verdicts, with_skips = Counter(), Counter()
     for seed in range(int(sys.argv[1]) if len(sys.argv) > 1 else 400):
         rules = RandomRules(seed, has_promises)
+        truth = brute_force(rules)
         try:
-            verdicts[compare(rules)] += 1
+            verdicts[compare(rules, truth)] += 1
+            if has_promises:
+                names = [name for name, _, _ in rules.obligations({})]
+                skips = rules.rng.choices(names, k=rules.rng.randint(1, len(names)))
+                with_skips[compare(rules, truth, skips)] += 1
         except AssertionError:
             print(f"seed {seed}:\n{rules.source()}", file=sys.stderr)
             raise
     print(dict(verdicts))
     assert len(verdicts) == 4 and min(verdicts.values()) >= 20, "too few of some verdict"
+    if has_promises:
+        print("with --skip:", dict(with_skips))
+        assert len(with_skips) == 5 and min(with_skips.values()) >= 20, "too few of some verdict"
 
 
 compare_many(has_promises=False)
