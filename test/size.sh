@@ -105,3 +105,16 @@ timeout 30 "$PROGRAM" promises.rules --people 11 > out || status=$?
 test "$status" -eq 1
 grep -qx "BROKEN    adopt breaks few_siblings in a world of 10 people" out
 grep -qx " *adopt keeps the condition and the other 2 promises in every world of up to 11 people" out
+
+# With that fault skipped, the rest is still searched at the same size.
+timeout 30 "$PROGRAM" promises.rules --people 11 --skip few_siblings > out
+diff - out <<'OUTPUT'
+SKIPPED   few_siblings
+CLEAN     adopt keeps the condition and the other 2 promises in every world of up to 11 people
+OUTPUT
+
+# All but one of the large registry's conditions can be skipped at once.
+"$PROGRAM" many.rules $(seq -f "--skip=c%g" 199) > out
+head -n 199 out > heading
+seq -f "SKIPPED   c%g" 199 | diff - heading
+test "$(grep -c "^CLEAN .* keeps the other condition in every world of up to 4 people$" out)" -eq 200
