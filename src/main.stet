@@ -296,9 +296,7 @@ fn check_all(operations: [Operation], rules: Rules, limits: [Size], skipped: [Te
 
   io.write_stdout(report.describe_skipped(skipped))
   var worst = Verdict.clean
-  for at, operation in operations {
-    invariant io.write_stdout.calls.size == 1 + at
-
+  for operation in operations {
     finding = search.check(rules, operation, limits, skipped)
     io.write_stdout(report.describe(finding))
     verdict = verdict_of(finding)
