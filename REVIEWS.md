@@ -11,7 +11,7 @@ takes minutes, and a name that's refused.
 - examples/drafts.rules cut short at every byte, and 8,000 copies of the examples with one token
   changed. A file given twice over, through a link or a pipe, in UTF-16, and the program's own output
   as its input. A full or closed output.
-- Odd, repeated and out-of-range options, `before` and `promise` as every sort of name but a kind's,
+- Odd, repeated and out-of-range options, `before` and `promise` as names of relations and variables,
   names in other scripts, the largest count, and nesting near the limit.
 - The time for wide relations, many parameters, quotas, chains, and a code for each person.
 
