@@ -106,3 +106,101 @@ README.md or NOTES.md names each of these gaps, but they could hurt a user.
    `move` that only adds `resides(p, a)`, against a limit of one address each. With `--people 1300000`
    it had printed nothing when I stopped it after a minute, at 690 MB. README.md says to add
    `--up-to`, but the program doesn't.
+
+## 2027-01-08, a second review, at commit 5eb8850
+The code is as it was for the review above, so its two bugs are still open. I found no wrong verdict,
+wrong counterexample or panic either. There are two more bugs: a small check that gives no answer in
+nine minutes, and mistakes reported out of order.
+
+### What I tried
+- 6,000 random files with four kinds, chains over any of them, and limits from 0 to 5 that differ by
+  kind. In a separate evaluator, all 5,892 counterexamples replayed from their tables, had no row to
+  spare, and had a right `Fails for` line where one was due. I didn't check clean results by brute force.
+- The time for a cap on a whole relation, ordered dates, stays that mustn't overlap, a tree of
+  districts, second cousins, merging two people, and one operation that touches 1,000 conditions
+  (51 s). Up to four checks ran at once, on four cores.
+- Files with two mistakes, a NUL, a form feed, a no-break space or Latin-1 text. Wide letters in tables,
+  kinds that end in a digit, odd file names, and a folder as the file.
+- SIGINT, SIGTERM and SIGHUP during a search. Finished reports were kept, and none exited with 0.
+
+### Bug 3: removing one row under a cap on the total takes over nine minutes, at the default limits
+**Input.**
+
+    cat > cap.rules <<'RULES'
+    kind Right kind Purpose
+    relation may(holder, subject: Person, right: Right, why: Purpose)
+    condition cap: at most 10 h, s: Person, r: Right, w: Purpose | may(h, s, r, w)
+    operation revoke(h, s: Person, r: Right, w: Purpose) { remove may(h, s, r, w) }
+    RULES
+    tmp/main cap.rules
+
+**Right answer.** `CLEAN`, within seconds, since removing a row can't raise a count of rows. README.md
+warns of a quantifier that combines many kinds, but this relation has only 256 possible rows. With
+`no h, s: Person, r: Right, w: Purpose | may(h, s, r, w) and may(s, h, r, w)` as the condition, the
+check takes 0.01 s.
+
+**What it did.** It had printed nothing when I stopped it after 570 s, and likewise with a cap of 100.
+With a cap of 5, it prints `CLEAN` after 20 s.
+
+It also happens with two columns and no other kind. This takes 10 s with `--people 8`, and had printed
+nothing after 570 s with `--people 10`:
+
+    relation guardian(g, w: Person)
+    condition cap: at most 50 g, w: Person | guardian(g, w)
+    operation release(g, w: Person) { remove guardian(g, w) }
+
+### Bug 4 (minor): the mistake that's reported isn't always the first
+**Input.** A misspelled kind on line 1, and a stray `;` on line 3:
+
+    printf 'relation r(p: Persn)
+    condition c: no p: Person | r(p)
+    operation o(p: Person) { add r(p); }\n' > two.rules
+    tmp/main two.rules
+
+**Right answer.** ``two.rules:1:15: no kind `Persn` is declared above``, as it prints without the `;`.
+NOTES.md says that the first mistake in a file is the one that's reported.
+
+**What it did.** It exited with 2: `two.rules:3:34: this character has no meaning here`. In the same
+way, for `add r(q) for x: Persn`, it reports the unknown kind, and not the unknown `q` ahead of it.
+
+### For the owner to decide
+Each of these follows from what README.md or NOTES.md says, but could hurt a user.
+
+4. **A clean result can name far more people than any valid world has.** The file below is `BROKEN`
+   at the default limits, with 4 people. README.md advises an `--up-to` for a large population, and
+   `--people 30 --up-to Code=3` exits with 0: `CLEAN     appoint keeps all 3 conditions in every world
+   of up to 30 people and 3 Code records`. That's true, but no world of more than 3 people is valid,
+   and nothing says so. It reads as the stronger check, and is the weaker one.
+
+       kind Code
+       relation code(p: Person, c: Code)
+       relation guardian(g, w: Person)
+       condition one_code: all p: Person | exactly 1 c: Code | code(p, c)
+       condition own_code: all c: Code | at most 1 p: Person | code(p, c)
+       condition three_wards: all g: Person | at most 3 w: Person | guardian(g, w)
+       operation appoint(g, w: Person) { add guardian(g, w) }
+
+5. **With birth dates, 8 people are out of reach.** README.md warns that time can grow exponentially,
+   but its slowest example takes a minute at 12 people. This adds one row, and people may share a date.
+   It took 2 s at 6 people and 84 s at 7, and had printed nothing after 570 s at 8.
+
+       kind Date
+       relation earlier(a, b: Date)
+       relation born(p: Person, d: Date)
+       relation parent(p, c: Person)
+       condition order: no d: Date | earlier+(d, d)
+       condition one_birth: all p: Person | exactly 1 d: Date | born(p, d)
+       condition parents_older: all p, c: Person, d, e: Date |
+         parent(p, c) and born(p, d) and born(c, e) implies earlier(d, e)
+       condition no_cycle: no p: Person | parent+(p, p)
+       operation adopt(p, c: Person) {
+         require some d, e: Date | born(p, d) and born(c, e) and earlier(d, e)
+         add parent(p, c)
+       }
+
+6. **One slow condition holds back the same operation's other faults.** A report only comes once its
+   operation is finished, so whoever gives up on a search sees none of them. Add the line below to
+   bug 3's second file. At the default limits it's `BROKEN` with 1 person, in 0.01 s. With
+   `--people 10`, it had printed nothing after two minutes.
+
+       promise stays_guarded: all w: Person | before guardian(_, w) implies guardian(_, w)
