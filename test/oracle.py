@@ -31,6 +31,8 @@ SETUPS = [
     (["alive", "moved"], 3, 2),
 ]
 
+NOTES = Counter()  # How often a note gave each number of people.
+
 
 class State:
     def __init__(self, sizes, facts, everything, before=None):
@@ -299,6 +301,15 @@ def brute_force(rules):
     return can_run, can_change, broken
 
 
+def most_people(rules):
+    """Returns the most people in any valid world, or None if there's no such world."""
+    every_size = product(range(rules.people + 1), range(rules.addresses + 1))
+    return max(
+        (sizes[0] for sizes in every_size if rules.valid(every_world(rules.relations, *sizes))),
+        default=None,
+    )
+
+
 def individuals(text):
     return tuple(int(number) - 1 for number in re.findall(r"(?:Person|Address)(\d+)", text))
 
@@ -334,6 +345,19 @@ def kept_words(noun, names, left_out):
     return {0: "", 1: f"the {noun}", 2: f"both {noun}s"}.get(kept, f"all {kept} {noun}s")
 
 
+def without_note(rules, report):
+    """Checks that the report ends with a note just if it needs one, and returns the rest."""
+    most = most_people(rules)
+    if " world of up to " in report and most is not None and most < rules.people:
+        noun = "person" if most == 1 else "people"
+        note = f"NOTE      no valid world within these limits has more than {most} {noun}\n"
+        assert report.endswith(note), f"expected {note} after {report}"
+        report = report.removesuffix(note)
+        NOTES[most] += 1
+    assert "NOTE" not in report, report
+    return report
+
+
 def compare(rules, truth, skips=()):
     """Returns the verdict that the program and brute force agree on, or for UNTESTED its reason."""
     with open("case.rules", "w") as file:
@@ -348,7 +372,7 @@ def compare(rules, truth, skips=()):
 
     heading = "".join(f"SKIPPED   {name}\n" for name in dict.fromkeys(skips))
     assert run.stdout.startswith(heading), run
-    report = run.stdout[len(heading):]
+    report = without_note(rules, run.stdout[len(heading):])
     can_run, can_change, faults = truth
     broken = {name: sizes for name, sizes in faults.items() if name not in skips}
     verdict, code = ("BROKEN", 1) if broken else ("CLEAN", 0) if can_change else ("UNTESTED", 3)
@@ -392,3 +416,5 @@ def compare_many(has_promises):
 
 compare_many(has_promises=False)
 compare_many(has_promises=True)
+print("notes:", dict(NOTES))
+assert all(NOTES[people] >= 3 for people in range(4)), "too few notes of some number"
