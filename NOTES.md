@@ -27,6 +27,8 @@
 12. A skipped condition or promise is never reported as broken, nor counted as kept.
 13. A check that skips something always says so.
 14. Skipping one condition or promise doesn't change which others break, or at what size.
+15. A check never states its limits without telling me if its valid worlds all have fewer people, and
+    the number that it gives is exact. If no world is valid, it says so by `UNTESTED`, with no note.
 
 ## Other rules that a user would notice
 - "Up to" includes zero, for people and for every other kind.

@@ -9,6 +9,7 @@ import ./parser
 import ./report
 import ./rules { Operation, Rules, Statement, person }
 import ./search { Finding, can_change, is_in_scope }
+import ./valid_worlds { is_most_people, most_people }
 
 // The search counts up to a limit, so one more than it has to be a Size too.
 type Limit = Int where 0 <= it < 1 << 56
@@ -278,31 +279,45 @@ fn check_all(operations: [Operation], rules: Rules, limits: [Size], skipped: [Te
     every operation in operations { rules.operations.has(operation) }
   claim if succeeds { is_right(result, operations, rules, limits, skipped) }
 
-  // What's skipped is printed first, then each operation's finding, in order, and nothing else.
+  // What's skipped is printed first, then each operation's finding, in order, then any note, and
+  // nothing else.
   claim never uses Stdout except [io.write_stdout]
-  claim if succeeds { io.write_stdout.calls.size == 1 + operations.size }
+  claim if succeeds { io.write_stdout.calls.size == 2 + operations.size }
   claim before io.write_stdout(text) {
     if io.write_stdout.calls.size == 0 {
       text == report.describe_skipped(skipped).bytes
-    } else {
+    } else if io.write_stdout.calls.size <= operations.size {
       last search.check returned finding
         and operations.get(io.write_stdout.calls.size - 1) == finding.operation
         and finding.rules == rules
         and finding.limits == limits
         and finding.skipped == skipped
         and text == report.describe(finding).bytes
+    } else if any search.check(_, _, _, _) returned finding { report.states_limits(finding) } {
+      last most_people returned most
+        and is_most_people(most, rules, limits)
+        and text == report.shortfall_words(most, limits)
+    } else {
+      text.is_empty()
     }
   }
 
   io.write_stdout(report.describe_skipped(skipped))
-  var worst = Verdict.clean
+  var worst = Verdict.clean, are_limits_stated = false
   for operation in operations {
+    invariant are_limits_stated
+      == any search.check(_, _, _, _) returned each { report.states_limits(each) }
+
     finding = search.check(rules, operation, limits, skipped)
     io.write_stdout(report.describe(finding))
+    if report.states_limits(finding) { are_limits_stated = true }
     verdict = verdict_of(finding)
     if Int(verdict) > Int(worst) { worst = verdict }
   }
 
+  // If nothing was kept, the search may have stopped far short of a limit that's out of reach.
+  most = if are_limits_stated { most_people(rules, limits) } else { none }
+  io.write_stdout(report.describe_shortfall(most, limits))
   worst
 }
 

@@ -14,6 +14,32 @@ pub fn describe_skipped(names: [Text]) -> Text {
   text
 }
 
+// The line that a check's output ends with, if no valid world is as large as the limit for people.
+pub fn describe_shortfall(most_people: Size?, limits: [Size]) -> Text {
+  claim result == shortfall_words(most_people, limits)
+
+  people = most_people else return ""
+  if people >= limits[person] { return "" }
+  "NOTE      no valid world within these limits has more than {people.with_noun("person", "people")}\n"
+}
+
+pub spec fn shortfall_words(most_people: Size?, limits: [Size]) -> [u8] {
+  if most_people is some(people) and limits.get(person) is some(limit) and people < limit {
+    "NOTE      no valid world within these limits has more than "
+      + counted(people, "person", "people")
+      + "\n"
+  } else {
+    []
+  }
+}
+
+// Whether the finding's report ends with the limits that were searched.
+pub fn states_limits(finding: Finding) -> Bool {
+  claim result == (finding.kept().count(is_kept => is_kept) > 0 or not finding.is_broken())
+
+  not finding.is_broken() or finding.kept().has(true)
+}
+
 pub fn describe(finding: Finding) -> Text {
   spec name = finding.operation.name
   spec covered = "world of up to " + population_words(finding.rules, finding.limits) + "\n"
@@ -22,6 +48,7 @@ pub fn describe(finding: Finding) -> Text {
 
   // Whatever is cleared is reported with the size that was searched.
   claim if kept_count > 0 { result.ends_with(covered) }
+  claim if states_limits(finding) { result.ends_with(covered) }
   claim if not finding.is_ever_permitted {
     result == "UNTESTED  {name} can't run in any valid " + covered
   }

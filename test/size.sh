@@ -118,3 +118,18 @@ OUTPUT
 head -n 199 out > heading
 seq -f "SKIPPED   c%g" 199 | diff - heading
 test "$(grep -c "^CLEAN .* keeps the other condition in every world of up to 4 people$" out)" -eq 200
+
+# The note has to rule out every way of sharing twenty codes among more than twenty people.
+cat > scarce.rules <<'RULES'
+kind Code
+relation has_code(person: Person, code: Code)
+relation abroad(person: Person)
+condition one_code: all p: Person | exactly 1 c: Code | has_code(p, c)
+condition own_code: all c: Code | at most 1 p: Person | has_code(p, c)
+operation emigrate(p: Person) { add abroad(p) }
+RULES
+timeout 30 "$PROGRAM" scarce.rules --people 30 --up-to Code=20 > out
+diff - out <<'OUTPUT'
+CLEAN     emigrate keeps both conditions in every world of up to 30 people and 20 Code records
+NOTE      no valid world within these limits has more than 20 people
+OUTPUT

@@ -92,7 +92,7 @@ spec fn Progress.covers(
 }
 
 // The setting of the circuit whose inputs are the state's individuals and rows.
-spec fn setting_for(
+pub spec fn setting_for(
   state: State,
   circuit: Circuit,
   fewest: [Size],
