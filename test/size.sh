@@ -133,3 +133,22 @@ diff - out <<'OUTPUT'
 CLEAN     emigrate keeps both conditions in every world of up to 30 people and 20 Code records
 NOTE      no valid world within these limits has more than 20 people
 OUTPUT
+
+# Removing a row can't break a cap on the total.
+cat > rights.rules <<'RULES'
+kind Right kind Purpose
+relation may(holder, subject: Person, right: Right, why: Purpose)
+condition cap: at most 10 h, s: Person, r: Right, w: Purpose | may(h, s, r, w)
+operation revoke(h, s: Person, r: Right, w: Purpose) { remove may(h, s, r, w) }
+RULES
+timeout 30 "$PROGRAM" rights.rules > out
+size="world of up to 4 people, 4 Right records and 4 Purpose records"
+echo "CLEAN     revoke keeps the condition in every $size" | diff - out
+
+cat > wards.rules <<'RULES'
+relation guardian(g, w: Person)
+condition cap: at most 50 g, w: Person | guardian(g, w)
+operation release(g, w: Person) { remove guardian(g, w) }
+RULES
+timeout 30 "$PROGRAM" wards.rules --people 10 > out
+echo "CLEAN     release keeps the condition in every world of up to 10 people" | diff - out
