@@ -1,0 +1,72 @@
+#!/usr/bin/env python3
+"""Draws large limits on a relation's total, and operations that plainly keep them.
+
+Each has to be CLEAN within seconds, wherever the changed rows are in the relation, and however many
+there are. The counts in test/oracle.py are too small to show how long that takes.
+"""
+import os
+import random
+import subprocess
+
+# The kinds of the columns, and the limit for every kind.
+SHAPES = [
+    (["Person", "Person"], 10),
+    (["Person", "Right"], 12),
+    (["Person", "Person", "Right"], 6),
+    (["Person", "Person", "Right", "Purpose"], 4),
+]
+
+
+def declare(names, kinds):
+    return ", ".join(f"{name}: {kind}" for name, kind in zip(names, kinds))
+
+
+def source(rng, kinds, size):
+    names = [f"a{at}" for at in range(len(kinds))]
+    counted = [f"x{at}" for at in range(len(kinds))]
+    column = rng.randrange(len(kinds))
+    limit = rng.randint(5, size ** len(kinds) // 2)
+
+    def row(value=names[column]):
+        return f"r({', '.join(names[:column] + [value] + names[column + 1:])})"
+
+    def total(word, count):
+        return f"{word} {count} {declare(counted, kinds)} | r({', '.join(counted)})"
+
+    move = f"remove {row()} add {row('other')}"
+    word, body = rng.choice([
+        ("at most", f"remove {row()}"),
+        ("at most", f"remove {row('_')}"),
+        ("at most", f"require {row()} {move}"),
+        ("at most", f"require {row('_')} remove {row('_')} add {row()}"),
+        ("at most", f"require {total('at most', limit - 1)} add {row()}"),
+        ("at least", f"add {row()}"),
+        ("at least", f"require {total('at least', limit + 1)} remove {row()}"),
+        ("exactly", f"require {row()} and not {row('other')} {move}"),
+    ])
+    formula = total(word, limit)
+    rule = f"condition total: {formula}"
+    if rng.random() < 0.25:
+        rule = f"promise total: ({formula.replace('| r', '| before r')}) implies {formula}"
+
+    parameters = list(zip(names + ["other"], kinds + [kinds[column]]))
+    rng.shuffle(parameters)
+    return f"""
+        kind Right kind Purpose
+        relation r({declare(names, kinds)})
+        {rule}
+        operation o({declare(*zip(*parameters))}) {{ {body} }}
+    """
+
+
+for seed in range(60):
+    rng = random.Random(seed)
+    kinds, size = rng.choice(SHAPES)
+    rules = source(rng, kinds, size)
+    with open("totals.rules", "w") as file:
+        file.write(rules)
+
+    command = ["timeout", "30", os.environ["PROGRAM"], "totals.rules", f"--people={size}"]
+    run = subprocess.run(command, capture_output=True, text=True)
+    assert run.returncode == 0, f"seed {seed} exited with {run.returncode}: {rules}"
+    assert run.stdout.startswith("CLEAN     o keeps the "), f"seed {seed}: {run.stdout}"
