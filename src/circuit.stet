@@ -125,13 +125,111 @@ pub fn Circuit.at_least(edit self, count: Size, wires: [Wire]) -> Wire {
   if count == 1 { return @any_of(wires) }
   if count > wires.size { return low }
 
-  // reached[n] says that at least n of the wires so far are high.
-  var reached = List.filled_by(count + 1, n => constant(n == 0))
+  @tally(count, wires)[count]
+}
+
+// The same, but worked out from how many of the earlier wires are high, and from the wires that
+// differ. The solver can take exponentially long to see how two separate counts are related, even
+// if just one wire differs.
+pub fn Circuit.at_least_since(edit self, count: Size, wires: [Wire], earlier: [Wire]) -> Wire {
+  require earlier.size == wires.size
+  claim @extends(old self)
+  claim every setting: Setting {
+    if @agrees(setting) {
+      setting.is_true(result) == (count_high(wires, setting) >= count)
+    }
+  }
+
+  if count <= 1 or count > wires.size or wires == earlier { return @at_least(count, wires) }
+
+  (lost, gained) = @differences(earlier, wires)
+
+  // As when a person's one record is replaced, it's quicker to count to two than to follow all
+  // that.
+  if count == 2 and lost.size > wires.size / 2 { return @at_least(count, wires) }
+
+  // The earlier count goes further, so that enough may be left after the losses.
+  height = count + min(lost.size, count)
+  var reached = @tally(height, earlier)
+  spec start = reached
+  may_be_cut_off = reached[height]
+  @count_down(edit reached, lost)
+  spec lowered = reached
+  @count_up(edit reached, gained)
+  prove every setting: Setting {
+    if @agrees(setting) {
+      seen = min(count_high(earlier, setting), height)
+      left = max(seen - count_high(lost, setting), 0)
+      reads(start, Total { count: seen }, setting)
+        and reads(lowered, Total { count: left }, setting)
+        and reads(reached, Total { count: left + count_high(gained, setting) }, setting)
+    }
+  }
+
+  if lost.size <= count { return reached[count] }
+
+  // If the earlier count was cut off, `reached` may be too low, and the wires are counted afresh.
+  afresh = @at_least(count, wires)
+  is_enough_anyway = @all_of([may_be_cut_off, afresh])
+  @any_of([reached[count], is_enough_anyway])
+}
+
+// Returns a wire for each place that may have gone low, and one for each that may have gone high.
+fn Circuit.differences(edit self, earlier: [Wire], wires: [Wire]) -> (List<Wire>, List<Wire>) {
+  proved require earlier.size == wires.size
+  claim @extends(old self)
+  claim every setting: Setting {
+    if @agrees(setting) { is_change(earlier, wires, result.0, result.1, setting) }
+  }
+
+  var lost = List<Wire>(), gained = List<Wire>()
   for at, wire in wires {
-    for n in reverse 1..count + 1 {
-      invariant every setting: Setting {
-        seen = count_high(wires[..at], setting)
-        if @agrees(setting) {
+    invariant every setting: Setting {
+      if @agrees(setting) { is_change(earlier[..at], wires[..at], lost, gained, setting) }
+    }
+
+    is_lost = @all_of([earlier[at], opposite(wire)])
+    is_gained = @all_of([opposite(earlier[at]), wire])
+    if is_lost != low { lost.push(is_lost) }
+    if is_gained != low { gained.push(is_gained) }
+  }
+
+  (lost, gained)
+}
+
+// Returns a wire for each n up to the height, which says that at least n of the wires are high.
+fn Circuit.tally(edit self, height: Size, wires: [Wire]) -> List<Wire> {
+  claim @extends(old self) and result.size == height + 1
+  claim every setting: Setting {
+    if @agrees(setting) {
+      reads(result, Total { count: count_high(wires, setting) }, setting)
+    }
+  }
+
+  var reached = List.filled_by(height + 1, n => constant(n == 0))
+  prove every setting: Setting {
+    if @agrees(setting) { reads(reached, Total { count: 0 }, setting) }
+  }
+
+  @count_up(edit reached, wires)
+  reached
+}
+
+// Adds one to a tally for each wire that's high.
+fn Circuit.count_up(edit self, edit reached: List<Wire>, wires: [Wire]) {
+  claim @extends(old self) and reached.size == old reached.size
+  claim every start: Total, setting: Setting {
+    if @agrees(setting) and start.count >= 0 and reads(old reached, start, setting) {
+      reads(reached, Total { count: start.count + count_high(wires, setting) }, setting)
+    }
+  }
+
+  for at, wire in wires {
+    for n in reverse 1..reached.size {
+      invariant reached.size == old reached.size
+      invariant every start: Total, setting: Setting {
+        seen = start.count + count_high(wires[..at], setting)
+        if @agrees(setting) and start.count >= 0 and reads(old reached, start, setting) {
           every i, enough in reached {
             setting.is_true(enough) == (seen + Int(i >= n and setting.is_true(wire)) >= i)
           }
@@ -142,8 +240,36 @@ pub fn Circuit.at_least(edit self, count: Size, wires: [Wire]) -> Wire {
       reached[n] = @any_of([reached[n], one_more])
     }
   }
+}
 
-  reached[count]
+// Takes one from a tally for each wire that's high, and stops at zero.
+fn Circuit.count_down(edit self, edit reached: List<Wire>, wires: [Wire]) {
+  claim @extends(old self) and reached.size == old reached.size
+  claim every start: Total, setting: Setting {
+    if @agrees(setting) and 0 <= start.count < reached.size and reads(old reached, start, setting) {
+      reads(reached, Total { count: max(start.count - count_high(wires, setting), 0) }, setting)
+    }
+  }
+
+  for at, wire in wires {
+    for n in 1..reached.size {
+      invariant reached.size == old reached.size
+      invariant every start: Total, setting: Setting {
+        left = start.count - count_high(wires[..at], setting)
+        if @agrees(setting)
+            and 0 <= start.count < reached.size
+            and reads(old reached, start, setting) {
+          every i, enough in reached {
+            setting.is_true(enough) == (max(left - Int(i < n and setting.is_true(wire)), 0) >= i)
+          }
+        }
+      }
+
+      has_spare = if n + 1 < reached.size { reached[n + 1] } else { low }
+      stays = @all_of([reached[n], opposite(wire)])
+      reached[n] = @any_of([has_spare, stays])
+    }
+  }
 }
 
 // Returns the inputs that are high in some setting that makes `goal` high, or none if none does.

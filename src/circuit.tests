@@ -38,6 +38,21 @@ test "each gate gives the value of its name" (
   expect circuit.value(agree, inputs) == ((high_count > 0) == (high_count >= count))
 }
 
+test "a count is the same whichever earlier wires it's worked out from" (
+  drawn: List<(SmallWire, SmallWire)>,
+  inputs: [Bool; 3],
+  count: SmallCount,
+) {
+  var (circuit, _) = with_three_inputs()
+  earlier: List<Wire> = drawn.map(pair => Size(pair.0))
+  wires: List<Wire> = drawn.map(pair => Size(pair.1))
+  values = [false, inputs[0], inputs[1], inputs[2]]
+  high_count = wires.count(wire => values[wire / 2] == (wire % 2 == 0))
+
+  enough = circuit.at_least_since(count, wires, earlier)
+  expect circuit.value(enough, inputs) == (high_count >= count)
+}
+
 test "equal gates are shared, and a contradiction is folded" {
   var (circuit, inputs) = with_three_inputs()
   (a, b) = (inputs[0], inputs[1])

@@ -214,7 +214,8 @@ pub fn OpenWorld.ground(
     }
     :quantified(quantifier, body) => {
       wires = @ground_for_each_choice(edit circuit, edit past, quantifier.variables, body, values)
-      count_fits(edit circuit, quantifier, wires)
+      baseline = past.baseline(edit circuit, quantifier, body, values)
+      count_fits(edit circuit, quantifier, wires, baseline else wires)
     }
   }
 }
@@ -358,7 +359,42 @@ fn OpenWorld.ground_choice(
   circuit.all_of([all_exist, holds])
 }
 
-fn count_fits(edit circuit: Circuit, quantifier: Quantifier, wires: [Wire]) -> Wire {
+// Returns the wires that the quantifier would have counted before the operation, if it pays to
+// count from those. That only affects how long the solver takes.
+fn Past.baseline(
+  edit self,
+  edit circuit: Circuit,
+  quantifier: Quantifier,
+  body: Formula,
+  values: [Individual],
+) -> List<Wire>? {
+  claim circuit.extends(old circuit) and @extends(old self, circuit)
+
+  // `all`, `some` and `no` are each one gate, with no count.
+  is_count = quantifier.at_least > 1 or (quantifier.at_most is some(most) and most > 0)
+  if not is_count or reads_before(body) { return none }
+
+  edit world = @world else return none
+  var no_past = Past {}
+  world.ground_for_each_choice(edit circuit, edit no_past, quantifier.variables, body, values)
+}
+
+fn reads_before(formula: Formula) -> Bool {
+  match formula {
+    :fact(_, _) | :chain(_, _, _) | :same(_, _) => false
+    :before(_) => true
+    :negation(inner) | :quantified(_, inner) => reads_before(inner)
+    :all_of(parts) | :any_of(parts) => parts.any(part => reads_before(part))
+    :equivalent(left, right) => reads_before(left) or reads_before(right)
+  }
+}
+
+fn count_fits(
+  edit circuit: Circuit,
+  quantifier: Quantifier,
+  wires: [Wire],
+  baseline: [Wire],
+) -> Wire {
   claim circuit.extends(old circuit)
   claim every setting: Setting {
     if circuit.agrees(setting) {
@@ -366,10 +402,10 @@ fn count_fits(edit circuit: Circuit, quantifier: Quantifier, wires: [Wire]) -> W
     }
   }
 
-  enough = circuit.at_least(quantifier.at_least, wires)
+  enough = circuit.at_least_since(quantifier.at_least, wires, baseline)
   most = quantifier.at_most else return enough
   if most >= wires.size { return enough }
-  too_many = circuit.at_least(most + 1, wires)
+  too_many = circuit.at_least_since(most + 1, wires, baseline)
   circuit.all_of([enough, opposite(too_many)])
 }
 

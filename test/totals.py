@@ -25,7 +25,7 @@ def source(rng, kinds, size):
     names = [f"a{at}" for at in range(len(kinds))]
     counted = [f"x{at}" for at in range(len(kinds))]
     column = rng.randrange(len(kinds))
-    limit = rng.randint(5, size ** len(kinds) // 2)
+    limit = rng.choice([1, 2, 10, rng.randint(1, size ** len(kinds) // 2)])
 
     def row(value=names[column]):
         return f"r({', '.join(names[:column] + [value] + names[column + 1:])})"
@@ -59,7 +59,7 @@ def source(rng, kinds, size):
     """
 
 
-for seed in range(60):
+for seed in range(200):
     rng = random.Random(seed)
     kinds, size = rng.choice(SHAPES)
     rules = source(rng, kinds, size)

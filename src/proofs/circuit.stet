@@ -64,3 +64,22 @@ spec fn Circuit.loses_nothing(self, goal: Wire, needed: Set<Size>, given: [Claus
     }
   }
 }
+
+spec data Total { count: Int }
+
+// Whether each wire of a tally is high just if the total has reached its position.
+spec fn reads(reached: [Wire], total: Total, setting: Setting) -> Bool {
+  every n, wire in reached { setting.is_true(wire) == (total.count >= n) }
+}
+
+// Whether the count of the wires is that of the earlier ones, less what's lost, plus what's gained.
+spec fn is_change(
+  earlier: [Wire],
+  wires: [Wire],
+  lost: [Wire],
+  gained: [Wire],
+  setting: Setting,
+) -> Bool {
+  kept = count_high(earlier, setting) - count_high(lost, setting)
+  kept >= 0 and count_high(wires, setting) == kept + count_high(gained, setting)
+}
