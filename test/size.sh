@@ -152,3 +152,37 @@ operation release(g, w: Person) { remove guardian(g, w) }
 RULES
 timeout 30 "$PROGRAM" wards.rules --people 10 > out
 echo "CLEAN     release keeps the condition in every world of up to 10 people" | diff - out
+
+# A correction gives the old and the new value of 14 fields, which can coincide in 2^14 ways.
+awk 'BEGIN {
+  for (n = 1; n <= 14; n++) {
+    print "kind K" n " relation r" n "(p: Person, x: K" n ")"
+    print "condition c" n ": all p: Person | at most 1 x: K" n " | r" n "(p, x)"
+    parameters = parameters ", old" n ", new" n ": K" n
+    needs = needs "require r" n "(p, old" n ")\n"
+    changes = changes "remove r" n "(p, old" n ") add r" n "(p, new" n ")\n"
+  }
+  print "operation correct(p: Person" parameters ") {\n" needs changes "}"
+}' > correct.rules
+timeout 30 "$PROGRAM" correct.rules > out
+size="world of up to 4 people$(seq -f ", 4 K%g records" 13 | tr -d '\n') and 4 K14 records"
+echo "CLEAN     correct keeps all 14 conditions in every $size" | diff - out
+
+cat "$(dirname "$0")/../examples/registry.rules" - > wedding.rules <<'RULES'
+kind Surname
+relation surname(person: Person, name: Surname)
+condition one_surname: all p: Person | at most 1 n: Surname | surname(p, n)
+operation wed(a, b, witness1, witness2, official: Person,
+    old_a, old_b, name: Surname, from_a, from_b, home: Address) {
+  require a != b and adult(a) and adult(b) and not married(a, _) and not married(b, _)
+  require not parent+(a, b) and not parent+(b, a) and not guardian(a, _) and not guardian(b, _)
+  require alive(witness1) and alive(witness2) and alive(official)
+  require surname(a, old_a) and surname(b, old_b) and resides(a, from_a) and resides(b, from_b)
+  add married(a, b) add married(b, a)
+  remove surname(a, old_a) remove surname(b, old_b) add surname(a, name) add surname(b, name)
+  remove resides(a, from_a) remove resides(b, from_b) add resides(a, home) add resides(b, home)
+}
+RULES
+timeout 30 "$PROGRAM" wedding.rules --operation wed --people 10 > out
+size="world of up to 10 people, 10 Address records and 10 Surname records"
+echo "CLEAN     wed keeps all 12 conditions and the promise in every $size" | diff - out
