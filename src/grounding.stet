@@ -1,15 +1,16 @@
 // Turns formulas and operations into circuits, over a world whose size and rows aren't known yet.
 part proofs/grounding
 
-import ./circuit { Circuit, Wire, all_high, constant, count_high }
+import ./circuit { Circuit, Wire, all_high, count_high }
 import ./clauses { Setting, opposite }
 import ./meaning {
-  Fact, State, admits, bounds_for, chains_join, chains_stay_within, fact_for, link,
+  Fact, State, admits, bounds_for, chains_join, chains_stay_within, fact_for, link, value_at,
 }
 import ./population { Population, members_match, optional_members, unknown_population }
 import ./rules {
-  Change, Effect, Formula, Operation, Quantifier, Relation, RelationId, Rules, Variable,
+  Change, Effect, Formula, Operation, Quantifier, Relation, RelationId, Rules, Slot, Variable,
 }
+import ./terms { Term, is_row, possible_rows, row_at, values_of, with_known }
 import ./tuples { all_below, counts_within, is_below, is_within }
 import ./world { Individual, Row, World, choices }
 
@@ -170,13 +171,68 @@ pub fn wire_of(rows: Table, row: [Individual]) -> Wire {
   rows.get(row) else panic("a table has every row of the right kinds")
 }
 
+// Returns a wire that's high if the table has the row that the terms in these slots make.
+fn look_up(edit circuit: Circuit, rows: Table, slots: [Slot], terms: [Term]) -> Wire {
+  claim circuit.extends(old circuit)
+  claim every setting: Setting {
+    if circuit.agrees(setting) {
+      setting.is_true(result) == is_on(rows, row_at(slots, terms, setting), setting)
+    }
+  }
+
+  candidates = possible_rows(slots, terms)
+  if candidates is [only] { return wire_of(rows, only) }
+
+  var wires = List<Wire>()
+  for done, row in candidates {
+    invariant every setting: Setting {
+      named = row_at(slots, terms, setting)
+      if circuit.agrees(setting) {
+        (any wire in wires { setting.is_true(wire) })
+          == (candidates[..done].has(named) and is_on(rows, named, setting))
+      }
+    }
+
+    is_named = is_row(edit circuit, slots, terms, row)
+    wires.push(circuit.all_of([is_named, wire_of(rows, row)]))
+  }
+
+  circuit.any_of(wires)
+}
+
+fn are_same(edit circuit: Circuit, left: Slot, right: Slot, terms: [Term]) -> Wire {
+  claim circuit.extends(old circuit)
+  claim every setting: Setting {
+    values = values_of(terms, setting)
+    if circuit.agrees(setting) {
+      setting.is_true(result) == (value_at(values, left) == value_at(values, right))
+    }
+  }
+
+  var wires = List<Wire>()
+  pairs = possible_rows([left, right], terms)
+  for done, pair in pairs {
+    invariant every setting: Setting {
+      named = row_at([left, right], terms, setting)
+      if circuit.agrees(setting) {
+        (any wire in wires { setting.is_true(wire) })
+          == (pairs[..done].has(named) and named[0] == named[1])
+      }
+    }
+
+    if pair[0] == pair[1] { wires.push(is_row(edit circuit, [left, right], terms, pair)) }
+  }
+
+  circuit.any_of(wires)
+}
+
 // Returns a wire that's high in just the worlds that satisfy the formula.
 pub fn OpenWorld.ground(
   edit self,
   edit circuit: Circuit,
   edit past: Past,
   formula: Formula,
-  values: [Individual],
+  terms: [Term],
 ) -> Wire {
   claim circuit.extends(old circuit)
     and @extends(old self, circuit)
@@ -185,36 +241,36 @@ pub fn OpenWorld.ground(
     if circuit.agrees(setting)
         and (old self).shows(state, setting)
         and (old past).shows(earlier, setting) {
-      setting.is_true(result) == state.satisfies_since(earlier, formula, values)
+      setting.is_true(result) == state.satisfies_since(earlier, formula, values_of(terms, setting))
     }
   }
 
   match formula {
-    :fact(relation, arguments) => wire_of(@tables[relation], arguments.map(slot => values[slot]))
+    :fact(relation, slots) => look_up(edit circuit, @tables[relation], slots, terms)
     :chain(relation, from, to) => {
       chains = @chains.get_or_insert_by(relation, () => closure(edit circuit, @tables, relation))
-      wire_of(chains, [values[from], values[to]])
+      look_up(edit circuit, chains, [from, to], terms)
     }
     :before(inner) => {
       edit world = past.world else panic("only a promise reads the state before")
       var no_past = Past {}
-      world.ground(edit circuit, edit no_past, inner, values)
+      world.ground(edit circuit, edit no_past, inner, terms)
     }
-    :same(left, right) => constant(values[left] == values[right])
-    :negation(inner) => opposite(@ground(edit circuit, edit past, inner, values))
-    :all_of(parts) => @ground_all(edit circuit, edit past, parts, values)
+    :same(left, right) => are_same(edit circuit, left, right, terms)
+    :negation(inner) => opposite(@ground(edit circuit, edit past, inner, terms))
+    :all_of(parts) => @ground_all(edit circuit, edit past, parts, terms)
     :any_of(options) => {
-      wires = @ground_each(edit circuit, edit past, options, values)
+      wires = @ground_each(edit circuit, edit past, options, terms)
       circuit.any_of(wires)
     }
     :equivalent(left, right) => {
-      left_wire = @ground(edit circuit, edit past, left, values)
-      right_wire = @ground(edit circuit, edit past, right, values)
+      left_wire = @ground(edit circuit, edit past, left, terms)
+      right_wire = @ground(edit circuit, edit past, right, terms)
       circuit.equivalent(left_wire, right_wire)
     }
     :quantified(quantifier, body) => {
-      wires = @ground_for_each_choice(edit circuit, edit past, quantifier.variables, body, values)
-      baseline = past.baseline(edit circuit, quantifier, body, values)
+      wires = @ground_for_each_choice(edit circuit, edit past, quantifier.variables, body, terms)
+      baseline = past.baseline(edit circuit, quantifier, body, terms)
       count_fits(edit circuit, quantifier, wires, baseline else wires)
     }
   }
@@ -225,7 +281,7 @@ pub fn OpenWorld.ground_all(
   edit circuit: Circuit,
   edit past: Past,
   formulas: [Formula],
-  values: [Individual],
+  terms: [Term],
 ) -> Wire {
   claim circuit.extends(old circuit)
     and @extends(old self, circuit)
@@ -234,12 +290,13 @@ pub fn OpenWorld.ground_all(
     if circuit.agrees(setting)
         and (old self).shows(state, setting)
         and (old past).shows(earlier, setting) {
-      setting.is_true(result)
-        == every formula in formulas { state.satisfies_since(earlier, formula, values) }
+      setting.is_true(result) == every formula in formulas {
+        state.satisfies_since(earlier, formula, values_of(terms, setting))
+      }
     }
   }
 
-  wires = @ground_each(edit circuit, edit past, formulas, values)
+  wires = @ground_each(edit circuit, edit past, formulas, terms)
   circuit.all_of(wires)
 }
 
@@ -248,7 +305,7 @@ pub fn OpenWorld.ground_each(
   edit circuit: Circuit,
   edit past: Past,
   formulas: [Formula],
-  values: [Individual],
+  terms: [Term],
 ) -> List<Wire> {
   claim result.size == formulas.size
   claim circuit.extends(old circuit)
@@ -259,7 +316,8 @@ pub fn OpenWorld.ground_each(
         and (old self).shows(state, setting)
         and (old past).shows(earlier, setting) {
       every at, formula in formulas {
-        setting.is_true(result[at]) == state.satisfies_since(earlier, formula, values)
+        setting.is_true(result[at])
+          == state.satisfies_since(earlier, formula, values_of(terms, setting))
       }
     }
   }
@@ -268,7 +326,7 @@ pub fn OpenWorld.ground_each(
   for done, formula in formulas {
     invariant wires.size == done
 
-    wires.push(@ground(edit circuit, edit past, formula, values))
+    wires.push(@ground(edit circuit, edit past, formula, terms))
   }
 
   wires
@@ -280,7 +338,7 @@ fn OpenWorld.ground_for_each_choice(
   edit past: Past,
   variables: [Variable],
   body: Formula,
-  values: [Individual],
+  terms: [Term],
 ) -> List<Wire> {
   claim circuit.extends(old circuit)
     and @extends(old self, circuit)
@@ -290,7 +348,7 @@ fn OpenWorld.ground_for_each_choice(
         and (old self).shows(state, setting)
         and (old past).shows(earlier, setting) {
       count_high(result, setting) == state.choices(variables)
-        .count(choice => state.satisfies_since(earlier, body, values + choice))
+        .count(choice => state.satisfies_since(earlier, body, values_of(terms, setting) + choice))
     }
   }
 
@@ -305,12 +363,12 @@ fn OpenWorld.ground_for_each_choice(
           and (old past).shows(earlier, setting) {
         count_high(wires, setting) == _rest.done().count(
           each => state.choices(variables).has(each)
-            and state.satisfies_since(earlier, body, values + each)
+            and state.satisfies_since(earlier, body, values_of(terms, setting) + each)
         )
       }
     }
 
-    wires.push(@ground_choice(edit circuit, edit past, variables, choice, body, values))
+    wires.push(@ground_choice(edit circuit, edit past, variables, choice, body, terms))
   }
 
   prove every state: State, earlier: State, setting: Setting {
@@ -318,13 +376,13 @@ fn OpenWorld.ground_for_each_choice(
         and (old self).shows(state, setting)
         and (old past).shows(earlier, setting) {
       count_high(wires, setting) == state.choices(variables)
-        .count(choice => state.satisfies_since(earlier, body, values + choice))
+        .count(choice => state.satisfies_since(earlier, body, values_of(terms, setting) + choice))
     }
   } by {
     counts_within(
       bounds_for(variables, state.sizes),
       bounds_for(variables, @population.most),
-      choice => state.satisfies_since(earlier, body, values + choice),
+      choice => state.satisfies_since(earlier, body, values_of(terms, setting) + choice),
     )
   }
 
@@ -339,7 +397,7 @@ fn OpenWorld.ground_choice(
   variables: [Variable],
   choice: [Individual],
   formula: Formula,
-  values: [Individual],
+  terms: [Term],
 ) -> Wire {
   claim circuit.extends(old circuit)
     and @extends(old self, circuit)
@@ -350,12 +408,12 @@ fn OpenWorld.ground_choice(
         and (old past).shows(earlier, setting) {
       setting.is_true(result)
         == (state.choices(variables).has(choice)
-          and state.satisfies_since(earlier, formula, values + choice))
+          and state.satisfies_since(earlier, formula, values_of(terms, setting) + choice))
     }
   }
 
   all_exist = @population.has_each(edit circuit, variables, choice)
-  holds = @ground(edit circuit, edit past, formula, values + choice)
+  holds = @ground(edit circuit, edit past, formula, with_known(terms, choice))
   circuit.all_of([all_exist, holds])
 }
 
@@ -366,7 +424,7 @@ fn Past.baseline(
   edit circuit: Circuit,
   quantifier: Quantifier,
   body: Formula,
-  values: [Individual],
+  terms: [Term],
 ) -> List<Wire>? {
   claim circuit.extends(old circuit) and @extends(old self, circuit)
 
@@ -376,7 +434,7 @@ fn Past.baseline(
 
   edit world = @world else return none
   var no_past = Past {}
-  world.ground_for_each_choice(edit circuit, edit no_past, quantifier.variables, body, values)
+  world.ground_for_each_choice(edit circuit, edit no_past, quantifier.variables, body, terms)
 }
 
 fn reads_before(formula: Formula) -> Bool {
@@ -498,12 +556,12 @@ pub fn OpenWorld.updated(
   edit self,
   edit circuit: Circuit,
   operation: Operation,
-  arguments: [Individual],
+  arguments: [Term],
 ) -> OpenWorld {
   claim circuit.extends(old circuit) and @extends(old self, circuit)
   claim every state: State, setting: Setting {
     if circuit.agrees(setting) and (old self).shows(state, setting) {
-      result.shows(state.updated(operation, arguments), setting)
+      result.shows(state.updated(operation, values_of(arguments, setting)), setting)
     }
   }
 
@@ -567,13 +625,13 @@ fn OpenWorld.apply_all(
   edit tables: List<Table>,
   effect: Effect,
   changes: [Change],
-  arguments: [Individual],
+  arguments: [Term],
 ) {
   claim circuit.extends(old circuit) and @extends(old self, circuit)
   claim every state: State, setting: Setting, fact: Fact {
     if circuit.agrees(setting) and (old self).shows(state, setting) {
       lists(tables, fact, setting)
-        == if state.affects(effect, changes, arguments, fact) {
+        == if state.affects(effect, changes, values_of(arguments, setting), fact) {
           effect == :add
         } else {
           lists(old tables, fact, setting)
@@ -591,13 +649,13 @@ fn OpenWorld.apply(
   edit circuit: Circuit,
   edit tables: List<Table>,
   change: Change,
-  arguments: [Individual],
+  arguments: [Term],
 ) {
   claim circuit.extends(old circuit) and @extends(old self, circuit)
   claim every state: State, setting: Setting, fact: Fact {
     if circuit.agrees(setting) and (old self).shows(state, setting) {
       lists(tables, fact, setting)
-        == if state.selects(change, arguments, fact) {
+        == if state.selects(change, values_of(arguments, setting), fact) {
           change.effect == :add
         } else {
           lists(old tables, fact, setting)
@@ -611,7 +669,7 @@ fn OpenWorld.apply(
       if circuit.agrees(setting) and (old self).shows(state, setting) {
         is_selected = any each in _rest.done() {
           state.choices(change.variables).has(each)
-            and state.selects_by(change, arguments + each, fact)
+            and state.selects_by(change, values_of(arguments, setting) + each, fact)
         }
 
         lists(tables, fact, setting)
@@ -619,16 +677,66 @@ fn OpenWorld.apply(
       }
     }
 
-    values = arguments + choice
-    row = change.arguments.map(slot => values[slot])
-    prove fact_for(change.relation, change.arguments, values).row == row
     var no_past = Past {}
     applies =
       @ground_choice(edit circuit, edit no_past, change.variables, choice, change.filter, arguments)
+    terms = with_known(arguments, choice)
+    apply_once(edit circuit, edit tables, change, terms, applies)
+  }
+
+  prove every state: State, setting: Setting {
+    if (old self).shows(state, setting) {
+      every each in state.choices(change.variables) {
+        is_below(each, bounds_for(change.variables, @population.most))
+          and all_below(bounds_for(change.variables, @population.most)).has(each)
+      }
+    }
+  }
+}
+
+// Adds or removes the row that the change names, where `applies` is high.
+fn apply_once(
+  edit circuit: Circuit,
+  edit tables: List<Table>,
+  change: Change,
+  terms: [Term],
+  applies: Wire,
+) {
+  claim circuit.extends(old circuit)
+  claim every setting: Setting, fact: Fact {
+    is_named =
+      fact.relation == change.relation and fact.row == row_at(change.arguments, terms, setting)
+    if circuit.agrees(setting) {
+      lists(tables, fact, setting)
+        == if setting.is_true(applies) and is_named {
+          change.effect == :add
+        } else {
+          lists(old tables, fact, setting)
+        }
+    }
+  }
+
+  rows = possible_rows(change.arguments, terms)
+  for done, row in rows {
+    invariant every setting: Setting, fact: Fact {
+      named = row_at(change.arguments, terms, setting)
+      is_done = fact.relation == change.relation and fact.row == named and rows[..done].has(named)
+      if circuit.agrees(setting) {
+        lists(tables, fact, setting)
+          == if setting.is_true(applies) and is_done {
+            change.effect == :add
+          } else {
+            lists(old tables, fact, setting)
+          }
+      }
+    }
+
+    is_named = is_row(edit circuit, change.arguments, terms, row)
+    is_affected = circuit.all_of([applies, is_named])
     was_there = wire_of(tables[change.relation], row)
     is_there = match change.effect {
-      :remove => circuit.all_of([was_there, opposite(applies)])
-      :add => circuit.any_of([was_there, applies])
+      :remove => circuit.all_of([was_there, opposite(is_affected)])
+      :add => circuit.any_of([was_there, is_affected])
     }
 
     spec before = tables
@@ -640,15 +748,6 @@ fn OpenWorld.apply(
         } else {
           lists(before, fact, setting)
         }
-    }
-  }
-
-  prove every state: State, setting: Setting {
-    if (old self).shows(state, setting) {
-      every each in state.choices(change.variables) {
-        is_below(each, bounds_for(change.variables, @population.most))
-          and all_below(bounds_for(change.variables, @population.most)).has(each)
-      }
     }
   }
 }

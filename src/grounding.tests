@@ -1,4 +1,5 @@
 import random
+import ./circuit { constant }
 import ./random_rules { random_rules }
 
 test "a circuit agrees with the plain meaning, before and after an operation" (seed: u32) {
@@ -18,8 +19,15 @@ test "a circuit agrees with the plain meaning, before and after an operation" (s
     for row in rows.keys() { rows[row] = constant(high_inputs.has(wire_of(rows, row))) }
   }
 
+  // So does an open argument's, if its steps are constants.
+  terms = List.filled_by(arguments.size, at => {
+    last = sizes[operation.parameters[at].kind] - 1
+    steps = List.filled_by(last, step => constant(step < arguments[at]))
+    if rng.below(2) == 0 { Term.known(arguments[at]) } else { Term.open(steps) }
+  })
+
   after = before.updated(operation, arguments)
-  var known_after = known.updated(edit circuit, operation, arguments)
+  var known_after = known.updated(edit circuit, operation, terms)
   for relation, rows in known_after.tables {
     for row, wire in rows { expect wire == constant(after.tables[relation].has(row)) }
   }
@@ -27,6 +35,9 @@ test "a circuit agrees with the plain meaning, before and after an operation" (s
   expect known.differs_from(edit circuit, known_after)
     == constant(before.is_changed_by(operation, arguments))
   var no_past = Past {}, past = Past { world: known }
+  promise = operation.promises[0].formula
+  expect known_after.ground(edit circuit, edit past, promise, terms)
+    == constant(after.satisfies_since(before, promise, arguments))
   for condition in rules.conditions {
     formula = condition.formula
     (held, holds) = (before.satisfies(formula, []), after.satisfies(formula, []))

@@ -14,6 +14,7 @@ import ./renamings {
 }
 import ./population { Sizes, members_match, optional_members }
 import ./rules { Obligation, Operation, Rules, person }
+import ./terms { with_known }
 import ./tuples { is_within, one_comes_first, precedes }
 import ./world { Individual, Row, World, visible_to }
 
@@ -281,8 +282,9 @@ fn check_sizes(
       }
     }
 
+    terms = with_known([], arguments)
     all_exist = before.population.has_each(edit circuit, operation.parameters, arguments)
-    permitted = before.ground_all(edit circuit, edit past, operation.prerequisites, arguments)
+    permitted = before.ground_all(edit circuit, edit past, operation.prerequisites, terms)
     allowed = circuit.all_of([is_possible, all_held, all_exist, permitted])
     ordered = in_standard_order(edit circuit, rules, before, operation.parameters, arguments)
     prove every state: State, setting: Setting {
@@ -304,7 +306,7 @@ fn check_sizes(
       progress.is_ever_permitted = true
     }
 
-    var after = before.updated(edit circuit, operation, arguments)
+    var after = before.updated(edit circuit, operation, terms)
     if not progress.ever_changes_a_row {
       // In the circuit itself, these gates could reorder those of a later search, and so affect
       // which counterexample is shown.
@@ -356,8 +358,8 @@ fn check_sizes(
       // There's no need to build the formula's circuit if it's already broken with fewer people.
       if would_improve(progress.counterexamples[at], edit circuit, before) == low { continue }
 
-      values = visible_to(obligation, arguments)
-      kept = after.ground(edit circuit, edit past, obligation.statement.formula, values)
+      visible = with_known([], visible_to(obligation, arguments))
+      kept = after.ground(edit circuit, edit past, obligation.statement.formula, visible)
       prove every state: State, setting: Setting {
         if circuit.agrees(setting) and start.shows(state, setting) {
           setting.is_true(kept) == state.keeps(obligation, operation, arguments)
