@@ -7,16 +7,22 @@ import ./clauses { Setting, opposite }
 import ./counterexample { Counterexample, replay }
 import ./grounding { OpenWorld, Past, inputs_match, possible_facts, unknown_world }
 import ./kinds { is_well_kinded, operation_fits }
-import ./meaning { Attempt, Fact, State, obligations_of }
+import ./meaning { Attempt, Fact, State, bounds_for, obligations_of, values_for }
 import ./renamings {
-  Arguments, distinct_arguments, facts_of, in_standard_order, is_largest, some_renaming_is_largest,
+  Arguments, are_lowest, are_lowest_that_exist, distinct_arguments, inputs_are, step_count,
+  step_values, unknown_arguments, facts_of, in_standard_order, is_largest, some_renaming_is_largest,
   with_lowest_arguments,
 }
 import ./population { Sizes, members_match, optional_members }
-import ./rules { Obligation, Operation, Rules, person }
-import ./terms { with_known }
-import ./tuples { is_within, one_comes_first, precedes }
-import ./world { Individual, Row, World, visible_to }
+import ./rules { Obligation, Operation, Rules, Variable, person }
+import ./terms { Term, values_of, values_with, with_known }
+import ./tuples { is_below, is_within, one_comes_first, precedes }
+import ./world { Individual, Row, visible_to }
+
+// The ways in which this many parameters can coincide are searched in turn, which is quickest while
+// they're few. They multiply with each further parameter, so the solver chooses the other
+// arguments.
+const max_listed_parameters = 3
 
 // Only `check` makes one, so the size that it states is the size that was searched.
 pub type Finding {
@@ -248,7 +254,11 @@ fn check_sizes(
     }
   }
 
+  parameters = operation.parameters
+  if parameters.any(parameter => most[parameter.kind] == 0) { return }
+
   var (circuit, before) = unknown_world(rules, fewest, most)
+  open = unknown_arguments(edit circuit, parameters, most)
   spec start = before
   var past = Past { world: before }
   spec first_past = past
@@ -263,34 +273,41 @@ fn check_sizes(
   spec grounded = circuit
 
   obligations = rules.obligations(operation)
-  argument_lists = distinct_arguments(operation.parameters, most)
-  for done, arguments in argument_lists {
+  listed = min(parameters.size, max_listed_parameters)
+  argument_lists = distinct_arguments(parameters, most, listed)
+  for done, first_few in argument_lists {
     invariant circuit.extends(grounded) and before.extends(start, circuit)
     invariant past.extends(first_past, circuit)
 
     // Gates are only ever added, so what the solver ruled out for earlier arguments stays ruled
     // out.
-    invariant every state: State, setting: Setting {
-      if is_within(fewest, state.sizes)
+    invariant every attempt: Attempt, setting: Setting {
+      if is_within(fewest, attempt.state.sizes)
           and circuit.agrees(setting)
-          and start.shows(state, setting) {
-        every each in argument_lists[..done] {
-          if is_searched(state, each, start, rules, operation) {
-            progress.accounts_for(state, each, rules, operation)
-          }
-        }
+          and is_shown(attempt, start, open, setting)
+          and is_searched(attempt, start, rules, operation)
+          and argument_lists[..done].has(attempt.arguments[..listed]) {
+        progress.accounts_for(attempt.state, attempt.arguments, rules, operation)
       }
     }
 
-    terms = with_known([], arguments)
-    all_exist = before.population.has_each(edit circuit, operation.parameters, arguments)
-    permitted = before.ground_all(edit circuit, edit past, operation.prerequisites, terms)
+    arguments = with_known([], first_few) + open[listed..]
+    prove every attempt: Attempt, setting: Setting {
+      if is_shown(attempt, start, open, setting) and attempt.arguments[..listed] == first_few {
+        is_shown(attempt, start, arguments, setting)
+      }
+    } by {
+      prove values_of(with_known([], first_few), setting) == first_few
+    }
+
+    all_exist = are_lowest_that_exist(edit circuit, before.population, parameters, arguments)
+    permitted = before.ground_all(edit circuit, edit past, operation.prerequisites, arguments)
     allowed = circuit.all_of([is_possible, all_held, all_exist, permitted])
-    ordered = in_standard_order(edit circuit, rules, before, operation.parameters, arguments)
-    prove every state: State, setting: Setting {
+    ordered = in_standard_order(edit circuit, rules, before, parameters, arguments)
+    prove every attempt: Attempt, setting: Setting {
       if circuit.agrees(setting)
-          and start.shows(state, setting)
-          and is_searched(state, arguments, start, rules, operation) {
+          and is_shown(attempt, start, arguments, setting)
+          and is_searched(attempt, start, rules, operation) {
         setting.is_true(allowed) and setting.is_true(ordered)
       }
     }
@@ -299,38 +316,42 @@ fn check_sizes(
       can_start = circuit.all_of([allowed, ordered])
       inputs = circuit.satisfy(can_start) else continue
       world = before.with_inputs(inputs)
-      if not world.allows(rules, operation, arguments) {
+      if not world.allows(rules, operation, values_with(arguments, inputs)) {
         panic("the search found a start that doesn't replay")
       }
 
       progress.is_ever_permitted = true
     }
 
-    var after = before.updated(edit circuit, operation, terms)
+    var after = before.updated(edit circuit, operation, arguments)
     if not progress.ever_changes_a_row {
       // In the circuit itself, these gates could reorder those of a later search, and so affect
       // which counterexample is shown.
       var trial = copy circuit
-      if find_change(edit trial, before, after, [allowed, ordered]) is some(world) {
-        if not (world.allows(rules, operation, arguments)
-            and world.is_changed_by(operation, arguments)) {
+      if find_change(edit trial, before, after, [allowed, ordered]) is some(inputs) {
+        (world, values) = (before.with_inputs(inputs), values_with(arguments, inputs))
+        if not (world.allows(rules, operation, values) and world.is_changed_by(operation, values)) {
           panic("the search found a change that doesn't replay")
         }
 
         progress.ever_changes_a_row = true
       }
 
-      prove every state: State {
-        if is_within(fewest, state.sizes)
-            and is_within(state.sizes, most)
-            and is_searched(state, arguments, start, rules, operation) {
-          progress.ever_changes_a_row or not state.is_changed_by(operation, arguments)
+      prove every attempt: Attempt {
+        if is_within(fewest, attempt.state.sizes)
+            and is_within(attempt.state.sizes, most)
+            and is_searched(attempt, start, rules, operation)
+            and attempt.arguments[..listed] == first_few {
+          progress.ever_changes_a_row
+            or not attempt.state.is_changed_by(operation, attempt.arguments)
         }
       } by {
-        setting = setting_for(state, trial, fewest, most, rules)
-        prove start.shows(state, setting)
-        prove before.shows(state, setting)
-          and after.shows(state.updated(operation, arguments), setting)
+        setting = setting_for(attempt, trial, fewest, most, rules, parameters)
+        prove is_below(Arguments { values: attempt.arguments }.values, bounds_for(parameters, most))
+        prove is_shown(attempt, start, open, setting)
+        prove is_shown(attempt, start, arguments, setting)
+        prove before.shows(attempt.state, setting)
+          and after.shows(attempt.state.updated(operation, attempt.arguments), setting)
       }
     }
 
@@ -341,14 +362,14 @@ fn check_sizes(
       invariant circuit.extends(updated) and after.extends(first_after, circuit)
       invariant past.extends(first_past, circuit)
       invariant progress.is_true_of(most, rules, operation) and progress.adds_to(earlier)
-      invariant every state: State, setting: Setting {
+      invariant every attempt: Attempt, setting: Setting {
         if circuit.agrees(setting)
-            and start.shows(state, setting)
-            and is_searched(state, arguments, start, rules, operation) {
+            and is_shown(attempt, start, arguments, setting)
+            and is_searched(attempt, start, rules, operation) {
           every i in 0..at {
             progress.skipped.has(obligations[i].statement.name)
-              or is_as_small(progress.counterexamples[i], state.sizes)
-              or state.keeps(obligations[i], operation, arguments)
+              or is_as_small(progress.counterexamples[i], attempt.state.sizes)
+              or attempt.state.keeps(obligations[i], operation, attempt.arguments)
           }
         }
       }
@@ -358,12 +379,14 @@ fn check_sizes(
       // There's no need to build the formula's circuit if it's already broken with fewer people.
       if would_improve(progress.counterexamples[at], edit circuit, before) == low { continue }
 
-      visible = with_known([], visible_to(obligation, arguments))
+      visible = visible_to(obligation, arguments)
       kept = after.ground(edit circuit, edit past, obligation.statement.formula, visible)
-      prove every state: State, setting: Setting {
-        if circuit.agrees(setting) and start.shows(state, setting) {
-          setting.is_true(kept) == state.keeps(obligation, operation, arguments)
+      prove every attempt: Attempt, setting: Setting {
+        if circuit.agrees(setting) and is_shown(attempt, start, arguments, setting) {
+          setting.is_true(kept) == attempt.state.keeps(obligation, operation, attempt.arguments)
         }
+      } by {
+        prove values_of(visible, setting) == values_for(obligation, attempt.arguments)
       }
 
       // A condition held before, so it's kept if the operation touches no row that it reads.
@@ -380,19 +403,20 @@ fn check_sizes(
       progress.accounts_for(attempt.state, attempt.arguments, rules, operation)
     }
   } by {
-    nothing_was_skipped(attempt, progress, circuit, start, fewest, argument_lists, rules, operation)
+    nothing_was_skipped(
+      attempt, progress, circuit, start, open, fewest, argument_lists, listed, rules, operation,
+    )
   }
 }
 
-// Returns a world in which the required wires are high, and some row differs before and after.
+// Returns inputs with which the required wires are high, and some row differs before and after.
 fn find_change(
   edit circuit: Circuit,
   before: OpenWorld,
   after: OpenWorld,
   required: [Wire],
-) -> World? {
+) -> Set<Wire>? {
   claim circuit.extends(old circuit)
-  claim if result is some(world) { is_within(world.sizes, before.population.most) }
   claim every state: State, changed: State, setting: Setting, fact: Fact {
     if result is none
         and circuit.agrees(setting)
@@ -405,12 +429,12 @@ fn find_change(
 
   differs = before.differs_from(edit circuit, after)
   wanted = circuit.all_of(required + [differs])
-  before.with_inputs(try circuit.satisfy(wanted))
+  circuit.satisfy(wanted)
 }
 
 // `breaks` is high where the operation can run on these arguments and break the obligation at this
 // position, and `ordered` is high unless the world is a renaming that's skipped.
-data Goal { arguments: [Individual], obligation: Size, breaks: Wire, ordered: Wire }
+data Goal { arguments: [Term], obligation: Size, breaks: Wire, ordered: Wire }
 
 // Replaces the best counterexample by one in a smaller world, for as long as the goal has one.
 fn improve(
@@ -441,12 +465,14 @@ fn improve(
     is_better = would_improve(best, edit circuit, before)
     wanted = circuit.all_of([goal.breaks, goal.ordered, is_better])
     inputs = circuit.satisfy(wanted) else return
-    world = before.with_inputs(circuit.shrink(goal.breaks, inputs))
+    fewest_inputs = circuit.shrink(goal.breaks, inputs)
+    world = before.with_inputs(fewest_inputs)
+    arguments = values_with(goal.arguments, fewest_inputs)
     if best is some(example) and world.sizes >= example.before.sizes {
       panic("the search found a counterexample that's no smaller")
     }
 
-    best = replay(rules, operation, goal.arguments, goal.obligation, world)
+    best = replay(rules, operation, arguments, goal.obligation, world)
       else panic("the search found a counterexample that doesn't replay")
   }
 }

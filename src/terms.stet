@@ -36,6 +36,14 @@ pub fn with_known(terms: [Term], individuals: [Individual]) -> List<Term> {
   })
 }
 
+// Returns the individuals that these inputs choose.
+pub fn values_with(terms: [Term], high_inputs: Set<Wire>) -> List<Individual> {
+  terms.map(term => match term {
+    :known(individual) => individual
+    :open(steps) => steps.find_where(step => not high_inputs.has(step)) else steps.size
+  })
+}
+
 // Returns a wire that's high if the term's number is at least this one.
 pub fn Term.reaches(self, edit circuit: Circuit, number: Size) -> Wire {
   claim circuit.extends(old circuit)

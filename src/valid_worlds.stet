@@ -68,7 +68,7 @@ fn has_valid_world(people: Size, rules: Rules, limits: [Size]) -> Bool {
         not is_largest(state, facts, rules, [], [])
       }
     } by {
-      setting = setting_for(state, circuit, fewest, most, rules)
+      setting = setting_for(Attempt { state, arguments: [] }, circuit, fewest, most, rules, [])
       prove start.shows(state, setting)
     }
 

@@ -43,7 +43,7 @@ pub fn choices(variables: [Variable], sizes: [Size]) -> tuples.Tuples {
 }
 
 // Returns those of an operation's arguments that are in scope for a condition or a promise.
-pub fn visible_to(obligation: Obligation, arguments: [Individual]) -> [Individual] {
+pub fn visible_to<T>(obligation: Obligation, arguments: [T]) -> [T] {
   match obligation.sort {
     :condition | :shared_promise => []
     :own_promise => arguments

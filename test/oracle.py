@@ -100,14 +100,14 @@ class Phrase(str):
 
 
 class RandomRules:
-    def __init__(self, seed, has_promises):
+    def __init__(self, seed, has_promises, parameter_counts=(0, 3), setups=SETUPS):
         self.rng = rng = random.Random(seed)
         self.is_terse = seed % 2 == 1  # Whether to leave out the parentheses that aren't needed.
-        relations, self.people, self.addresses = rng.choice(SETUPS)
+        relations, self.people, self.addresses = rng.choice(setups)
         self.relations = tuple(relations)
         self.mixes_states = False  # Whether an atom may have `before`.
         self.conditions = [self.quantified({}, 3) for _ in range(rng.randint(0 if has_promises else 1, 3))]
-        self.parameters = self.variables({}, rng.randint(0, 3))
+        self.parameters = self.variables({}, rng.randint(*parameter_counts))
         self.prerequisites = [self.formula(self.parameters, 1) for _ in range(rng.randint(0, 2))]
         self.changes = [self.change() for _ in range(rng.randint(1, 3))]
         self.shared, self.own = [], []
@@ -414,7 +414,8 @@ def compare_many(has_promises):
         assert len(with_skips) == 5 and min(with_skips.values()) >= 20, "too few of some verdict"
 
 
-compare_many(has_promises=False)
-compare_many(has_promises=True)
-print("notes:", dict(NOTES))
-assert all(NOTES[people] >= 3 for people in range(4)), "too few notes of some number"
+if __name__ == "__main__":
+    compare_many(has_promises=False)
+    compare_many(has_promises=True)
+    print("notes:", dict(NOTES))
+    assert all(NOTES[people] >= 3 for people in range(4)), "too few notes of some number"

@@ -25,11 +25,92 @@ pub spec fn are_lowest(arguments: [Individual], parameters: [Variable]) -> Bool 
   }
 }
 
-pub spec fn has_all_lowest(lists: [Row], parameters: [Variable], sizes: [Size]) -> Bool {
-  every row: Arguments {
+pub spec fn has_all_lowest(
+  lists: [Row],
+  parameters: [Variable],
+  sizes: [Size],
+  count: Size,
+) -> Bool {
+  count <= parameters.size and every row: Arguments {
     if is_below(row.values, bounds_for(parameters, sizes)) and are_lowest(row.values, parameters) {
-      lists.has(row.values)
+      lists.has(row.values[..count])
     }
+  }
+}
+
+// If no argument skips a number, each parameter of a kind brings in one more individual at most.
+proof fn each_parameter_adds_one_at_most(
+  kind: KindId,
+  parameters: [Variable],
+  arguments: [Individual],
+  count: Int,
+) {
+  require are_lowest(arguments, parameters), 0 <= count <= arguments.size
+  decreases count
+  claim unused_from(kind, parameters, arguments[..count])
+    <= parameters[..count].count(each => each.kind == kind)
+
+  if count > 0 {
+    each_parameter_adds_one_at_most(kind, parameters, arguments, count - 1)
+  }
+}
+
+spec fn highest_argument(parameters: [Variable], sizes: [Size], at: Int) -> Int {
+  claim result >= 0
+
+  parameter = parameters.get(at) else return 0
+  earlier = parameters[..at].count(each => each.kind == parameter.kind)
+  max(min(earlier, (sizes.get(parameter.kind) else 0) - 1), 0)
+}
+
+// How many inputs the first few arguments take.
+pub spec fn step_count(parameters: [Variable], sizes: [Size], count: Int) -> Int {
+  decreases count
+
+  if count <= 0 { return 0 }
+  step_count(parameters, sizes, count - 1) + highest_argument(parameters, sizes, count - 1)
+}
+
+// The values of those inputs that choose these arguments.
+pub spec fn step_values(
+  arguments: [Individual],
+  parameters: [Variable],
+  sizes: [Size],
+  count: Int,
+) -> [Bool] {
+  decreases count
+  claim result.size == step_count(parameters, sizes, count)
+
+  if count <= 0 { return [] }
+  steps = range_list(0, highest_argument(parameters, sizes, count - 1))
+  step_values(arguments, parameters, sizes, count - 1)
+    + steps.map(step => step < (arguments.get(count - 1) else 0))
+}
+
+// Whether the inputs after those skipped have these values.
+pub spec fn inputs_are(skipped: Int, values: [Bool], setting: Setting) -> Bool {
+  every at, value in values { setting.is_true(2 * (1 + skipped + at)) == value }
+}
+
+proof fn one_more_argument(
+  skipped: Int,
+  arguments: [Individual],
+  parameters: [Variable],
+  sizes: [Size],
+  at: Int,
+  setting: Setting,
+) {
+  first = skipped + step_count(parameters, sizes, at)
+
+  require 0 <= at < arguments.size
+  require inputs_are(skipped, step_values(arguments, parameters, sizes, at + 1), setting)
+
+  claim inputs_are(skipped, step_values(arguments, parameters, sizes, at), setting)
+  claim every step in 0..highest_argument(parameters, sizes, at) {
+    setting.is_true(2 * (1 + first + step)) == (step < arguments[at])
+  } by {
+    prove step_values(arguments, parameters, sizes, at + 1)[first - skipped + step]
+      == (step < arguments[at])
   }
 }
 

@@ -1,15 +1,21 @@
 part of search
 
-// Whether this is an allowed state that's left in when renamings are skipped.
+// Whether this is an allowed attempt that's left in when renamings are skipped.
 spec fn is_searched(
-  state: State,
-  arguments: [Individual],
+  attempt: Attempt,
   world: OpenWorld,
   rules: Rules,
   operation: Operation,
 ) -> Bool {
+  Attempt { state, arguments } = attempt
   state.allows(rules, operation, arguments)
+    and are_lowest(arguments, operation.parameters)
     and is_largest(state, facts_of(world.tables), rules, operation.parameters, arguments)
+}
+
+// Whether the setting gives the world the attempt's state, and the terms its arguments.
+spec fn is_shown(attempt: Attempt, world: OpenWorld, terms: [Term], setting: Setting) -> Bool {
+  world.shows(attempt.state, setting) and values_of(terms, setting) == attempt.arguments
 }
 
 // Whether there's a counterexample, and a world of these sizes would be no smaller.
@@ -91,27 +97,31 @@ spec fn Progress.covers(
   }
 }
 
-// The setting of the circuit whose inputs are the state's individuals and rows.
+// The setting of the circuit whose inputs are the attempt's individuals, rows and arguments.
 pub spec fn setting_for(
-  state: State,
+  attempt: Attempt,
   circuit: Circuit,
   fewest: [Size],
   most: [Size],
   rules: Rules,
+  parameters: [Variable],
 ) -> Setting {
   opaque
 
   spec members = optional_members(fewest, most, most.size)
   spec facts = possible_facts(rules.relations, most)
+  spec steps = step_values(attempt.arguments, parameters, most, parameters.size)
 
-  require circuit.input_count == members.size + facts.size
+  require circuit.input_count == members.size + facts.size + steps.size
 
-  claim circuit.agrees(result) and members_match(members, state.sizes, result)
-  claim inputs_match(members.size, facts, state, result)
+  claim circuit.agrees(result) and members_match(members, attempt.state.sizes, result)
+  claim inputs_match(members.size, facts, attempt.state, result)
+  claim inputs_are(members.size + facts.size, steps, result)
 
   circuit.settled(
-    optional_members(fewest, most, most.size).map(member => member.exists(state.sizes))
-      + possible_facts(rules.relations, most).map(fact => state.has(fact))
+    optional_members(fewest, most, most.size).map(member => member.exists(attempt.state.sizes))
+      + possible_facts(rules.relations, most).map(fact => attempt.state.has(fact))
+      + step_values(attempt.arguments, parameters, most, parameters.size)
   )
 }
 
@@ -122,19 +132,23 @@ proof fn nothing_was_skipped(
   progress: Progress,
   circuit: Circuit,
   world: OpenWorld,
+  open: [Term],
   fewest: [Size],
   argument_lists: [Row],
+  listed: Size,
   rules: Rules,
   operation: Operation,
 ) {
   sizes = attempt.state.sizes
   most = world.population.most
+  parameters = operation.parameters
   members = optional_members(fewest, most, most.size)
   facts = possible_facts(rules.relations, most)
 
   require is_well_kinded(rules), operation_fits(operation, rules.relations)
   require is_within(fewest, sizes), is_in_scope(attempt, rules, operation, most)
-  require circuit.input_count == members.size + facts.size
+  require circuit.input_count
+    == members.size + facts.size + step_count(parameters, most, parameters.size)
   require every state: State, setting: Setting {
     if state.sizes == sizes
         and state.is_possible(rules)
@@ -144,29 +158,42 @@ proof fn nothing_was_skipped(
     }
   }
 
-  require renamings.has_all_lowest(argument_lists, operation.parameters, most)
-  require every state: State, setting: Setting {
-    if is_within(fewest, state.sizes) and circuit.agrees(setting) and world.shows(state, setting) {
-      every each in argument_lists {
-        if is_searched(state, each, world, rules, operation) {
-          progress.accounts_for(state, each, rules, operation)
-        }
-      }
+  require every row: Arguments, setting: Setting {
+    steps = step_values(row.values, parameters, most, parameters.size)
+    if is_below(row.values, bounds_for(parameters, most))
+        and are_lowest(row.values, parameters)
+        and inputs_are(members.size + facts.size, steps, setting) {
+      values_of(open, setting) == row.values
+    }
+  }
+
+  require renamings.has_all_lowest(argument_lists, parameters, most, listed)
+  require every each: Attempt, setting: Setting {
+    if is_within(fewest, each.state.sizes)
+        and circuit.agrees(setting)
+        and is_shown(each, world, open, setting)
+        and is_searched(each, world, rules, operation)
+        and argument_lists.has(each.arguments[..listed]) {
+      progress.accounts_for(each.state, each.arguments, rules, operation)
     }
   }
 
   claim progress.accounts_for(attempt.state, attempt.arguments, rules, operation)
 
   lowest = with_lowest_arguments(attempt, 0, rules, operation)
-  prove argument_lists.has(Arguments { values: lowest.arguments }.values)
+  row = Arguments { values: lowest.arguments }
+  prove is_below(row.values, bounds_for(parameters, most))
+  prove argument_lists.has(row.values[..listed])
   some_renaming_is_largest(lowest, facts_of(world.tables), rules, operation)
   prove every state: State {
-    if state.sizes == sizes and is_searched(state, lowest.arguments, world, rules, operation) {
+    if state.sizes == sizes
+        and is_searched(Attempt { state, arguments: lowest.arguments }, world, rules, operation) {
       progress.accounts_for(state, lowest.arguments, rules, operation)
     }
   } by {
-    setting = setting_for(state, circuit, fewest, most, rules)
-    prove world.shows(state, setting)
+    renamed = Attempt { state, arguments: lowest.arguments }
+    setting = setting_for(renamed, circuit, fewest, most, rules, parameters)
+    prove is_shown(renamed, world, open, setting)
   }
 }
 
