@@ -1066,3 +1066,18 @@ test "the note comes once, at the end, and only if some report states the limits
     ]
   })
 }
+
+test "a real population is refused if another kind would follow it" with scenarios {
+  source = """
+    kind Address
+    relation resides(person: Person, address: Address)
+    condition one_home: all p: Person | at most 1 a: Address | resides(p, a)
+    operation move(p: Person, to: Address) \{ add resides(p, to) }
+    """
+  with_rules(source, () => {
+    options = each("--people 1300000", "--up-to Address=1000000000")
+    expect run_command("r.rules {options}") == refusal(
+      "regcheck: the limit for `Address` can't be above 10,000. Use --up-to Address=N to set a lower one"
+    )
+  })
+}
