@@ -6,6 +6,7 @@ import unicode
 import ./kinds { is_well_kinded }
 import ./meaning { Attempt, obligations_of }
 import ./parser
+import ./population { has_room_for }
 import ./report
 import ./rules { Operation, Rules, Statement, person }
 import ./search { Finding, can_change, is_in_scope }
@@ -276,6 +277,7 @@ fn run(options: Options) -> Verdict {
 
 fn check_all(operations: [Operation], rules: Rules, limits: [Size], skipped: [Text]) -> Verdict {
   proved require is_well_kinded(rules),
+    has_room_for(limits),
     every operation in operations { rules.operations.has(operation) }
   claim if succeeds { is_right(result, operations, rules, limits, skipped) }
 

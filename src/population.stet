@@ -9,6 +9,13 @@ import ./rules { KindId, Variable }
 import ./tuples { is_below, is_within, precedes }
 import ./world { Individual }
 
+// A search adds one person at a time, but makes room for all of each other kind from the start.
+pub const max_others = 10_000
+
+pub spec fn has_room_for(limits: [Size]) -> Bool {
+  every kind in 1..limits.size { limits[kind] <= max_others }
+}
+
 pub type Population {
   pub readonly most: List<Size>,  // By kind.
   presence: List<List<Wire>>,     // By kind and individual: whether that one exists.

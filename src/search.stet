@@ -13,7 +13,7 @@ import ./renamings {
   step_values, unknown_arguments, facts_of, in_standard_order, is_largest, some_renaming_is_largest,
   with_lowest_arguments,
 }
-import ./population { Sizes, members_match, optional_members }
+import ./population { Sizes, has_room_for, members_match, optional_members }
 import ./rules { Obligation, Operation, Rules, Variable, person }
 import ./terms { Term, values_of, values_with, with_known }
 import ./tuples { is_below, is_within, one_comes_first, precedes }
@@ -194,7 +194,9 @@ data Progress {
 }
 
 pub fn check(rules: Rules, operation: Operation, limits: [Size], skipped: [Text] = []) -> Finding {
-  proved require is_well_kinded(rules), operation_fits(operation, rules.relations)
+  proved require is_well_kinded(rules),
+    operation_fits(operation, rules.relations),
+    has_room_for(limits)
   claim result.rules == rules and result.operation == operation and result.limits == limits
   claim result.skipped == skipped
 

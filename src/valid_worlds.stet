@@ -3,6 +3,7 @@
 import ./grounding { Past, unknown_world }
 import ./kinds { is_well_kinded }
 import ./meaning { Attempt, State }
+import ./population { has_room_for }
 import ./renamings { facts_of, in_standard_order, is_largest, some_renaming_is_largest }
 import ./rules { Operation, Rules, person }
 import ./search { setting_for }
@@ -29,7 +30,7 @@ pub spec fn is_most_people(most: Size?, rules: Rules, limits: [Size]) -> Bool {
 }
 
 pub fn most_people(rules: Rules, limits: [Size]) -> Size? {
-  proved require is_well_kinded(rules)
+  proved require is_well_kinded(rules), has_room_for(limits)
   claim is_most_people(result, rules, limits)
 
   // Valid sizes can have gaps, as when everyone is married, so none can be left out.
