@@ -6,9 +6,9 @@ import unicode
 import ./kinds { is_well_kinded }
 import ./meaning { Attempt, obligations_of }
 import ./parser
-import ./population { has_room_for }
+import ./population { has_room_for, max_others }
 import ./report
-import ./rules { Operation, Rules, Statement, person }
+import ./rules { KindId, Operation, Rules, Statement, person }
 import ./search { Finding, can_change, is_in_scope }
 import ./valid_worlds { is_most_people, most_people }
 
@@ -25,6 +25,7 @@ const min_default_others = 3  // Other kinds go as far as people do, and at leas
 // every operation. At the end of an operation, it binds that one, and may use its parameters.
 // A condition or a promise that's skipped is listed first, and is neither broken nor kept. Every
 // world that an operation starts from still meets a skipped condition.
+// No kind but Person can have a limit above 10,000, so with more people, give each an --up-to.
 // Exits with 0 if all is clean, 1 if a condition or a promise breaks, 2 for a mistake in the
 // command or the file, and 3 if nothing breaks but some operation can never run, or never changes
 // a row.
@@ -154,27 +155,47 @@ spec fn follow_people(limits: [Size], rules: Rules, options: Options) -> Bool {
 }
 
 fn limits_for(rules: Rules, options: Options) -> List<Size> {
-  claim if succeeds { follow_people(result, rules, options) }
+  claim if succeeds {
+    follow_people(result, rules, options) and has_room_for(result)
+  }
 
   var limits = List<Size>.filled(rules.kinds.size, max(options.people, min_default_others))
   limits[person] = options.people
+  var too_large_to_read = Set<KindId>()
   for setting in options.up_to {
     (name, digits) = setting.cut('=')
     limit = parse_limit(digits)
-      else fail Mistake { message: "--up-to takes KIND=N, not `{setting}`" }
+    if limit is none and not is_number(digits) {
+      fail Mistake { message: "--up-to takes KIND=N, not `{setting}`" }
+    }
+
     kind = rules.kinds.find_where(known => known == unicode.nfc(name))
       else fail Mistake { message: "the file has no kind `{name}`" }
     if kind == person {
       fail Mistake { message: "use --people for the number of people" }
     }
 
-    limits[kind] = limit
+    if limit is some(number) { limits[kind] = number } else { too_large_to_read.add(kind) }
+  }
+
+  for kind in 1..limits.size {
+    if limits[kind] > max_others or too_large_to_read.has(kind) {
+      name = rules.kinds[kind]
+      fail Mistake {
+        message: "the limit for `{name}` can't be above {max_others.with_commas()}. "
+          + "Use --up-to {name}=N to set a lower one",
+      }
+    }
   }
 
   limits
 }
 
 fn parse_limit(digits: Str?) -> Limit? { Limit.of(try (try digits).to_int()) }
+
+fn is_number(digits: Str?) -> Bool {
+  digits is some(text) and not text.is_empty() and text.bytes.all(byte => byte.is_digit())
+}
 
 fn chosen_operations(rules: Rules, names: [Text]) -> List<Operation> {
   claim if succeeds {

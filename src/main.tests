@@ -1081,3 +1081,33 @@ test "a real population is refused if another kind would follow it" with scenari
     )
   })
 }
+
+test "the first kind in the file whose limit is above 10,000 is named" with scenarios {
+  with_rules(moves, () => {
+    (options, name) = each(
+      ("--people 10001", "Address"),
+      ("--people 10001 --up-to Address=10000", "Code"),
+      ("--up-to Code=10001 --up-to Address=10001", "Address"),
+      ("--up-to Code=3 --up-to Code=10001", "Code"),
+      ("--up-to Code=99999999999999999999", "Code"),
+      ("--up-to Code=99999999999999999999 --up-to Address=10001", "Address"),
+    )
+    expect run_command("r.rules {options}") == refusal(
+      "regcheck: the limit for `{name}` can't be above 10,000. Use --up-to {name}=N to set a lower one"
+    )
+  })
+}
+
+test "a real population is accepted if each other kind ends up with a low limit" with scenarios {
+  with_tool(() => {
+    options = "--operation move --people 1300000 --up-to Address=10001 --up-to Address=3"
+    expect verdict_lines(run_command("faulty {options}"))
+      == ["BROKEN    move breaks one_home in a world of 1 person and 2 Address records"]
+  })
+}
+
+test "--help gives the highest limit for other kinds" with scenarios {
+  with_tool(() => {
+    expect run_command("--help").stdout.contains("above {max_others.with_commas()}")
+  })
+}

@@ -186,3 +186,17 @@ RULES
 timeout 30 "$PROGRAM" wedding.rules --operation wed --people 10 > out
 size="world of up to 10 people, 10 Address records and 10 Surname records"
 echo "CLEAN     wed keeps all 12 conditions and the promise in every $size" | diff - out
+
+# The highest limit for another kind is accepted, by default or by hand.
+cat > addresses.rules <<'RULES'
+kind Address
+relation resides(person: Person, address: Address)
+condition one_home: all p: Person | at most 1 a: Address | resides(p, a)
+operation move(p: Person, to: Address) { add resides(p, to) }
+RULES
+for options in "--people 10000" "--people 1300000 --up-to Address=10000"; do
+  status=0
+  timeout 30 "$PROGRAM" addresses.rules $options > out || status=$?
+  test "$status" -eq 1
+  grep -qx "BROKEN    move breaks one_home in a world of 1 person and 2 Address records" out
+done
