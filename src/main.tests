@@ -1111,3 +1111,30 @@ test "--help gives the highest limit for other kinds" with scenarios {
     expect run_command("--help").stdout.contains("above {max_others.with_commas()}")
   })
 }
+
+test "a name may have marks that don't join their letter into one character" with scenarios {
+  source = """
+    relation kot\u{301}(p: Person)
+    condition नाम: no p: Person | kot\u{301}(p)
+    operation o(p: Person) \{ add kot\u{301}(p) }
+    """
+  with_rules(source, () => {
+    expect run_command("r.rules") == CommandResult {
+      exit_code: 1,
+      stdout: """
+        BROKEN    o breaks नाम in a world of 1 person
+
+          Operation  o(p = Person1)
+          Condition  no p: Person | kot\u{301}(p)
+          Fails for  p = Person1
+
+          kot\u{301}
+            BEFORE  |  AFTER
+            p       |  p
+                    |  Person1  (added)
+
+
+        """,
+    }
+  })
+}
