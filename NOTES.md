@@ -53,8 +53,9 @@
 - A kind that no `--up-to` names has the same limit as people, or 3 if that's more. `--up-to` sets
   its kind's limit exactly, wherever it comes among the options. If it names a kind twice, the last
   one counts. Only that one has to be within 10,000, unless another is too large even to read.
-- Names may use any letters, such as õ and š, with digits and `_`. A letter is the same whether it's
-  one character or has a combining accent. A variable can't reuse the name of one that's in scope.
+- Names may use any letters, such as õ and š, with digits and `_`. A letter may have any combining
+  marks, and is the same whether or not they're separate characters. A mark that isn't on a letter is
+  refused. A variable can't reuse the name of one that's in scope.
 - A line ends with LF, CR LF or CR. A comment with any other kind of line break, such as U+2028, is
   refused, since editors disagree on whether what follows is part of it.
 - `a implies b implies c` groups to the right, and two `iff`s in a row need parentheses.

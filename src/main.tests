@@ -1138,3 +1138,22 @@ test "a name may have marks that don't join their letter into one character" wit
     }
   })
 }
+
+test "a name with marks works in an option, a table and a message" with scenarios {
+  source = """
+    kind नाम
+    relation r(x: नाम)
+    condition kot\u{301}: no x: नाम | r(x)
+    condition c: no x: नाम | r(x)
+    operation काम(x: नाम) \{ add r(x) }
+    """
+  with_rules(source, () => {
+    result = run_command("r.rules --operation काम --up-to नाम=2 --skip kot\u{301}")
+    expect verdict_lines(result)
+      == ["SKIPPED   kot\u{301}", "BROKEN    काम breaks c in a world of 0 people and 1 नाम record"]
+    expect result.stdout.contains("|  नाम1   (added)")
+    expect run_command("r.rules --up-to नाम=10001") == refusal(
+      "regcheck: the limit for `नाम` can't be above 10,000. Use --up-to नाम=N to set a lower one"
+    )
+  })
+}

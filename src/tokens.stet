@@ -15,12 +15,23 @@ const keywords: List<Text> = [
 const symbols: List<Text> = ["(", ")", "\{", "}", ",", ":", "|", "+", "=", "!="]
 const digits = ascii_set("0123456789")
 
-fn is_name_char(c: Char) -> Bool { unicode.is_letter(c) or c.is_digit() or c == '_' }
+fn is_mark(c: Char) -> Bool {
+  unicode.category(c) is :nonspacing_mark | :spacing_mark | :enclosing_mark
+}
+
+// Consumes any digits, underscores, and letters with their marks.
+fn scan_word(edit scanner: scan.Scanner) -> Str {
+  var is_on_letter = false
+  scanner.eat_chars_while(c => {
+    is_on_letter = unicode.is_letter(c) or (is_on_letter and is_mark(c))
+    is_on_letter or c.is_digit() or c == '_'
+  })
+}
 
 fn scan_category(edit scanner: scan.Scanner) -> Category {
   if not scanner.eat_while(digits).is_empty() { return :number }
 
-  word = scanner.eat_chars_while(is_name_char)
+  word = scan_word(edit scanner)
   if not word.is_empty() {
     return if keywords.has(word) { :keyword } else { :name }
   }
@@ -44,8 +55,8 @@ fn skip_comment(edit scanner: scan.Scanner) {
   }
 }
 
-// Returns a file's text with no byte-order mark, with each accent joined to its letter, and with a
-// line feed at the end of each line.
+// Returns a file's text with no byte-order mark, with each accent joined to its letter where
+// Unicode can, and with a line feed at the end of each line.
 pub fn normalized(file_text: Str) -> Text {
   unicode.nfc(file_text.trim_prefix("\u{feff}")).replace("\r\n", "\n").replace("\r", "\n")
 }
