@@ -1,10 +1,7 @@
 # Notes
 
 ## Open questions about the spec
-- Should a skipped condition still have to hold *before* an operation? The ticket for `--skip` only
-  says that it's left "out of the check". Here it still does, since SPEC.md and rule 1 say that a
-  counterexample starts in a state that meets all conditions. So skipping a condition isn't the same
-  as commenting it out, and a check doesn't cover records that already break it.
+None.
 
 ## Rules that must always hold
 1. A counterexample starts in a state that meets every condition and the operation's prerequisites.
@@ -60,4 +57,4 @@
   refused, since editors disagree on whether what follows is part of it.
 - `a implies b implies c` groups to the right, and two `iff`s in a row need parentheses.
 - A formula that's nested more than 500 deep is refused, so that it can't overflow the stack.
-- Only the first mistake in a file is reported, with its line and column.
+- A file with several mistakes gets one reported, with its line and column. It needn't be the earliest.
