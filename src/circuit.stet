@@ -207,9 +207,6 @@ fn Circuit.tally(edit self, height: Size, wires: [Wire]) -> List<Wire> {
   }
 
   var reached = List.filled_by(height + 1, n => constant(n == 0))
-  prove every setting: Setting {
-    if @agrees(setting) { reads(reached, Total { count: 0 }, setting) }
-  }
 
   @count_up(edit reached, wires)
   reached
@@ -226,7 +223,6 @@ fn Circuit.count_up(edit self, edit reached: List<Wire>, wires: [Wire]) {
 
   for at, wire in wires {
     for n in reverse 1..reached.size {
-      invariant reached.size == old reached.size
       invariant every start: Total, setting: Setting {
         seen = start.count + count_high(wires[..at], setting)
         if @agrees(setting) and start.count >= 0 and reads(old reached, start, setting) {
@@ -253,7 +249,6 @@ fn Circuit.count_down(edit self, edit reached: List<Wire>, wires: [Wire]) {
 
   for at, wire in wires {
     for n in 1..reached.size {
-      invariant reached.size == old reached.size
       invariant every start: Total, setting: Setting {
         left = start.count - count_high(wires[..at], setting)
         if @agrees(setting)

@@ -21,6 +21,7 @@ pub fn distinct_arguments(parameters: [Variable], sizes: [Size], count: Size) ->
 
   var lists: List<Row> = [[]]
   for at, parameter in parameters[..count] {
+    // Any arguments that skip no number begin with one of the lists so far.
     invariant every row: Arguments {
       if is_below(row.values, bounds_for(parameters, sizes))
           and are_lowest(row.values, parameters) {

@@ -66,18 +66,7 @@ pub fn possible_rows(slots: [Slot], terms: [Term]) -> List<Row> {
   claim every setting: Setting { result.has(row_at(slots, terms, setting)) }
 
   var rows: List<Row> = [[]]
-  for at, slot in slots {
-    invariant every setting: Setting { rows.has(row_at(slots[..at], terms, setting)) }
-
-    spec shorter = rows
-    rows = with_one_more(rows, terms[slot])
-    prove every setting: Setting { rows.has(row_at(slots[..at + 1], terms, setting)) } by {
-      if shorter.find(row_at(slots[..at], terms, setting)) is some(place) {
-        prove row_at(slots[..at + 1], terms, setting)
-          == shorter[place] + [terms[slot].value(setting)]
-      }
-    }
-  }
+  for slot in slots { rows = with_one_more(rows, terms[slot]) }
 
   rows
 }

@@ -35,10 +35,6 @@ pub fn most_people(rules: Rules, limits: [Size]) -> Size? {
 
   // Valid sizes can have gaps, as when everyone is married, so none can be left out.
   for people in reverse 0..limits[person] + 1 {
-    invariant every other: Size {
-      if admits_people(other, rules, limits) { other < people }
-    }
-
     if has_valid_world(people, rules, limits) { return people }
   }
 

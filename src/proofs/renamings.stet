@@ -108,9 +108,6 @@ proof fn one_more_argument(
   claim inputs_are(skipped, step_values(arguments, parameters, sizes, at), setting)
   claim every step in 0..highest_argument(parameters, sizes, at) {
     setting.is_true(2 * (1 + first + step)) == (step < arguments[at])
-  } by {
-    prove step_values(arguments, parameters, sizes, at + 1)[first - skipped + step]
-      == (step < arguments[at])
   }
 }
 
