@@ -4,12 +4,31 @@ import server/scenarios { CommandResult, run_command }
 const registry: [u8] = embed "../examples/registry.rules"
 const drafts: [u8] = embed "../examples/drafts.rules"
 
-const tiny = """
+// Rules with no operation, to which a test adds some of the three below, or its own.
+const homes = """
   kind Address
-  relation lives_at(person: Person, address: Address)
-  condition one_home: all p: Person | at most 1 h: Address | lives_at(p, h)
-  operation leave(p: Person) \{ remove lives_at(p, _) }
-  operation evict(a, b: Person) \{ require a != b remove lives_at(b, _) }
+  relation resides(person: Person, address: Address)
+  condition one_home: all p: Person | at most 1 a: Address | resides(p, a)
+
+  """
+
+// Both are clean, and `evict` takes two people.
+const departures = """
+  operation leave(p: Person) \{ remove resides(p, _) }
+  operation evict(a, b: Person) \{ require a != b remove resides(b, _) }
+
+  """
+
+// Breaks `one_home` if there are two addresses.
+const careless_move = "operation move(p: Person, to: Address) \{ add resides(p, to) }\n"
+
+// Is clean, but changes nothing unless there are two addresses.
+const careful_move = """
+  operation move(p: Person, to: Address) \{
+    require resides(p, _)
+    remove resides(p, _)
+    add resides(p, to)
+  }
 
   """
 
@@ -19,25 +38,6 @@ const accented = """
   relation ta\u{308}itis(person: Person, what: To\u{303}end)
   condition üks: all p: Person | at most 1 t: Tõend | täitis(p, t)
   operation tu\u{308}hista(p: Person) \{ remove täitis(p, _) }
-  """
-
-const moves = """
-  kind Address
-  kind Code
-  relation resides(person: Person, address: Address)
-  condition one_home: all p: Person | at most 1 a: Address | resides(p, a)
-  operation move(p: Person, to: Address) \{
-    require resides(p, _)
-    remove resides(p, _)
-    add resides(p, to)
-  }
-  """
-
-const reservations = """
-  kind Code
-  relation reserved(code: Code)
-  condition three_reserved: at most 3 c: Code | reserved(c)
-  operation reserve(c: Code) \{ add reserved(c) }
   """
 
 const coded_wards = """
@@ -61,40 +61,6 @@ const mistyped = """
     remove guardian(g, _)
     add guardian(g, w) for w: Person where guardian(w, w)
   }
-  """
-
-const no_effect = """
-  relation alive(person: Person)
-  relation adult(person: Person)
-  relation checked(person: Person)
-  condition adults_are_alive: all p: Person | adult(p) implies alive(p)
-  operation add_again(p: Person) \{ require adult(p) add alive(p) }
-  operation remove_absent(p: Person) \{ require not alive(p) remove adult(p) }
-  operation put_back(p: Person) \{ require alive(p) remove alive(p) add alive(p) }
-  operation look_up(p: Person) \{ require alive(p) }
-  operation never(p: Person) \{ require adult(p) and not alive(p) add checked(p) }
-  operation tick(p: Person) \{ add checked(p) }
-  """
-
-const wards = """
-  relation guardian(guardian, ward: Person)
-  condition not_own_guardian: no p: Person | guardian(p, p)
-  operation drop_second_ward(g, keep: Person) \{
-    require guardian(g, keep)
-    remove guardian(g, w) for w: Person where w != keep
-  }
-  operation only_in_a_pair(g, w: Person) \{
-    require g != w
-    add guardian(g, w) where exactly 2 p: Person | p = p
-  }
-  """
-
-const deaths = """
-  relation alive(person: Person)
-  relation adult(person: Person)
-  condition adults_are_alive: all p: Person | adult(p) implies alive(p)
-  operation die(p: Person) \{ remove alive(p) }
-  operation look_up(p: Person) \{ require alive(p) }
   """
 
 const marriages = """
@@ -142,34 +108,8 @@ const life_events = """
   }
   """
 
-fn with_tool(scene: fn()) {
-  faulty = tiny + "operation move(p: Person, h: Address) \{ add lives_at(p, h) }"
-  commented = tiny + "# Someone has a home.\ncondition housed: lives_at(_, _)\n"
-  files: [(Str, [u8])] = [
-    ("registry", registry),
-    ("drafts", drafts),
-    ("tiny", tiny),
-    ("faulty", faulty),
-    ("typo", "relation alive(p: Person)\ncondition c: alvie(_)"),
-    ("empty", ""),
-    ("idle", "relation alive(p: Person) condition c: alive(_)"),
-    ("absurd", tiny + "condition always: lives_at(_, _) condition never: not lives_at(_, _)"),
-    ("binary", [0xff]),
-    ("accented", accented),
-    ("moves", moves),
-    ("reservations", reservations),
-    ("coded_wards", coded_wards),
-    ("mistyped", mistyped),
-    ("no_effect", no_effect),
-    ("wards", wards),
-    ("deaths", deaths),
-    ("returns", commented.replace("\n", "\r")),
-    ("pasted", tiny + "# Someone has a home.\u{2028}condition housed: lives_at(_, _)"),
-  ]
-  scenarios.run(main, autostart: false, files: files, scene)
-}
-
-fn with_rules(source: Str, scene: fn()) {
+// Runs the scene on a machine whose one file, r.rules, has this source.
+fn with_rules(source: [u8], scene: fn()) {
   files: [(Str, [u8])] = [("r.rules", source)]
   scenarios.run(main, autostart: false, files: files, scene)
 }
@@ -182,17 +122,17 @@ fn verdict_lines(result: CommandResult) -> List<Text> {
 }
 
 test "a clean run states its size, and exits with 0" with scenarios {
-  with_tool(() => {
+  with_rules(homes + departures, () => {
     size = "in every world of up to 4 people and 4 Address records"
-    expect run_command("tiny") == CommandResult {
+    expect run_command("r.rules") == CommandResult {
       stdout: "CLEAN     leave keeps the condition {size}\nCLEAN     evict keeps the condition {size}\n",
     }
   })
 }
 
 test "the example registry is clean" with scenarios {
-  with_tool(() => {
-    result = run_command("registry --people 3")
+  with_rules(registry, () => {
+    result = run_command("r.rules --people 3")
     expect result.exit_code == 0
     expect verdict_lines(result).count(line => line.starts_with("CLEAN")) == 6
   })
@@ -207,8 +147,8 @@ test "the example registry's promises catch a birth that forgets the mother" wit
 }
 
 test "each faulty draft is caught at its smallest size, and the run exits with 1" with scenarios {
-  with_tool(() => {
-    result = run_command("drafts")
+  with_rules(drafts, () => {
+    result = run_command("r.rules")
     expect result.exit_code == 1
     expect verdict_lines(result) == [
       "BROKEN    marry breaks one_spouse in a world of 3 people",
@@ -221,16 +161,16 @@ test "each faulty draft is caught at its smallest size, and the run exits with 1
 }
 
 test "an operation that can't run exits with 3, unless another is broken" with scenarios {
-  with_tool(() => {
-    expect run_command("tiny --people 1").exit_code == 3
-    expect run_command("faulty --people 1").exit_code == 1
+  (source, exit_code) = each((homes + departures, 3), (homes + departures + careless_move, 1))
+  with_rules(source, () => {
+    expect run_command("r.rules --people 1").exit_code == exit_code
   })
 }
 
 test "an operation whose `where` never holds is untested, but one idle line is fine"
     with scenarios {
-  with_tool(() => {
-    expect run_command("mistyped") == CommandResult {
+  with_rules(mistyped, () => {
+    expect run_command("r.rules") == CommandResult {
       exit_code: 3,
       stdout: """
         UNTESTED  hand_over can run, but changes nothing in any valid world of up to 4 people
@@ -242,8 +182,20 @@ test "an operation whose `where` never holds is untested, but one idle line is f
 }
 
 test "each way of changing nothing is untested, and any changed row is enough" with scenarios {
-  with_tool(() => {
-    expect run_command("no_effect") == CommandResult {
+  source = """
+    relation alive(person: Person)
+    relation adult(person: Person)
+    relation checked(person: Person)
+    condition adults_are_alive: all p: Person | adult(p) implies alive(p)
+    operation add_again(p: Person) \{ require adult(p) add alive(p) }
+    operation remove_absent(p: Person) \{ require not alive(p) remove adult(p) }
+    operation put_back(p: Person) \{ require alive(p) remove alive(p) add alive(p) }
+    operation look_up(p: Person) \{ require alive(p) }
+    operation never(p: Person) \{ require adult(p) and not alive(p) add checked(p) }
+    operation tick(p: Person) \{ add checked(p) }
+    """
+  with_rules(source, () => {
+    expect run_command("r.rules") == CommandResult {
       exit_code: 3,
       stdout: """
         UNTESTED  add_again can run, but changes nothing in any valid world of up to 4 people
@@ -259,8 +211,20 @@ test "each way of changing nothing is untested, and any changed row is enough" w
 }
 
 test "a change counts in a world of any size within the limits, and no larger" with scenarios {
-  with_tool(() => {
-    expect run_command("wards --people 2") == CommandResult {
+  source = """
+    relation guardian(guardian, ward: Person)
+    condition not_own_guardian: no p: Person | guardian(p, p)
+    operation drop_second_ward(g, keep: Person) \{
+      require guardian(g, keep)
+      remove guardian(g, w) for w: Person where w != keep
+    }
+    operation only_in_a_pair(g, w: Person) \{
+      require g != w
+      add guardian(g, w) where exactly 2 p: Person | p = p
+    }
+    """
+  with_rules(source, () => {
+    expect run_command("r.rules --people 2") == CommandResult {
       exit_code: 3,
       stdout: """
         UNTESTED  drop_second_ward can run, but changes nothing in any valid world of up to 2 people
@@ -269,7 +233,7 @@ test "a change counts in a world of any size within the limits, and no larger" w
         """,
     }
 
-    expect run_command("wards --people 3") == CommandResult {
+    expect run_command("r.rules --people 3") == CommandResult {
       stdout: """
         CLEAN     drop_second_ward keeps the condition in every world of up to 3 people
         CLEAN     only_in_a_pair keeps the condition in every world of up to 3 people
@@ -280,8 +244,15 @@ test "a change counts in a world of any size within the limits, and no larger" w
 }
 
 test "a broken operation outranks one that changes nothing" with scenarios {
-  with_tool(() => {
-    expect run_command("deaths") == CommandResult {
+  source = """
+    relation alive(person: Person)
+    relation adult(person: Person)
+    condition adults_are_alive: all p: Person | adult(p) implies alive(p)
+    operation die(p: Person) \{ remove alive(p) }
+    operation look_up(p: Person) \{ require alive(p) }
+    """
+  with_rules(source, () => {
+    expect run_command("r.rules") == CommandResult {
       exit_code: 1,
       stdout: """
         BROKEN    die breaks adults_are_alive in a world of 1 person
@@ -308,8 +279,8 @@ test "a broken operation outranks one that changes nothing" with scenarios {
 }
 
 test "an operation that changes nothing states the size of every kind" with scenarios {
-  with_tool(() => {
-    expect run_command("moves --up-to Address=1 --people 6") == CommandResult {
+  with_rules(homes + careful_move + "kind Code", () => {
+    expect run_command("r.rules --up-to Address=1 --people 6") == CommandResult {
       exit_code: 3,
       stdout: """
         UNTESTED  move can run, but changes nothing in any valid world of up to 6 people, 1 Address record and 6 Code records
@@ -320,37 +291,54 @@ test "an operation that changes nothing states the size of every kind" with scen
 }
 
 test "only the chosen operations decide the exit code" with scenarios {
-  with_tool(() => {
-    expect run_command("mistyped --operation resign").exit_code == 0
-    expect run_command("mistyped --operation hand_over").exit_code == 3
+  with_rules(mistyped, () => {
+    expect run_command("r.rules --operation resign").exit_code == 0
+    expect run_command("r.rules --operation hand_over").exit_code == 3
   })
 }
 
-test "a mistake in the file or the command exits with 2, and clears nothing" with scenarios {
-  with_tool(() => {
-    expect run_command("typo") == refusal("typo:2:14: no relation `alvie` is declared above")
-    expect run_command("empty") == refusal("regcheck: the file has no conditions to check")
-    expect run_command("idle") == refusal("regcheck: the file has no operations to check")
+test "a mistake in the file exits with 2, and clears nothing" with scenarios {
+  (source, message) = each(
+    (
+      "relation alive(p: Person)\ncondition c: alvie(_)",
+      "r.rules:2:14: no relation `alvie` is declared above",
+    ),
+    ("", "regcheck: the file has no conditions to check"),
+    (
+      "relation alive(p: Person) condition c: alive(_)",
+      "regcheck: the file has no operations to check",
+    ),
+  )
+  with_rules(source, () => { expect run_command("r.rules") == refusal(message) })
+}
+
+test "a file that's missing, or isn't text, exits with 2" with scenarios {
+  with_rules([0xff], () => {
     expect run_command("missing") == refusal("regcheck: missing: no such file or folder")
-    expect run_command("binary").exit_code == 2
-    expect run_command("tiny --people -1").exit_code == 2
+    expect run_command("r.rules").exit_code == 2
+  })
+}
+
+test "a mistake in the command exits with 2" with scenarios {
+  with_rules(homes + departures, () => {
+    expect run_command("r.rules --people -1").exit_code == 2
     expect run_command("").exit_code == 2
   })
 }
 
 test "--up-to sets how many of another kind are tried, and the result says so" with scenarios {
-  with_tool(() => {
-    expect run_command("faulty --operation move --people 2 --up-to Address=1") == CommandResult {
+  with_rules(homes + departures + careless_move, () => {
+    expect run_command("r.rules --operation move --people 2 --up-to Address=1") == CommandResult {
       stdout: "CLEAN     move keeps the condition in every world of up to 2 people and 1 Address record\n",
     }
 
-    expect verdict_lines(run_command("faulty --operation move --up-to Address=2"))
+    expect verdict_lines(run_command("r.rules --operation move --up-to Address=2"))
       == ["BROKEN    move breaks one_home in a world of 1 person and 2 Address records"]
   })
 }
 
 test "a kind that no --up-to names goes as far as people do, and at least to 3" with scenarios {
-  with_tool(() => {
+  with_rules(homes + careful_move + "kind Code", () => {
     (options, size) = each(
       ("", "4 people, 4 Address records and 4 Code records"),
       ("--people 1", "1 person, 3 Address records and 3 Code records"),
@@ -363,15 +351,21 @@ test "a kind that no --up-to names goes as far as people do, and at least to 3" 
       ("--up-to Code=3 --people 5", "5 people, 5 Address records and 3 Code records"),
       ("--up-to Code=0", "4 people, 4 Address records and 0 Code records"),
     )
-    expect run_command("moves {options}".trim()) == CommandResult {
+    expect run_command("r.rules {options}".trim()) == CommandResult {
       stdout: "CLEAN     move keeps the condition in every world of up to {size}\n",
     }
   })
 }
 
 test "a fault that needs four of another kind is found by default" with scenarios {
-  with_tool(() => {
-    expect run_command("reservations") == CommandResult {
+  source = """
+    kind Code
+    relation reserved(code: Code)
+    condition three_reserved: at most 3 c: Code | reserved(c)
+    operation reserve(c: Code) \{ add reserved(c) }
+    """
+  with_rules(source, () => {
+    expect run_command("r.rules") == CommandResult {
       exit_code: 1,
       stdout: """
         BROKEN    reserve breaks three_reserved in a world of 0 people and 4 Code records
@@ -394,55 +388,60 @@ test "a fault that needs four of another kind is found by default" with scenario
 }
 
 test "everyone can have a code of their own, as if the limit were given by hand" with scenarios {
-  with_tool(() => {
+  with_rules(coded_wards, () => {
     people = each(4, 6)
-    result = run_command("coded_wards --people {people}")
+    result = run_command("r.rules --people {people}")
     expect verdict_lines(result)
       == ["BROKEN    appoint breaks three_wards in a world of 4 people and 4 Code records"]
-    expect result == run_command("coded_wards --people {people} --up-to Code={people}")
+    expect result == run_command("r.rules --people {people} --up-to Code={people}")
   })
 }
 
 test "--help gives the default for other kinds" with scenarios {
-  with_tool(() => {
+  with_rules("", () => {
     expect run_command("--help").stdout.contains("as --people, or 3 if that's more")
   })
 }
 
 test "--help explains promises" with scenarios {
-  with_tool(() => {
+  with_rules("", () => {
     expect run_command("--help").stdout.contains("before code(p, c) implies code(p, c)")
   })
 }
 
 test "the largest limits are accepted, and the search stops once everything is broken"
     with scenarios {
-  with_tool(() => {
-    command = "faulty --operation move --up-to Address=3"
+  with_rules(homes + departures + careless_move, () => {
+    command = "r.rules --operation move --up-to Address=3"
     expect run_command("{command} --people 72057594037927935").exit_code == 1
     expect run_command("{command} --people 72057594037927936").exit_code == 2
   })
 }
 
 test "an option that names nothing in the file is refused" with scenarios {
-  with_tool(() => {
-    expect run_command("tiny --operation leave --operation lave")
+  with_rules(homes + departures, () => {
+    expect run_command("r.rules --operation leave --operation lave")
       == refusal("regcheck: the file has no operation `lave`")
-    expect run_command("tiny --up-to Town=2") == refusal("regcheck: the file has no kind `Town`")
-    expect run_command("tiny --up-to Person=2")
+    expect run_command("r.rules --up-to Town=2") == refusal("regcheck: the file has no kind `Town`")
+    expect run_command("r.rules --up-to Person=2")
       == refusal("regcheck: use --people for the number of people")
     setting = each("Address", "Address=", "Address=-1", "Address=x")
-    expect run_command("tiny --up-to {setting}")
+    expect run_command("r.rules --up-to {setting}")
       == refusal("regcheck: --up-to takes KIND=N, not `{setting}`")
   })
 }
 
-test "the last --up-to for a kind counts, and limits of zero are searched and stated"
-    with scenarios {
-  with_tool(() => {
-    expect run_command("faulty --operation move --up-to Address=2 --up-to Address=1").exit_code == 0
-    expect run_command("faulty --operation move --up-to Address=1 --up-to Address=2").exit_code == 1
-    expect run_command("tiny --operation leave --people 0 --up-to Address=0") == CommandResult {
+test "the last --up-to for a kind counts" with scenarios {
+  with_rules(homes + departures + careless_move, () => {
+    command = "r.rules --operation move"
+    expect run_command("{command} --up-to Address=2 --up-to Address=1").exit_code == 0
+    expect run_command("{command} --up-to Address=1 --up-to Address=2").exit_code == 1
+  })
+}
+
+test "limits of zero are searched and stated" with scenarios {
+  with_rules(homes + departures, () => {
+    expect run_command("r.rules --operation leave --people 0 --up-to Address=0") == CommandResult {
       exit_code: 3,
       stdout: "UNTESTED  leave can't run in any valid world of up to 0 people and 0 Address records\n",
     }
@@ -450,16 +449,18 @@ test "the last --up-to for a kind counts, and limits of zero are searched and st
 }
 
 test "conditions that contradict each other clear nothing" with scenarios {
-  with_tool(() => {
-    result = run_command("absurd")
+  contradiction = "condition always: resides(_, _) condition never: not resides(_, _)"
+  with_rules(homes + departures + contradiction, () => {
+    result = run_command("r.rules")
     expect result.exit_code == 3
     expect verdict_lines(result).map(line => line.starts_with("UNTESTED")) == [true, true]
   })
 }
 
 test "a condition below a comment is checked when lines end in a carriage return" with scenarios {
-  with_tool(() => {
-    result = run_command("returns --operation leave")
+  source = homes + departures + "# Someone has a home.\ncondition housed: resides(_, _)\n"
+  with_rules(source.replace("\n", "\r"), () => {
+    result = run_command("r.rules --operation leave")
     expect verdict_lines(result)
       == ["BROKEN    leave breaks housed in a world of 1 person and 1 Address record"]
     expect result.exit_code == 1
@@ -467,16 +468,17 @@ test "a condition below a comment is checked when lines end in a carriage return
 }
 
 test "a line break that only some editors show can't hide a condition in a comment" with scenarios {
-  with_tool(() => {
-    expect run_command("pasted")
-      == refusal("pasted:6:22: only some editors start a new line here. Use a plain line break")
+  source = homes + departures + "# Someone has a home.\u{2028}condition housed: resides(_, _)"
+  with_rules(source, () => {
+    expect run_command("r.rules")
+      == refusal("r.rules:6:22: only some editors start a new line here. Use a plain line break")
   })
 }
 
 test "a name is the same whether or not its accents are separate characters" with scenarios {
-  with_tool(() => {
+  with_rules(accented, () => {
     (operation, kind) = each(("tühista", "Tõend"), ("tu\u{308}hista", "To\u{303}end"))
-    expect run_command("accented --operation {operation} --up-to {kind}=2") == CommandResult {
+    expect run_command("r.rules --operation {operation} --up-to {kind}=2") == CommandResult {
       stdout: "CLEAN     tühista keeps the condition in every world of up to 4 people and 2 Tõend records\n",
     }
   })
@@ -898,9 +900,6 @@ test "a name skips every operation's own promise of that name" with scenarios {
 test "an operation that changes nothing is untested if its broken promise is skipped"
     with scenarios {
   source = """
-    kind Address
-    relation resides(person: Person, address: Address)
-    condition one_home: all p: Person | at most 1 a: Address | resides(p, a)
     operation leave(p: Person) \{
       remove resides(p, _)
       promise has_left: not resides(p, _)
@@ -910,7 +909,7 @@ test "an operation that changes nothing is untested if its broken promise is ski
       promise has_moved: resides(p, to)
     }
     """
-  with_rules(source, () => {
+  with_rules(homes + source, () => {
     expect run_command("r.rules --skip has_moved --people 2 --up-to Address=2") == CommandResult {
       exit_code: 3,
       stdout: """
@@ -986,7 +985,7 @@ test "the search stops once everything that isn't skipped is broken" with scenar
 }
 
 test "--help explains --skip" with scenarios {
-  with_tool(() => {
+  with_rules("", () => {
     help = run_command("--help").stdout
     expect help.contains("--skip NAME") and help.contains("still meets a skipped condition")
   })
@@ -1068,13 +1067,7 @@ test "the note comes once, at the end, and only if some report states the limits
 }
 
 test "a real population is refused if another kind would follow it" with scenarios {
-  source = """
-    kind Address
-    relation resides(person: Person, address: Address)
-    condition one_home: all p: Person | at most 1 a: Address | resides(p, a)
-    operation move(p: Person, to: Address) \{ add resides(p, to) }
-    """
-  with_rules(source, () => {
+  with_rules(homes + careless_move, () => {
     options = each("--people 1300000", "--up-to Address=1000000000")
     expect run_command("r.rules {options}") == refusal(
       "regcheck: the limit for `Address` can't be above 10,000. Use --up-to Address=N to set a lower one"
@@ -1083,7 +1076,7 @@ test "a real population is refused if another kind would follow it" with scenari
 }
 
 test "the first kind in the file whose limit is above 10,000 is named" with scenarios {
-  with_rules(moves, () => {
+  with_rules(homes + careful_move + "kind Code", () => {
     (options, name) = each(
       ("--people 10001", "Address"),
       ("--people 10001 --up-to Address=10000", "Code"),
@@ -1099,15 +1092,15 @@ test "the first kind in the file whose limit is above 10,000 is named" with scen
 }
 
 test "a real population is accepted if each other kind ends up with a low limit" with scenarios {
-  with_tool(() => {
+  with_rules(homes + departures + careless_move, () => {
     options = "--operation move --people 1300000 --up-to Address=10001 --up-to Address=3"
-    expect verdict_lines(run_command("faulty {options}"))
+    expect verdict_lines(run_command("r.rules {options}"))
       == ["BROKEN    move breaks one_home in a world of 1 person and 2 Address records"]
   })
 }
 
 test "--help gives the highest limit for other kinds" with scenarios {
-  with_tool(() => {
+  with_rules("", () => {
     expect run_command("--help").stdout.contains("above {max_others.with_commas()}")
   })
 }
