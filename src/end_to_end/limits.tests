@@ -133,3 +133,18 @@ test "the first kind in the file whose limit is above 10,000 is named" with scen
     )
   })
 }
+
+test "a later --up-to replaces a limit that's too high, unless it's too large to read"
+    with scenarios {
+  with_rules(homes + careless_move, () => {
+    readable = each("10001", "+10001", "72057594037927935")
+    expect run_command("r.rules --up-to Address={readable} --up-to Address=1") == CommandResult {
+      stdout: "CLEAN     move keeps the condition in every world of up to 4 people and 1 Address record\n",
+    }
+
+    unreadable = each("72057594037927936", "99999999999999999999")
+    expect run_command("r.rules --up-to Address={unreadable} --up-to Address=1") == refusal(
+      "regcheck: the limit for `Address` can't be above 10,000. Use --up-to Address=N to set a lower one"
+    )
+  })
+}

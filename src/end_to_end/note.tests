@@ -76,3 +76,41 @@ test "the note comes once, at the end, and only if some report states the limits
     ]
   })
 }
+
+test "the note follows a broken operation that keeps something" with scenarios {
+  source = """
+    relation paired(a, b: Person)
+    relation abroad(person: Person)
+    condition mutual: all a, b: Person | paired(a, b) implies a != b and paired(b, a)
+    condition all_paired: all p: Person | exactly 1 q: Person | paired(p, q)
+    condition one_abroad: at most 1 p: Person | abroad(p)
+    operation emigrate(p: Person) \{ add abroad(p) }
+    """
+  with_rules(source, () => {
+    expect run_command("r.rules --people 3") == CommandResult {
+      exit_code: 1,
+      stdout: """
+        BROKEN    emigrate breaks one_abroad in a world of 2 people
+
+          Operation  emigrate(p = Person1)
+          Condition  at most 1 p: Person | abroad(p)
+
+          paired (unchanged)
+            BEFORE            |  AFTER
+            a        b        |  a        b
+            Person1  Person2  |  Person1  Person2
+            Person2  Person1  |  Person2  Person1
+
+          abroad
+            BEFORE   |  AFTER
+            person   |  person
+                     |  Person1  (added)
+            Person2  |  Person2
+
+                  emigrate keeps the other 2 conditions in every world of up to 3 people
+        NOTE      no valid world within these limits has more than 2 people
+
+        """,
+    }
+  })
+}

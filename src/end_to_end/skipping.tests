@@ -1,6 +1,6 @@
 // Tests --skip.
 import server/scenarios { CommandResult, run_command }
-import ../main { homes, refusal, verdict_lines, with_rules }
+import ../main { careless_move, homes, refusal, verdict_lines, with_rules }
 
 const marriages = """
   relation married(person, spouse: Person)
@@ -32,6 +32,13 @@ test "skipping a name that no condition or promise has is refused" with scenario
     name = each("one_wife", "marry", "married", "One_spouse", "one_spouse,wed")
     expect run_command("r.rules --skip one_spouse --skip {name}")
       == refusal("regcheck: the file has no condition or promise `{name}`")
+  })
+}
+
+test "an unknown name is reported ahead of an operation with nothing to keep" with scenarios {
+  with_rules(homes + careless_move, () => {
+    expect run_command("r.rules --skip one_home --skip one_house")
+      == refusal("regcheck: the file has no condition or promise `one_house`")
   })
 }
 
@@ -181,6 +188,25 @@ test "an operation that changes nothing is untested if its broken promise is ski
         SKIPPED   has_moved
         CLEAN     leave keeps the condition and the promise in every world of up to 2 people and 2 Address records
         UNTESTED  move can run, but changes nothing in any valid world of up to 2 people and 2 Address records
+
+        """,
+    }
+  })
+}
+
+test "conditions that contradict each other clear nothing, even if one is skipped" with scenarios {
+  source = """
+    relation alive(person: Person)
+    condition someone: alive(_)
+    condition nobody: not alive(_)
+    operation register_birth(p: Person) \{ add alive(p) }
+    """
+  with_rules(source, () => {
+    expect run_command("r.rules --skip nobody") == CommandResult {
+      exit_code: 3,
+      stdout: """
+        SKIPPED   nobody
+        UNTESTED  register_birth can't run in any valid world of up to 4 people
 
         """,
     }
