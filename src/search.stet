@@ -2,17 +2,17 @@
 // up to a size.
 part proofs/search
 
+import ./arguments {
+  Arguments, are_lowest, are_lowest_that_exist, distinct_arguments, has_all_lowest, inputs_are,
+  step_count, step_values, unknown_arguments, with_lowest_arguments,
+}
 import ./circuit { Circuit, Wire, all_high, high, low }
 import ./clauses { Setting, opposite }
 import ./counterexample { Counterexample, replay }
 import ./grounding { OpenWorld, Past, inputs_match, possible_facts, unknown_world }
 import ./kinds { is_well_kinded, operation_fits }
 import ./meaning { Attempt, Fact, State, bounds_for, obligations_of, values_for }
-import ./renamings {
-  Arguments, are_lowest, are_lowest_that_exist, distinct_arguments, inputs_are, step_count,
-  step_values, unknown_arguments, facts_of, in_standard_order, is_largest, some_renaming_is_largest,
-  with_lowest_arguments,
-}
+import ./renamings { facts_of, in_standard_order, is_largest, some_renaming_is_largest }
 import ./population { Sizes, has_room_for, members_match, optional_members }
 import ./rules { Obligation, Operation, Rules, Variable, person }
 import ./terms { Term, values_of, values_with, with_known }

@@ -167,7 +167,7 @@ proof fn nothing_was_skipped(
     }
   }
 
-  require renamings.has_all_lowest(argument_lists, parameters, most, listed)
+  require has_all_lowest(argument_lists, parameters, most, listed)
   require every each: Attempt, setting: Setting {
     if is_within(fewest, each.state.sizes)
         and circuit.agrees(setting)
