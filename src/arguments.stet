@@ -29,7 +29,8 @@ pub fn distinct_arguments(parameters: [Variable], sizes: [Size], count: Size) ->
     }
 
     spec shorter = lists
-    lists = lists.flat_map(earlier => with_one_more(earlier, parameter.kind, parameters, sizes))
+    lists =
+      lists.flat_map(earlier => with_next_argument(earlier, parameter.kind, parameters, sizes))
     prove every row: Arguments {
       if is_below(row.values, bounds_for(parameters, sizes))
           and are_lowest(row.values, parameters) {
@@ -37,7 +38,7 @@ pub fn distinct_arguments(parameters: [Variable], sizes: [Size], count: Size) ->
       }
     } by {
       if shorter.find(row.values[..at]) is some(place) {
-        longer = with_one_more(shorter[place], parameter.kind, parameters, sizes)
+        longer = with_next_argument(shorter[place], parameter.kind, parameters, sizes)
         prove longer[row.values[at]] == row.values[..at + 1]
       }
     }
@@ -46,7 +47,8 @@ pub fn distinct_arguments(parameters: [Variable], sizes: [Size], count: Size) ->
   lists
 }
 
-fn with_one_more(
+// Returns the earlier arguments, followed in turn by each next one that skips no number.
+fn with_next_argument(
   earlier: [Individual],
   kind: KindId,
   parameters: [Variable],

@@ -133,7 +133,12 @@ pub spec fn ask_the_same(one: Finding, at: Size, other: Finding, other_at: Size)
 
 // Adding a promise doesn't change which conditions or other promises break, or at what size. Nor
 // does skipping a condition or a promise.
-pub proof fn promises_are_never_assumed(one: Finding, at: Size, other: Finding, other_at: Size) {
+pub proof fn obligations_break_independently(
+  one: Finding,
+  at: Size,
+  other: Finding,
+  other_at: Size,
+) {
   require ask_the_same(one, at, other, other_at)
   claim (one.counterexamples[at] is none) == (other.counterexamples[other_at] is none)
   claim if one.counterexamples[at] is some(example)

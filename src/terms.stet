@@ -66,12 +66,13 @@ pub fn possible_rows(slots: [Slot], terms: [Term]) -> List<Row> {
   claim every setting: Setting { result.has(row_at(slots, terms, setting)) }
 
   var rows: List<Row> = [[]]
-  for slot in slots { rows = with_one_more(rows, terms[slot]) }
+  for slot in slots { rows = with_next_column(rows, terms[slot]) }
 
   rows
 }
 
-fn with_one_more(take rows: List<Row>, term: Term) -> List<Row> {
+// Returns each row, followed in turn by each individual that the term could be.
+fn with_next_column(take rows: List<Row>, term: Term) -> List<Row> {
   claim every setting: Setting {
     every row in old rows { result.has(row + [term.value(setting)]) }
   }

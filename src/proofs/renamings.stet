@@ -11,18 +11,18 @@ pub spec fn facts_in(relation: RelationId, rows: Table) -> [Fact] {
 }
 
 // How far the state's number is below the largest that those digits could make.
-pub spec fn shortfall(facts: [Fact], state: State) -> Int {
+pub spec fn distance_from_largest(facts: [Fact], state: State) -> Int {
   claim result >= 0
 
   last = facts.last() else return 0
-  2 * shortfall(facts[..facts.size - 1], state) + Int(not state.has(last))
+  2 * distance_from_largest(facts[..facts.size - 1], state) + Int(not state.has(last))
 }
 
 // Is 1 if the first state's number is the larger, -1 if the second's is, and otherwise 0.
 pub spec fn compare(facts: [Fact], first: State, second: State) -> Int {
   claim -1 <= result <= 1
-  claim (result < 0) == (shortfall(facts, second) < shortfall(facts, first))
-  claim (result > 0) == (shortfall(facts, second) > shortfall(facts, first))
+  claim (result < 0) == (distance_from_largest(facts, second) < distance_from_largest(facts, first))
+  claim (result > 0) == (distance_from_largest(facts, second) > distance_from_largest(facts, first))
   claim if result == 0 {
     every fact in facts { first.has(fact) == second.has(fact) }
   }
@@ -101,7 +101,7 @@ pub proof fn some_renaming_is_largest(
 
   require is_well_kinded(rules), operation_fits(operation, rules.relations)
   require attempt.state.allows(rules, operation, arguments)
-  decreases shortfall(facts, attempt.state)
+  decreases distance_from_largest(facts, attempt.state)
 
   claim has_largest_match(attempt, facts, rules, operation)
 
