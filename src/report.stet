@@ -46,8 +46,7 @@ pub fn describe(finding: Finding) -> Text {
   spec kept_count = finding.kept().count(is_kept => is_kept)
   spec is_untested = not finding.ever_changes_a_row and not finding.is_broken()
 
-  // Whatever is cleared is reported with the size that was searched.
-  claim if kept_count > 0 { result.ends_with(covered) }
+  // Whatever is kept or untested is reported with the size that was searched.
   claim if states_limits(finding) { result.ends_with(covered) }
   claim if not finding.is_ever_permitted {
     result == "UNTESTED  {name} can't run in any valid " + covered
