@@ -143,10 +143,7 @@ pub fn Circuit.at_least_since(edit self, count: Size, wires: [Wire], earlier: [W
   if count <= 1 or count > wires.size or wires == earlier { return @at_least(count, wires) }
 
   (lost, gained) = @differences(earlier, wires)
-
-  // As when a person's one record is replaced, it's quicker to count to two than to follow all
-  // that.
-  if count == 2 and lost.size > wires.size / 2 { return @at_least(count, wires) }
+  if is_quicker_afresh(count, lost.size, wires.size) { return @at_least(count, wires) }
 
   // The earlier count goes further, so that enough may be left after the losses.
   height = count + min(lost.size, count)
@@ -172,6 +169,20 @@ pub fn Circuit.at_least_since(edit self, count: Size, wires: [Wire], earlier: [W
   afresh = @at_least(count, wires)
   is_enough_anyway = @all_of([may_be_cut_off, afresh])
   @any_of([reached[count], is_enough_anyway])
+}
+
+// Whether the solver does better with a new count than with one that's worked out from the earlier
+// one. The answer is the same either way, so this goes by what was timed.
+//
+// Two is what `at most 1` and `exactly 1` count to. The solver can compare two separate counts that
+// are that low, but higher ones soon take it far too long, however many wires may be lost.
+//
+// Working it out adds gates for each wire that may be lost. If that's most of them, as when a
+// person's one record is replaced, they only slow the solver down. If it's a few, as when one row
+// is removed, they save it from comparing all the rest. Half is just a point between those two
+// cases.
+fn is_quicker_afresh(count: Size, lost_count: Size, wire_count: Size) -> Bool {
+  count == 2 and lost_count > wire_count / 2
 }
 
 // Returns a wire for each place that may have gone low, and one for each that may have gone high.
