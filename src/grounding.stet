@@ -22,6 +22,11 @@ pub type OpenWorld {
   pub readonly population: Population,
   pub readonly tables: List<Table>,        // These have room for the largest population.
   chains: Map<RelationId, Table> = Map(),  // The transitive closures that have been needed.
+
+  // If an operation made this world, the one that it started from. That has two uses: `before`
+  // reads it, and a count is worked out from the same count there, which is far quicker for the
+  // solver.
+  origin: Box<OpenWorld>? = none,
 }
 
 pub spec fn is_on(rows: Table, row: [Individual], setting: Setting) -> Bool {
@@ -35,8 +40,14 @@ pub spec fn lists(tables: [Table], fact: Fact, setting: Setting) -> Bool {
 // Whether the wires that are high in this setting are those of just the state's individuals, rows
 // and chains.
 pub spec fn OpenWorld.shows(self, state: State, setting: Setting) -> Bool {
+  @shows_since(state, state, setting)
+}
+
+// The same, if `before` reads the earlier state.
+pub spec fn OpenWorld.shows_since(self, earlier: State, state: State, setting: Setting) -> Bool {
   @population.shows(state.sizes, setting)
     and shows_rows(@tables, state, setting)
+    and (@origin is not some(origin) or origin.shows_since(earlier, earlier, setting))
     and every relation: RelationId {
       if @chains.get(relation) is some(chains) { shows_chains(chains, relation, state, setting) }
     }
@@ -52,26 +63,15 @@ spec fn shows_chains(chains: Table, relation: RelationId, state: State, setting:
   }
 }
 
-// Whether this is the earlier world, perhaps with more closures, whose gates are in the circuit.
-pub spec fn OpenWorld.extends(self, earlier: OpenWorld, circuit: Circuit) -> Bool {
-  identical(@population, earlier.population)
-    and identical(@tables, earlier.tables)
-    and every state: State, setting: Setting {
-      if circuit.agrees(setting) and earlier.shows(state, setting) { @shows(state, setting) }
+// Whether this is the other world, perhaps with more closures, whose gates are in the circuit.
+pub spec fn OpenWorld.extends(self, other: OpenWorld, circuit: Circuit) -> Bool {
+  identical(@population, other.population)
+    and identical(@tables, other.tables)
+    and every state: State, earlier: State, setting: Setting {
+      if circuit.agrees(setting) and other.shows_since(earlier, state, setting) {
+        @shows_since(earlier, state, setting)
+      }
     }
-}
-
-// The world that `before` reads. A formula that sees only one state needs none.
-pub data Past { world: OpenWorld? = none }
-
-pub spec fn Past.shows(self, state: State, setting: Setting) -> Bool {
-  if @world is some(world) { world.shows(state, setting) }
-}
-
-pub spec fn Past.extends(self, earlier: Past, circuit: Circuit) -> Bool {
-  every state: State, setting: Setting {
-    if circuit.agrees(setting) and earlier.shows(state, setting) { @shows(state, setting) }
-  }
 }
 
 // Returns the world in which each individual beyond the fewest, and then each possible row, is an

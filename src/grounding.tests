@@ -34,18 +34,17 @@ test "a circuit agrees with the plain meaning, before and after an operation" (s
 
   expect known.differs_from(edit circuit, known_after)
     == constant(before.is_changed_by(operation, arguments))
-  var no_past = Past {}, past = Past { world: known }
   promise = operation.promises[0].formula
-  expect known_after.ground(edit circuit, edit past, promise, terms)
+  expect known_after.ground(edit circuit, promise, terms)
     == constant(after.satisfies_since(before, promise, arguments))
   for condition in rules.conditions {
     formula = condition.formula
     (held, holds) = (before.satisfies(formula, []), after.satisfies(formula, []))
-    expect known.ground(edit circuit, edit no_past, formula, []) == constant(held)
-    expect known_after.ground(edit circuit, edit no_past, formula, []) == constant(holds)
+    expect known.ground(edit circuit, formula, []) == constant(held)
+    expect known_after.ground(edit circuit, formula, []) == constant(holds)
 
     is_as_it_was: Formula = :equivalent(:before(formula), formula)
     expect after.satisfies_since(before, is_as_it_was, []) == (held == holds)
-    expect known_after.ground(edit circuit, edit past, is_as_it_was, []) == constant(held == holds)
+    expect known_after.ground(edit circuit, is_as_it_was, []) == constant(held == holds)
   }
 }

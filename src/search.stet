@@ -9,7 +9,7 @@ import ./arguments {
 import ./circuit { Circuit, Wire, all_high, high, low }
 import ./clauses { Setting, opposite }
 import ./counterexample { Counterexample, replay }
-import ./grounding { OpenWorld, Past, inputs_match, possible_facts, unknown_world }
+import ./grounding { OpenWorld, inputs_match, possible_facts, unknown_world }
 import ./kinds { is_well_kinded, operation_fits }
 import ./meaning { Attempt, Fact, State, bounds_for, obligations_of, values_for }
 import ./renamings { facts_of, in_standard_order, is_largest, some_renaming_is_largest }
@@ -267,14 +267,7 @@ fn check_sizes(
   var (circuit, before) = unknown_world(rules, fewest, most)
   open = unknown_arguments(edit circuit, parameters, most)
   spec start = before
-  var past = Past { world: before }
-  spec first_past = past
-  held = before.ground_each(
-    edit circuit,
-    edit past,
-    rules.conditions.map(condition => condition.formula),
-    [],
-  )
+  held = before.ground_each(edit circuit, rules.conditions.map(condition => condition.formula), [])
   is_possible = before.is_possible(edit circuit, rules)
   all_held = circuit.all_of(held)
   spec grounded = circuit
@@ -284,7 +277,6 @@ fn check_sizes(
   argument_lists = distinct_arguments(parameters, most, listed)
   for done, first_few in argument_lists {
     invariant circuit.extends(grounded) and before.extends(start, circuit)
-    invariant past.extends(first_past, circuit)
 
     // Gates are only ever added, so what the solver ruled out for earlier arguments stays ruled
     // out.
@@ -308,7 +300,7 @@ fn check_sizes(
     }
 
     all_exist = are_lowest_that_exist(edit circuit, before.population, parameters, arguments)
-    permitted = before.ground_all(edit circuit, edit past, operation.prerequisites, arguments)
+    permitted = before.ground_all(edit circuit, operation.prerequisites, arguments)
     allowed = circuit.all_of([is_possible, all_held, all_exist, permitted])
     ordered = in_standard_order(edit circuit, rules, before, parameters, arguments)
     prove every attempt: Attempt, setting: Setting {
@@ -358,7 +350,11 @@ fn check_sizes(
         prove is_shown(attempt, start, open, setting)
         prove is_shown(attempt, start, arguments, setting)
         prove before.shows(attempt.state, setting)
-          and after.shows(attempt.state.updated(operation, attempt.arguments), setting)
+          and after.shows_since(
+            attempt.state,
+            attempt.state.updated(operation, attempt.arguments),
+            setting,
+          )
       }
     }
 
@@ -367,7 +363,6 @@ fn check_sizes(
     spec earlier = progress
     for at, obligation in obligations {
       invariant circuit.extends(updated) and after.extends(first_after, circuit)
-      invariant past.extends(first_past, circuit)
       invariant progress.is_true_of(most, rules, operation) and progress.adds_to(earlier)
       invariant every attempt: Attempt, setting: Setting {
         if circuit.agrees(setting)
@@ -387,7 +382,7 @@ fn check_sizes(
       if would_improve(progress.counterexamples[at], edit circuit, before) == low { continue }
 
       visible = visible_to(obligation, arguments)
-      kept = after.ground(edit circuit, edit past, obligation.statement.formula, visible)
+      kept = after.ground(edit circuit, obligation.statement.formula, visible)
       prove every attempt: Attempt, setting: Setting {
         if circuit.agrees(setting) and is_shown(attempt, start, arguments, setting) {
           setting.is_true(kept) == attempt.state.keeps(obligation, operation, attempt.arguments)
@@ -428,7 +423,7 @@ fn find_change(
     if result is none
         and circuit.agrees(setting)
         and before.shows(state, setting)
-        and after.shows(changed, setting)
+        and after.shows_since(state, changed, setting)
         and all_high(required, setting) {
       state.has(fact) == changed.has(fact)
     }

@@ -1,6 +1,6 @@
 // Finds how many people a valid world can have. That may be far below the limit for people, as when
 // everyone needs a code of their own and there are few codes.
-import ./grounding { Past, unknown_world }
+import ./grounding { unknown_world }
 import ./kinds { is_well_kinded }
 import ./meaning { Attempt, State }
 import ./population { has_room_for }
@@ -50,9 +50,8 @@ fn has_valid_world(people: Size, rules: Rules, limits: [Size]) -> Bool {
   most[person] = people
   var (circuit, world) = unknown_world(rules, fewest, most)
   spec start = world
-  var no_past = Past {}
   conditions = rules.conditions.map(condition => condition.formula)
-  all_hold = world.ground_all(edit circuit, edit no_past, conditions, [])
+  all_hold = world.ground_all(edit circuit, conditions, [])
   is_possible = world.is_possible(edit circuit, rules)
   ordered = in_standard_order(edit circuit, rules, world, [], [])
   wanted = circuit.all_of([is_possible, all_hold, ordered])

@@ -11,14 +11,14 @@ pub fn OpenWorld.updated(
   claim circuit.extends(old circuit) and @extends(old self, circuit)
   claim every state: State, setting: Setting {
     if circuit.agrees(setting) and (old self).shows(state, setting) {
-      result.shows(state.updated(operation, values_of(arguments, setting)), setting)
+      result.shows_since(state, state.updated(operation, values_of(arguments, setting)), setting)
     }
   }
 
   var tables = copy @tables
   @apply_all(edit circuit, edit tables, :remove, operation.changes, arguments)
   @apply_all(edit circuit, edit tables, :add, operation.changes, arguments)
-  OpenWorld { population: @population, tables }
+  OpenWorld { population: @population, tables, origin: Box.of(self) }
 }
 
 // Returns a wire that's high if either world has a row that the other lacks.
@@ -26,8 +26,8 @@ pub fn OpenWorld.differs_from(self, edit circuit: Circuit, other: OpenWorld) -> 
   claim circuit.extends(old circuit)
   claim every state: State, other_state: State, setting: Setting, fact: Fact {
     if circuit.agrees(setting)
-        and @shows(state, setting)
-        and other.shows(other_state, setting)
+        and shows_rows(@tables, state, setting)
+        and shows_rows(other.tables, other_state, setting)
         and state.has(fact) != other_state.has(fact) {
       setting.is_true(result)
     }
@@ -127,9 +127,7 @@ fn OpenWorld.apply(
       }
     }
 
-    var no_past = Past {}
-    applies =
-      @ground_choice(edit circuit, edit no_past, change.variables, choice, change.filter, arguments)
+    applies = @ground_choice(edit circuit, change.variables, choice, change.filter, arguments)
     terms = with_known(arguments, choice)
     apply_once(edit circuit, edit tables, change, terms, applies)
   }

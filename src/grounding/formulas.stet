@@ -57,20 +57,10 @@ fn are_same(edit circuit: Circuit, left: Slot, right: Slot, terms: [Term]) -> Wi
 }
 
 // Returns a wire that's high in just the worlds that satisfy the formula.
-pub fn OpenWorld.ground(
-  edit self,
-  edit circuit: Circuit,
-  edit past: Past,
-  formula: Formula,
-  terms: [Term],
-) -> Wire {
-  claim circuit.extends(old circuit)
-    and @extends(old self, circuit)
-    and past.extends(old past, circuit)
+pub fn OpenWorld.ground(edit self, edit circuit: Circuit, formula: Formula, terms: [Term]) -> Wire {
+  claim circuit.extends(old circuit) and @extends(old self, circuit)
   claim every state: State, earlier: State, setting: Setting {
-    if circuit.agrees(setting)
-        and (old self).shows(state, setting)
-        and (old past).shows(earlier, setting) {
+    if circuit.agrees(setting) and (old self).shows_since(earlier, state, setting) {
       setting.is_true(result) == state.satisfies_since(earlier, formula, values_of(terms, setting))
     }
   }
@@ -82,25 +72,24 @@ pub fn OpenWorld.ground(
       look_up(edit circuit, chains, [from, to], terms)
     }
     :before(inner) => {
-      edit world = past.world else panic("only a promise reads the state before")
-      var no_past = Past {}
-      world.ground(edit circuit, edit no_past, inner, terms)
+      edit origin = @origin else panic("only a promise reads the state before")
+      origin.ground(edit circuit, inner, terms)
     }
     :same(left, right) => are_same(edit circuit, left, right, terms)
-    :negation(inner) => opposite(@ground(edit circuit, edit past, inner, terms))
-    :all_of(parts) => @ground_all(edit circuit, edit past, parts, terms)
+    :negation(inner) => opposite(@ground(edit circuit, inner, terms))
+    :all_of(parts) => @ground_all(edit circuit, parts, terms)
     :any_of(options) => {
-      wires = @ground_each(edit circuit, edit past, options, terms)
+      wires = @ground_each(edit circuit, options, terms)
       circuit.any_of(wires)
     }
     :equivalent(left, right) => {
-      left_wire = @ground(edit circuit, edit past, left, terms)
-      right_wire = @ground(edit circuit, edit past, right, terms)
+      left_wire = @ground(edit circuit, left, terms)
+      right_wire = @ground(edit circuit, right, terms)
       circuit.equivalent(left_wire, right_wire)
     }
     :quantified(quantifier, body) => {
-      wires = @ground_for_each_choice(edit circuit, edit past, quantifier.variables, body, terms)
-      baseline = past.baseline(edit circuit, quantifier, body, terms)
+      wires = @ground_for_each_choice(edit circuit, quantifier.variables, body, terms)
+      baseline = @baseline(edit circuit, quantifier, body, terms)
       count_fits(edit circuit, quantifier, wires, baseline else wires)
     }
   }
@@ -109,42 +98,32 @@ pub fn OpenWorld.ground(
 pub fn OpenWorld.ground_all(
   edit self,
   edit circuit: Circuit,
-  edit past: Past,
   formulas: [Formula],
   terms: [Term],
 ) -> Wire {
-  claim circuit.extends(old circuit)
-    and @extends(old self, circuit)
-    and past.extends(old past, circuit)
+  claim circuit.extends(old circuit) and @extends(old self, circuit)
   claim every state: State, earlier: State, setting: Setting {
-    if circuit.agrees(setting)
-        and (old self).shows(state, setting)
-        and (old past).shows(earlier, setting) {
+    if circuit.agrees(setting) and (old self).shows_since(earlier, state, setting) {
       setting.is_true(result) == every formula in formulas {
         state.satisfies_since(earlier, formula, values_of(terms, setting))
       }
     }
   }
 
-  wires = @ground_each(edit circuit, edit past, formulas, terms)
+  wires = @ground_each(edit circuit, formulas, terms)
   circuit.all_of(wires)
 }
 
 pub fn OpenWorld.ground_each(
   edit self,
   edit circuit: Circuit,
-  edit past: Past,
   formulas: [Formula],
   terms: [Term],
 ) -> List<Wire> {
   claim result.size == formulas.size
-  claim circuit.extends(old circuit)
-    and @extends(old self, circuit)
-    and past.extends(old past, circuit)
+  claim circuit.extends(old circuit) and @extends(old self, circuit)
   claim every state: State, earlier: State, setting: Setting {
-    if circuit.agrees(setting)
-        and (old self).shows(state, setting)
-        and (old past).shows(earlier, setting) {
+    if circuit.agrees(setting) and (old self).shows_since(earlier, state, setting) {
       every at, formula in formulas {
         setting.is_true(result[at])
           == state.satisfies_since(earlier, formula, values_of(terms, setting))
@@ -156,7 +135,7 @@ pub fn OpenWorld.ground_each(
   for done, formula in formulas {
     invariant wires.size == done
 
-    wires.push(@ground(edit circuit, edit past, formula, terms))
+    wires.push(@ground(edit circuit, formula, terms))
   }
 
   wires
@@ -165,18 +144,13 @@ pub fn OpenWorld.ground_each(
 fn OpenWorld.ground_for_each_choice(
   edit self,
   edit circuit: Circuit,
-  edit past: Past,
   variables: [Variable],
   body: Formula,
   terms: [Term],
 ) -> List<Wire> {
-  claim circuit.extends(old circuit)
-    and @extends(old self, circuit)
-    and past.extends(old past, circuit)
+  claim circuit.extends(old circuit) and @extends(old self, circuit)
   claim every state: State, earlier: State, setting: Setting {
-    if circuit.agrees(setting)
-        and (old self).shows(state, setting)
-        and (old past).shows(earlier, setting) {
+    if circuit.agrees(setting) and (old self).shows_since(earlier, state, setting) {
       count_high(result, setting) == state.choices(variables)
         .count(choice => state.satisfies_since(earlier, body, values_of(terms, setting) + choice))
     }
@@ -184,13 +158,9 @@ fn OpenWorld.ground_for_each_choice(
 
   var wires = List<Wire>()
   for choice in choices(variables, @population.most) {
-    invariant circuit.extends(old circuit)
-      and @extends(old self, circuit)
-      and past.extends(old past, circuit)
+    invariant circuit.extends(old circuit) and @extends(old self, circuit)
     invariant every state: State, earlier: State, setting: Setting {
-      if circuit.agrees(setting)
-          and (old self).shows(state, setting)
-          and (old past).shows(earlier, setting) {
+      if circuit.agrees(setting) and (old self).shows_since(earlier, state, setting) {
         count_high(wires, setting) == _rest.done().count(
           each => state.choices(variables).has(each)
             and state.satisfies_since(earlier, body, values_of(terms, setting) + each)
@@ -198,13 +168,11 @@ fn OpenWorld.ground_for_each_choice(
       }
     }
 
-    wires.push(@ground_choice(edit circuit, edit past, variables, choice, body, terms))
+    wires.push(@ground_choice(edit circuit, variables, choice, body, terms))
   }
 
   prove every state: State, earlier: State, setting: Setting {
-    if circuit.agrees(setting)
-        and (old self).shows(state, setting)
-        and (old past).shows(earlier, setting) {
+    if circuit.agrees(setting) and (old self).shows_since(earlier, state, setting) {
       count_high(wires, setting) == state.choices(variables)
         .count(choice => state.satisfies_since(earlier, body, values_of(terms, setting) + choice))
     }
@@ -223,19 +191,14 @@ fn OpenWorld.ground_for_each_choice(
 fn OpenWorld.ground_choice(
   edit self,
   edit circuit: Circuit,
-  edit past: Past,
   variables: [Variable],
   choice: [Individual],
   formula: Formula,
   terms: [Term],
 ) -> Wire {
-  claim circuit.extends(old circuit)
-    and @extends(old self, circuit)
-    and past.extends(old past, circuit)
+  claim circuit.extends(old circuit) and @extends(old self, circuit)
   claim every state: State, earlier: State, setting: Setting {
-    if circuit.agrees(setting)
-        and (old self).shows(state, setting)
-        and (old past).shows(earlier, setting) {
+    if circuit.agrees(setting) and (old self).shows_since(earlier, state, setting) {
       setting.is_true(result)
         == (state.choices(variables).has(choice)
           and state.satisfies_since(earlier, formula, values_of(terms, setting) + choice))
@@ -243,13 +206,13 @@ fn OpenWorld.ground_choice(
   }
 
   all_exist = @population.has_each(edit circuit, variables, choice)
-  holds = @ground(edit circuit, edit past, formula, with_known(terms, choice))
+  holds = @ground(edit circuit, formula, with_known(terms, choice))
   circuit.all_of([all_exist, holds])
 }
 
 // Returns the wires that the quantifier would have counted before the operation, if it pays to
 // count from those. That only affects how long the solver takes.
-fn Past.baseline(
+fn OpenWorld.baseline(
   edit self,
   edit circuit: Circuit,
   quantifier: Quantifier,
@@ -262,9 +225,8 @@ fn Past.baseline(
   is_count = quantifier.at_least > 1 or (quantifier.at_most is some(most) and most > 0)
   if not is_count or reads_before(body) { return none }
 
-  edit world = @world else return none
-  var no_past = Past {}
-  world.ground_for_each_choice(edit circuit, edit no_past, quantifier.variables, body, terms)
+  edit origin = @origin else return none
+  origin.ground_for_each_choice(edit circuit, quantifier.variables, body, terms)
 }
 
 fn reads_before(formula: Formula) -> Bool {
