@@ -1,7 +1,9 @@
 // The only way to make a Counterexample is to replay it, so no slip in the search can report a
 // false one.
 import ./meaning { obligations_of, values_for }
+import ./population { Sizes }
 import ./rules { Obligation, Operation, Rules, Variable }
+import ./tuples { is_within, precedes }
 import ./world { Individual, World, choices, visible_to }
 
 pub type Counterexample {
@@ -87,4 +89,34 @@ pub fn Counterexample.culprits(self) -> (List<Variable>, List<Individual>)? {
   }
 
   panic("a count of at most 0 only fails if some choice is counted")
+}
+
+// Whether it shows this operation breaking the obligation at this position.
+pub spec fn is_about(example: Counterexample, rules: Rules, operation: Operation, at: Int) -> Bool {
+  example.rules == rules
+    and example.operation == operation
+    and obligations_of(rules, operation).get(at) == example.broken
+}
+
+// Whether there's a counterexample, and a world of these sizes would be no smaller.
+pub spec fn is_as_small(found: Counterexample?, sizes: [Size]) -> Bool {
+  found is some(example) and not precedes(sizes, example.before.sizes)
+}
+
+pub spec fn is_no_worse(found: Counterexample?, earlier: Counterexample?) -> Bool {
+  every size: Sizes {
+    if is_as_small(earlier, size.counts) { is_as_small(found, size.counts) }
+  }
+}
+
+pub spec fn is_right_for(
+  found: Counterexample?,
+  rules: Rules,
+  operation: Operation,
+  obligation: Int,
+  limits: [Size],
+) -> Bool {
+  if found is some(example) {
+    is_about(example, rules, operation, obligation) and is_within(example.before.sizes, limits)
+  }
 }

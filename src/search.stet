@@ -1,23 +1,17 @@
 // Looks for a valid world in which an operation breaks a condition or a promise, among all worlds
-// up to a size.
+// up to a size. This module keeps what has been found, and ./space puts each question to the
+// solver.
 part proofs/search
 
-import ./arguments {
-  Arguments, are_lowest, are_lowest_that_exist, distinct_arguments, has_all_lowest, inputs_are,
-  step_count, step_values, unknown_arguments, with_lowest_arguments,
-}
-import ./circuit { Circuit, Wire, all_high, high, low }
-import ./clauses { Setting, opposite }
-import ./counterexample { Counterexample, replay }
-import ./grounding { OpenWorld, inputs_match, possible_facts, unknown_world }
+import ./arguments { Arguments, distinct_arguments, has_all_lowest }
+import ./counterexample { Counterexample, is_about, is_as_small, is_no_worse, is_right_for }
 import ./kinds { is_well_kinded, operation_fits }
-import ./meaning { Attempt, Fact, State, bounds_for, obligations_of, values_for }
-import ./renamings { facts_of, in_standard_order, is_largest, some_renaming_is_largest }
-import ./population { Sizes, has_room_for, members_match, optional_members }
-import ./rules { Obligation, Operation, Rules, Variable, person }
-import ./terms { Term, values_of, values_with, with_known }
+import ./meaning { Attempt, bounds_for, obligations_of }
+import ./population { has_room_for }
+import ./rules { KindId, Obligation, Operation, Rules, person }
+import ./space { Runs, Space, some_renaming_is_searched }
 import ./tuples { is_below, is_within, one_comes_first, precedes }
-import ./world { Individual, Row, visible_to }
+import ./world { Row }
 
 // The ways in which this many parameters can coincide are searched in turn, which is quickest while
 // they're few. They multiply with each further parameter, so the solver chooses the other
@@ -62,7 +56,7 @@ pub type Finding {
   // looking for one once everything is broken or skipped.
   claim @ever_changes_a_row == can_change(@operation, @rules, @limits)
     or (not @ever_changes_a_row
-      and are_all_broken(@counterexamples, @rules.obligations(@operation), @skipped))
+      and is_nothing_left_to_break(@counterexamples, @rules.obligations(@operation), @skipped))
   // Only a promise can break without a changed row.
   claim every at, found in @counterexamples {
     found is none or @ever_changes_a_row or at >= @rules.conditions.size
@@ -173,14 +167,8 @@ pub spec fn can_change(operation: Operation, rules: Rules, limits: [Size]) -> Bo
   }
 }
 
-pub spec fn is_about(example: Counterexample, rules: Rules, operation: Operation, at: Int) -> Bool {
-  example.rules == rules
-    and example.operation == operation
-    and obligations_of(rules, operation).get(at) == example.broken
-}
-
 // Whether some obligation is broken, and so is every one that isn't skipped.
-fn are_all_broken(
+fn is_nothing_left_to_break(
   counterexamples: [Counterexample?],
   obligations: [Obligation],
   skipped: [Text],
@@ -190,11 +178,24 @@ fn are_all_broken(
   }
 }
 
-// What has been found so far, and the names of what isn't looked for.
+// What a check was asked, which stays the same throughout.
+data Task {
+  rules: read Rules,
+  operation: read Operation,
+  limits: [Size],
+  obligations: [Obligation],
+  skipped: [Text],
+}
+
+// Whether the worlds with this many people have no individual of the kind.
+fn Task.has_none_of(self, kind: KindId, people: Size) -> Bool {
+  if kind == person { people == 0 } else { @limits[kind] == 0 }
+}
+
+// What has been found so far.
 data Progress {
-  skipped: List<Text>,
-  is_ever_permitted: Bool,
-  ever_changes_a_row: Bool,
+  is_ever_permitted: Bool = false,
+  ever_changes_a_row: Bool = false,
   counterexamples: List<Counterexample?>,
 }
 
@@ -206,33 +207,19 @@ pub fn check(rules: Rules, operation: Operation, limits: [Size], skipped: [Text]
   claim result.skipped == skipped
 
   obligations = rules.obligations(operation)
-  var progress = Progress {
-    skipped,
-    is_ever_permitted: false,
-    ever_changes_a_row: false,
-    counterexamples: obligations.map(_ => none),
-  }
+  task = Task { rules, operation, limits, obligations, skipped }
+  var progress = Progress { counterexamples: obligations.map(_ => none) }
 
   // A condition can break in a small world and hold in every larger one, so no size is left out.
-  // Each number of people gets one search, which covers every number of the other kinds.
-  var fewest = List<Size>.filled(limits.size, 0), most: List<Size> = copy limits
-  most[person] = 0
   for people in 0..limits[person] + 1 {
-    invariant is_within(fewest, most) and is_within(most, limits) and most[person] <= people
+    invariant progress.is_true_of(task, people - 1) and progress.covers(people, task)
 
-    // Every search spans the whole range of each other kind.
-    invariant every kind in 1..limits.size { fewest[kind] == 0 and most[kind] == limits[kind] }
-    invariant progress.is_true_of(most, rules, operation) and progress.skipped == skipped
-    invariant progress.covers(people, limits, rules, operation)
-
-    fewest[person] = people
-    most[person] = people
-    check_sizes(rules, operation, fewest, most, edit progress)
-    prove progress.covers(people + 1, limits, rules, operation)
-    if are_all_broken(progress.counterexamples, obligations, skipped) { break }
+    check_size(task, people, edit progress)
+    prove progress.covers(people + 1, task)
+    if is_nothing_left_to_break(progress.counterexamples, obligations, skipped) { break }
   }
 
-  Progress { is_ever_permitted, ever_changes_a_row, counterexamples, .. } = take progress
+  Progress { is_ever_permitted, ever_changes_a_row, counterexamples } = take progress
   Finding {
     rules,
     operation,
@@ -244,250 +231,65 @@ pub fn check(rules: Rules, operation: Operation, limits: [Size], skipped: [Text]
   }
 }
 
-// Searches every world that has between the fewest and the most individuals of each kind.
-fn check_sizes(
-  rules: Rules,
-  operation: Operation,
-  fewest: [Size],
-  most: [Size],
-  edit progress: Progress,
-) {
-  proved require is_well_kinded(rules), operation_fits(operation, rules.relations)
-  proved require is_within(fewest, most), progress.is_true_of(most, rules, operation)
-  claim progress.is_true_of(most, rules, operation) and progress.adds_to(old progress)
+// Searches every world that has this many people, with any number of each other kind.
+fn check_size(task: Task, people: Size, edit progress: Progress) {
+  proved require is_well_kinded(task.rules), operation_fits(task.operation, task.rules.relations)
+  proved require task.limits.get(person) is some(limit) and people <= limit
+  proved require progress.is_true_of(task, people)
+  claim progress.is_true_of(task, people) and progress.adds_to(old progress)
   claim every attempt: Attempt {
-    if is_within(fewest, attempt.state.sizes) and is_in_scope(attempt, rules, operation, most) {
-      progress.accounts_for(attempt.state, attempt.arguments, rules, operation)
+    if task.includes(attempt) and attempt.state.sizes.get(person) == people {
+      progress.accounts_for(attempt, task)
     }
   }
 
-  parameters = operation.parameters
-  if parameters.any(parameter => most[parameter.kind] == 0) { return }
+  parameters = task.operation.parameters
+  if parameters.any(parameter => task.has_none_of(parameter.kind, people)) { return }
 
-  var (circuit, before) = unknown_world(rules, fewest, most)
-  open = unknown_arguments(edit circuit, parameters, most)
-  spec start = before
-  held = before.ground_each(edit circuit, rules.conditions.map(condition => condition.formula), [])
-  is_possible = before.is_possible(edit circuit, rules)
-  all_held = circuit.all_of(held)
-  spec grounded = circuit
-
-  obligations = rules.obligations(operation)
+  var space = Space(task.rules, task.operation, people, task.limits)
+  spec start = space
   listed = min(parameters.size, max_listed_parameters)
-  argument_lists = distinct_arguments(parameters, most, listed)
+  argument_lists = distinct_arguments(parameters, space.most, listed)
   for done, first_few in argument_lists {
-    invariant circuit.extends(grounded) and before.extends(start, circuit)
-
-    // Gates are only ever added, so what the solver ruled out for earlier arguments stays ruled
-    // out.
-    invariant every attempt: Attempt, setting: Setting {
-      if is_within(fewest, attempt.state.sizes)
-          and circuit.agrees(setting)
-          and is_shown(attempt, start, open, setting)
-          and is_searched(attempt, start, rules, operation)
-          and argument_lists[..done].has(attempt.arguments[..listed]) {
-        progress.accounts_for(attempt.state, attempt.arguments, rules, operation)
+    invariant space.extends(start)
+    invariant progress.is_true_of(task, people) and progress.adds_to(old progress)
+    invariant every attempt: Attempt {
+      if start.searches(attempt) and argument_lists[..done].has(attempt.arguments[..listed]) {
+        progress.accounts_for(attempt, task)
       }
     }
 
-    arguments = with_known([], first_few) + open[listed..]
-    prove every attempt: Attempt, setting: Setting {
-      if is_shown(attempt, start, open, setting) and attempt.arguments[..listed] == first_few {
-        is_shown(attempt, start, arguments, setting)
-      }
-    } by {
-      prove values_of(with_known([], first_few), setting) == first_few
-    }
-
-    all_exist = are_lowest_that_exist(edit circuit, before.population, parameters, arguments)
-    permitted = before.ground_all(edit circuit, operation.prerequisites, arguments)
-    allowed = circuit.all_of([is_possible, all_held, all_exist, permitted])
-    ordered = in_standard_order(edit circuit, rules, before, parameters, arguments)
-    prove every attempt: Attempt, setting: Setting {
-      if circuit.agrees(setting)
-          and is_shown(attempt, start, arguments, setting)
-          and is_searched(attempt, start, rules, operation) {
-        setting.is_true(allowed) and setting.is_true(ordered)
-      }
-    }
-
-    if not progress.is_ever_permitted {
-      can_start = circuit.all_of([allowed, ordered])
-      inputs = circuit.satisfy(can_start) else continue
-      world = before.with_inputs(inputs)
-      if not world.allows(rules, operation, values_with(arguments, inputs)) {
-        panic("the search found a start that doesn't replay")
-      }
-
-      progress.is_ever_permitted = true
-    }
-
-    var after = before.updated(edit circuit, operation, arguments)
-    if not progress.ever_changes_a_row {
-      // In the circuit itself, these gates could reorder those of a later search, and so affect
-      // which counterexample is shown.
-      var trial = copy circuit
-      if find_change(edit trial, before, after, [allowed, ordered]) is some(inputs) {
-        (world, values) = (before.with_inputs(inputs), values_with(arguments, inputs))
-        if not (world.allows(rules, operation, values) and world.is_changed_by(operation, values)) {
-          panic("the search found a change that doesn't replay")
-        }
-
-        progress.ever_changes_a_row = true
-      }
-
-      prove every attempt: Attempt {
-        if is_within(fewest, attempt.state.sizes)
-            and is_within(attempt.state.sizes, most)
-            and is_searched(attempt, start, rules, operation)
-            and attempt.arguments[..listed] == first_few {
-          progress.ever_changes_a_row
-            or not attempt.state.is_changed_by(operation, attempt.arguments)
-        }
-      } by {
-        setting = setting_for(attempt, trial, fewest, most, rules, parameters)
-        prove is_below(Arguments { values: attempt.arguments }.values, bounds_for(parameters, most))
-        prove is_shown(attempt, start, open, setting)
-        prove is_shown(attempt, start, arguments, setting)
-        prove before.shows(attempt.state, setting)
-          and after.shows_since(
-            attempt.state,
-            attempt.state.updated(operation, attempt.arguments),
-            setting,
-          )
-      }
-    }
-
-    spec first_after = after
-    spec updated = circuit
-    spec earlier = progress
-    for at, obligation in obligations {
-      invariant circuit.extends(updated) and after.extends(first_after, circuit)
-      invariant progress.is_true_of(most, rules, operation) and progress.adds_to(earlier)
-      invariant every attempt: Attempt, setting: Setting {
-        if circuit.agrees(setting)
-            and is_shown(attempt, start, arguments, setting)
-            and is_searched(attempt, start, rules, operation) {
-          every i in 0..at {
-            progress.skipped.has(obligations[i].statement.name)
-              or is_as_small(progress.counterexamples[i], attempt.state.sizes)
-              or attempt.state.keeps(obligations[i], operation, attempt.arguments)
-          }
-        }
-      }
-
-      if progress.skipped.has(obligation.statement.name) { continue }
-
-      // There's no need to build the formula's circuit if it's already broken with fewer people.
-      if would_improve(progress.counterexamples[at], edit circuit, before) == low { continue }
-
-      visible = visible_to(obligation, arguments)
-      kept = after.ground(edit circuit, obligation.statement.formula, visible)
-      prove every attempt: Attempt, setting: Setting {
-        if circuit.agrees(setting) and is_shown(attempt, start, arguments, setting) {
-          setting.is_true(kept) == attempt.state.keeps(obligation, operation, attempt.arguments)
-        }
-      } by {
-        prove values_of(visible, setting) == values_for(obligation, attempt.arguments)
-      }
-
-      // A condition held before, so it's kept if the operation touches no row that it reads.
-      if at < held.size and kept == held[at] { continue }
-
-      breaks = circuit.all_of([allowed, opposite(kept)])
-      goal = Goal { arguments, obligation: at, breaks, ordered }
-      improve(edit progress.counterexamples[at], edit circuit, before, goal, rules, operation)
-    }
+    runs = space.runs_from(first_few)
+    check_runs(task, edit space, runs, edit progress)
   }
 
   prove every attempt: Attempt {
-    if is_within(fewest, attempt.state.sizes) and is_in_scope(attempt, rules, operation, most) {
-      progress.accounts_for(attempt.state, attempt.arguments, rules, operation)
-    }
+    if start.has(attempt) { progress.accounts_for(attempt, task) }
   } by {
-    nothing_was_skipped(
-      attempt, progress, circuit, start, open, fewest, argument_lists, listed, rules, operation,
-    )
+    nothing_was_skipped(attempt, progress, task, start, argument_lists, listed)
   }
 }
 
-// Returns inputs with which the required wires are high, and some row differs before and after.
-fn find_change(
-  edit circuit: Circuit,
-  before: OpenWorld,
-  after: OpenWorld,
-  required: [Wire],
-) -> Set<Wire>? {
-  claim circuit.extends(old circuit)
-  claim every state: State, changed: State, setting: Setting, fact: Fact {
-    if result is none
-        and circuit.agrees(setting)
-        and before.shows(state, setting)
-        and after.shows_since(state, changed, setting)
-        and all_high(required, setting) {
-      state.has(fact) == changed.has(fact)
-    }
+// Asks whether the operation can run, whether it changes a row, and what it breaks. Once either of
+// the first two has been answered with yes, it isn't asked again.
+fn check_runs(task: Task, edit space: Space, runs: Runs, edit progress: Progress) {
+  proved require task.fits(space), space.shows(runs)
+  proved require progress.is_true_of(task, people_in(space.most))
+  claim space.extends(old space)
+  claim progress.is_true_of(task, people_in(space.most)) and progress.adds_to(old progress)
+  claim every attempt: Attempt {
+    if space.tries(attempt, runs) { progress.accounts_for(attempt, task) }
   }
 
-  differs = before.differs_from(edit circuit, after)
-  wanted = circuit.all_of(required + [differs])
-  circuit.satisfy(wanted)
-}
-
-// `breaks` is high where the operation can run on these arguments and break the obligation at this
-// position, and `ordered` is high unless the world is a renaming that's skipped.
-data Goal { arguments: [Term], obligation: Size, breaks: Wire, ordered: Wire }
-
-// Replaces the best counterexample by one in a smaller world, for as long as the goal has one.
-fn improve(
-  edit best: Counterexample?,
-  edit circuit: Circuit,
-  before: OpenWorld,
-  goal: Goal,
-  rules: Rules,
-  operation: Operation,
-) {
-  spec most = before.population.most
-  proved require is_right_for(best, rules, operation, goal.obligation, most)
-  claim is_right_for(best, rules, operation, goal.obligation, most)
-  claim circuit.extends(old circuit) and is_no_worse(best, old best)
-  claim every state: State, setting: Setting {
-    if circuit.agrees(setting)
-        and before.shows(state, setting)
-        and setting.is_true(goal.breaks)
-        and setting.is_true(goal.ordered) {
-      is_as_small(best, state.sizes)
-    }
+  if not progress.is_ever_permitted {
+    if not space.can_run(runs) { return }
+    progress.is_ever_permitted = true
   }
 
-  loop {
-    invariant is_right_for(best, rules, operation, goal.obligation, most)
-    invariant circuit.extends(old circuit) and is_no_worse(best, old best)
-
-    is_better = would_improve(best, edit circuit, before)
-    wanted = circuit.all_of([goal.breaks, goal.ordered, is_better])
-    inputs = circuit.satisfy(wanted) else return
-    fewest_inputs = circuit.shrink(goal.breaks, inputs)
-    world = before.with_inputs(fewest_inputs)
-    arguments = values_with(goal.arguments, fewest_inputs)
-    if best is some(example) and world.sizes >= example.before.sizes {
-      panic("the search found a counterexample that's no smaller")
-    }
-
-    best = replay(rules, operation, arguments, goal.obligation, world)
-      else panic("the search found a counterexample that doesn't replay")
-  }
-}
-
-// Returns a wire that's high in the worlds that are smaller than the best counterexample's.
-fn would_improve(best: Counterexample?, edit circuit: Circuit, before: OpenWorld) -> Wire {
-  claim circuit.extends(old circuit)
-  claim every state: State, setting: Setting {
-    if circuit.agrees(setting) and before.shows(state, setting) {
-      setting.is_true(result) == not is_as_small(best, state.sizes)
-    }
+  after = space.world_after(runs)
+  if not progress.ever_changes_a_row and space.changes_a_row(runs, after) {
+    progress.ever_changes_a_row = true
   }
 
-  example = best else return high
-  before.population.is_smaller(edit circuit, example.before.sizes)
+  space.find_faults(runs, after, task.obligations, task.skipped, edit progress.counterexamples)
 }

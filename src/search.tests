@@ -1,4 +1,5 @@
 import random
+import ./counterexample { replay }
 import ./parser
 import ./random_rules { random_rules }
 import ./world { Row, World, choices }

@@ -1,23 +1,24 @@
-// Puts every valid world of one number of people into a circuit, and asks the solver about an
+// Puts every valid world with a given number of people into a circuit, and asks the solver about an
 // operation's runs from those worlds. Whatever the solver finds is replayed by ./world.
-part proofs/space
+part space/faults, proofs/space
 
 import ./arguments {
   are_lowest, are_lowest_that_exist, inputs_are, step_count, step_values, unknown_arguments,
   with_lowest_arguments,
 }
-import ./circuit { Circuit, Wire, all_high }
-import ./clauses { Setting }
+import ./circuit { Circuit, Wire, all_high, high, low }
+import ./clauses { Setting, opposite }
+import ./counterexample { Counterexample, is_as_small, is_no_worse, is_right_for, replay }
 import ./grounding { OpenWorld, inputs_match, possible_facts, unknown_world }
 import ./kinds { is_well_kinded, operation_fits }
-import ./meaning { Attempt }
+import ./meaning { Attempt, State, obligations_of, values_for }
 import ./population { Sizes, members_match, optional_members }
 import ./renamings { facts_of, in_standard_order, is_largest, some_renaming_is_largest }
-import ./rules { Operation, Rules, person }
+import ./rules { Obligation, Operation, Rules, person }
 import ./swaps { is_matched }
 import ./terms { Term, values_of, values_with, with_known }
 import ./tuples { is_within }
-import ./world { Individual, Row }
+import ./world { Individual, Row, World, visible_to }
 
 // The circuit's inputs choose how many there are of each other kind, the rows and the arguments.
 // The order in which its gates are added decides which counterexample the solver comes to first.
@@ -70,7 +71,7 @@ pub spec fn Space.tries(self, attempt: Attempt, runs: Runs) -> Bool {
 pub fn Space.new(rules: Rules, operation: Operation, people: Size, limits: [Size]) -> Space {
   proved require limits.get(person) is some(limit) and people <= limit
   claim result.rules == rules and result.operation == operation
-  claim is_within(result.most, limits)
+  claim is_within(result.most, limits) and result.most.get(person) == people
   claim every size: Sizes {
     (is_within(result.fewest, size.counts) and is_within(size.counts, result.most))
       == (is_within(size.counts, limits) and size.counts.get(person) == people)
@@ -128,11 +129,70 @@ pub fn Space.can_run(edit self, runs: Runs) -> Bool {
   }
 
   (world, values) = (@before.with_inputs(inputs), values_with(runs.arguments, inputs))
-  is_large_enough = every kind, count in @fewest { count <= world.sizes[kind] }
-  if not (is_large_enough and world.allows(@rules, @operation, values)) {
-    panic("the search found a start that doesn't replay")
+  if not @replays(world, values) { panic("the search found a start that doesn't replay") }
+
+  true
+}
+
+// Returns the world that the runs leave.
+pub fn Space.world_after(edit self, runs: Runs) -> OpenWorld {
+  claim @extends(old self) and @leads_to(runs, result)
+
+  @before.updated(edit @circuit, @operation, runs.arguments)
+}
+
+// Whether one of the runs changes a row, in some valid world that permits it.
+pub fn Space.changes_a_row(self, runs: Runs, after: OpenWorld) -> Bool {
+  proved require @shows(runs), @leads_to(runs, after)
+  claim if result {
+    any attempt: Attempt {
+      @has(attempt) and attempt.state.is_changed_by(@operation, attempt.arguments)
+    }
+  } else {
+    every attempt: Attempt {
+      if @tries(attempt, runs) {
+        not attempt.state.is_changed_by(@operation, attempt.arguments)
+      }
+    }
   }
 
-  prove @has(Attempt { state: world.state(), arguments: values })
+  // In the circuit itself, these gates could reorder those of a later search, and so affect which
+  // counterexample is shown.
+  var trial = copy @circuit
+  differs = @before.differs_from(edit trial, after)
+  wanted = trial.all_of([runs.allowed, runs.ordered, differs])
+  inputs = trial.satisfy(wanted) else {
+    prove every attempt: Attempt {
+      if @tries(attempt, runs) {
+        not attempt.state.is_changed_by(@operation, attempt.arguments)
+      }
+    } by {
+      setting = @setting_for(attempt, trial)
+      prove @encodes(attempt, @circuit, setting)
+      prove @before.shows(attempt.state, setting)
+        and after.shows_since(
+          attempt.state,
+          attempt.state.updated(@operation, attempt.arguments),
+          setting,
+        )
+    }
+
+    return false
+  }
+
+  (world, values) = (@before.with_inputs(inputs), values_with(runs.arguments, inputs))
+  if not (@replays(world, values) and world.is_changed_by(@operation, values)) {
+    panic("the search found a change that doesn't replay")
+  }
+
   true
+}
+
+// Whether the plain evaluator agrees that this is one of the space's worlds, and permits the run.
+fn Space.replays(self, world: World, arguments: [Individual]) -> Bool {
+  proved require is_within(world.sizes, @most)
+  claim result == @has(Attempt { state: world.state(), arguments })
+
+  (every kind, count in @fewest { count <= world.sizes[kind] })
+    and world.allows(@rules, @operation, arguments)
 }

@@ -84,3 +84,16 @@ fn pass_through(edit circuit: Circuit, edit chains: Table, middle: Individual, c
     }
   }
 }
+
+// Takes over the closures that were worked out for this world while it was the later one's origin,
+// so that they needn't be worked out again.
+pub fn OpenWorld.keep_chains_from(edit self, take later: OpenWorld) {
+  claim identical(@population, old @population) and identical(@tables, old @tables)
+  claim every state: State, updated: State, setting: Setting {
+    if (old self).shows(state, setting) and (old later).shows_since(state, updated, setting) {
+      @shows(state, setting)
+    }
+  }
+
+  if take later.origin is some(origin) { @chains = origin.chains }
+}

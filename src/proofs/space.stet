@@ -77,6 +77,43 @@ pub spec fn Space.shows(self, runs: Runs) -> Bool {
   }
 }
 
+// Whether this is the world that the runs leave.
+pub spec fn Space.leads_to(self, runs: Runs, after: OpenWorld) -> Bool {
+  every attempt: Attempt, setting: Setting {
+    if @encodes(attempt, @circuit, setting) {
+      updated = attempt.state.updated(@operation, values_of(runs.arguments, setting))
+      after.shows_since(attempt.state, updated, setting)
+    }
+  }
+}
+
+// Whether it's what was found earlier, or is in one of the space's worlds and is no larger.
+pub spec fn Space.improves_on(
+  self,
+  found: Counterexample?,
+  earlier: Counterexample?,
+  at: Int,
+) -> Bool {
+  is_no_worse(found, earlier)
+    and (identical(found, earlier) or is_right_for(found, @rules, @operation, at, @most))
+}
+
+// Whether none of the runs breaks the obligation in a smaller world, or at all if nothing was
+// found.
+pub spec fn Space.has_no_smaller(
+  self,
+  found: Counterexample?,
+  obligation: Obligation,
+  runs: Runs,
+) -> Bool {
+  every attempt: Attempt {
+    if @tries(attempt, runs) {
+      is_as_small(found, attempt.state.sizes)
+        or attempt.state.keeps(obligation, @operation, attempt.arguments)
+    }
+  }
+}
+
 // Any attempt can be renamed into one that's searched, and no rule can tell the two apart.
 pub proof fn some_renaming_is_searched(space: Space, attempt: Attempt) {
   (rules, operation) = (space.rules, space.operation)
