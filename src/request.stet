@@ -11,6 +11,10 @@ import ./rules { KindId, Operation, Rules, Statement, person }
 
 const min_default_others = 3  // Other kinds go as far as people do, and at least this far.
 
+// Stands for any number that's above every Limit. Unlike one that's only too high for its kind, it
+// is refused even if a later --up-to names the same kind.
+const too_large_to_read: Size = 1 << 56
+
 pub data Mistake { message: Text }
 
 pub fn load(path: Path) -> Rules {
@@ -20,16 +24,18 @@ pub fn load(path: Path) -> Rules {
   }
 
   rules = parser.parse(io.read_text(path))
-  if rules.conditions.is_empty() and rules.promises.is_empty() {
-    message = "the file has no conditions to check"
-    if rules.operations.is_empty() { fail Mistake { message } }
-    if rules.operations.first_where(operation => operation.promises.is_empty()) is some(unbound) {
-      fail Mistake { message: "{message}, and `{unbound.name}` has no promise to keep" }
-    }
+  has_nothing_shared = rules.conditions.is_empty() and rules.promises.is_empty()
+  if rules.operations.is_empty() {
+    missing = if has_nothing_shared { "conditions" } else { "operations" }
+    fail Mistake { message: "the file has no {missing} to check" }
   }
 
-  if rules.operations.is_empty() {
-    fail Mistake { message: "the file has no operations to check" }
+  for operation in rules.operations {
+    if has_nothing_shared and operation.promises.is_empty() {
+      fail Mistake {
+        message: "the file has no conditions to check, and `{operation.name}` has no promise to keep",
+      }
+    }
   }
 
   rules
@@ -53,25 +59,13 @@ pub fn limits_for(rules: Rules, options: Options) -> List<Size> {
 
   var limits = List<Size>.filled(rules.kinds.size, max(options.people, min_default_others))
   limits[person] = options.people
-  var too_large_to_read = Set<KindId>()
   for setting in options.up_to {
-    (name, digits) = setting.cut('=')
-    limit = parse_limit(digits)
-    if limit is none and not is_number(digits) {
-      fail Mistake { message: "--up-to takes KIND=N, not `{setting}`" }
-    }
-
-    kind = rules.kinds.find_where(known => known == unicode.nfc(name))
-      else fail Mistake { message: "the file has no kind `{name}`" }
-    if kind == person {
-      fail Mistake { message: "use --people for the number of people" }
-    }
-
-    if limit is some(number) { limits[kind] = number } else { too_large_to_read.add(kind) }
+    (kind, limit) = read_up_to(setting, rules)
+    if limits[kind] != too_large_to_read { limits[kind] = limit }
   }
 
   for kind in 1..limits.size {
-    if limits[kind] > max_others or too_large_to_read.has(kind) {
+    if limits[kind] > max_others {
       name = rules.kinds[kind]
       fail Mistake {
         message: "the limit for `{name}` can't be above {max_others.with_commas()}. "
@@ -83,10 +77,25 @@ pub fn limits_for(rules: Rules, options: Options) -> List<Size> {
   limits
 }
 
-fn parse_limit(digits: Str?) -> Limit? { Limit.of(try (try digits).to_int()) }
+// Returns the kind and the limit in a setting such as `Address=2`.
+fn read_up_to(setting: Str, rules: Rules) -> (KindId, Size) {
+  (name, digits) = setting.cut('=')
+  limit = read_limit(digits else "")
+    else fail Mistake { message: "--up-to takes KIND=N, not `{setting}`" }
+  kind = rules.kinds.find_where(known => known == unicode.nfc(name))
+    else fail Mistake { message: "the file has no kind `{name}`" }
+  if kind == person {
+    fail Mistake { message: "use --people for the number of people" }
+  }
 
-fn is_number(digits: Str?) -> Bool {
-  digits is some(text) and not text.is_empty() and text.bytes.all(byte => byte.is_digit())
+  (kind, limit)
+}
+
+// Returns none unless the text is a number.
+fn read_limit(text: Str) -> Size? {
+  if text.to_int() is some(number) and Limit.of(number) is some(limit) { return limit }
+  if text.is_empty() or not text.bytes.all(byte => byte.is_digit()) { return none }
+  too_large_to_read
 }
 
 pub fn chosen_operations(rules: Rules, names: [Text]) -> List<Operation> {
