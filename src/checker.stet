@@ -4,7 +4,7 @@ import ./kinds { is_well_kinded }
 import ./meaning { Attempt }
 import ./population { has_room_for }
 import ./report
-import ./rules { Operation, Rules }
+import ./rules { Operation, Rules, person }
 import ./search { Finding, can_change, is_in_scope }
 import ./valid_worlds { is_most_people, most_people }
 
@@ -67,6 +67,18 @@ fn verdict_of(finding: Finding) -> Verdict {
   if finding.ever_changes_a_row { :clean } else { :untested }
 }
 
+// Whether some report so far has stated the limits.
+spec fn has_stated_limits() -> Bool {
+  any search.check(_, _, _, _) returned finding { report.states_limits(finding) }
+}
+
+// Whether there are valid worlds, but all of them have fewer people than the limit.
+spec fn is_limit_out_of_reach(rules: Rules, limits: [Size]) -> Bool {
+  any most: Size {
+    is_most_people(most, rules, limits) and limits.get(person) is some(limit) and most < limit
+  }
+}
+
 pub fn check_all(
   operations: [Operation],
   rules: Rules,
@@ -78,34 +90,40 @@ pub fn check_all(
     every operation in operations { rules.operations.has(operation) }
   claim if succeeds { is_right(result, operations, rules, limits, skipped) }
 
-  // What's skipped is printed first, then each operation's finding, in order, then any note, and
-  // nothing else.
+  // Whatever is skipped is printed first, then each operation's finding, in order, then any note,
+  // and nothing else.
+  spec heading_count = Int(not skipped.is_empty())
+  spec note_position = heading_count + operations.size
   claim never uses Stdout except [io.write_stdout]
-  claim if succeeds { io.write_stdout.calls.size == 2 + operations.size }
   claim before io.write_stdout(text) {
-    if io.write_stdout.calls.size == 0 {
+    if io.write_stdout.calls.size < heading_count {
       text == report.describe_skipped(skipped).bytes
-    } else if io.write_stdout.calls.size <= operations.size {
+    } else if io.write_stdout.calls.size < note_position {
       last search.check returned finding
-        and operations.get(io.write_stdout.calls.size - 1) == finding.operation
+        and operations.get(io.write_stdout.calls.size - heading_count) == finding.operation
         and finding.rules == rules
         and finding.limits == limits
         and finding.skipped == skipped
         and text == report.describe(finding).bytes
-    } else if any search.check(_, _, _, _) returned finding { report.states_limits(finding) } {
-      last most_people returned most
-        and is_most_people(most, rules, limits)
-        and text == report.shortfall_words(most, limits)
     } else {
-      text.is_empty()
+      has_stated_limits()
+        and is_limit_out_of_reach(rules, limits)
+        and last most_people returned some(most)
+        and is_most_people(most, rules, limits)
+        and text == report.note_words(most)
     }
   }
 
-  io.write_stdout(report.describe_skipped(skipped))
+  claim if succeeds {
+    has_note = has_stated_limits() and is_limit_out_of_reach(rules, limits)
+    io.write_stdout.calls.size == note_position + Int(has_note)
+  }
+
+  if not skipped.is_empty() { io.write_stdout(report.describe_skipped(skipped)) }
+
   var worst = Verdict.clean, are_limits_stated = false
   for operation in operations {
-    invariant are_limits_stated
-      == any search.check(_, _, _, _) returned each { report.states_limits(each) }
+    invariant are_limits_stated == has_stated_limits()
 
     finding = search.check(rules, operation, limits, skipped)
     io.write_stdout(report.describe(finding))
@@ -115,7 +133,9 @@ pub fn check_all(
   }
 
   // If nothing was kept, the search may have stopped far short of a limit that's out of reach.
-  most = if are_limits_stated { most_people(rules, limits) } else { none }
-  io.write_stdout(report.describe_shortfall(most, limits))
+  if are_limits_stated and most_people(rules, limits) is some(most) and most < limits[person] {
+    io.write_stdout(report.describe_note(most))
+  }
+
   worst
 }

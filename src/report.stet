@@ -15,22 +15,17 @@ pub fn describe_skipped(names: [Text]) -> Text {
 }
 
 // The line that a check's output ends with, if no valid world is as large as the limit for people.
-pub fn describe_shortfall(most_people: Size?, limits: [Size]) -> Text {
-  claim result == shortfall_words(most_people, limits)
+pub fn describe_note(most_people: Size) -> Text {
+  claim result == note_words(most_people)
 
-  people = most_people else return ""
-  if people >= limits[person] { return "" }
-  "NOTE      no valid world within these limits has more than {people.with_noun("person", "people")}\n"
+  people = most_people.with_noun("person", "people")
+  "NOTE      no valid world within these limits has more than {people}\n"
 }
 
-pub spec fn shortfall_words(most_people: Size?, limits: [Size]) -> [u8] {
-  if most_people is some(people) and limits.get(person) is some(limit) and people < limit {
-    "NOTE      no valid world within these limits has more than "
-      + counted(people, "person", "people")
-      + "\n"
-  } else {
-    []
-  }
+pub spec fn note_words(most_people: Size) -> [u8] {
+  "NOTE      no valid world within these limits has more than "
+    + counted(most_people, "person", "people")
+    + "\n"
 }
 
 // Whether the finding's report ends with the limits that were searched.
