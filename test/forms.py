@@ -1,12 +1,12 @@
-#!/usr/bin/env python3
+#!/usr/bin/env -S python3 -B
 """Draws operations with dozens of parameters, and expects the right verdict within seconds.
 
 Each corrects some people's fields, from an old value to a new one, before witnesses. Its arguments
 can coincide in far too many ways to try in turn, whether it's clean, broken or untested.
 """
-import os
 import random
-import subprocess
+
+from harness import drawn_from, run
 
 
 def source(rng, flaw):
@@ -48,13 +48,9 @@ ANSWERS = {
 
 for seed, flaw in enumerate(list(ANSWERS) * 8):
     rules = source(random.Random(seed), flaw)
-    with open("form.rules", "w") as file:
-        file.write(rules)
-
-    command = ["timeout", "30", os.environ["PROGRAM"], "form.rules"]
-    run = subprocess.run(command, capture_output=True, text=True)
-    code, start = ANSWERS[flaw]
-    assert run.returncode == code, f"seed {seed} exited with {run.returncode}: {rules}"
-    assert run.stdout.startswith(start), f"seed {seed}: {run.stdout}"
-    assert run.stdout.count("BROKEN") == (code == 1), f"seed {seed}: {run.stdout}"
-    assert code != 1 or " 2 K0 records" in run.stdout.splitlines()[0], f"seed {seed}: {run.stdout}"
+    with drawn_from(seed, rules):
+        result = run(rules, seconds=30)
+        code, start = ANSWERS[flaw]
+        assert result.returncode == code and result.stdout.startswith(start), result
+        assert result.stdout.count("BROKEN") == (code == 1), result
+        assert code != 1 or " 2 K0 records" in result.stdout.splitlines()[0], result

@@ -1,4 +1,4 @@
-#!/usr/bin/env python3
+#!/usr/bin/env -S python3 -B
 """Compares the built program with a brute-force checker, on random rules.
 
 This shares nothing with the program. It makes each formula's text and meaning together, tries every
@@ -9,15 +9,15 @@ Each file with promises is checked a second time, with some of its conditions an
 A set of worlds is an integer with one bit for each world, so one `&` handles all of them at once.
 A meaning is a function from a State and the variables' values to such a set.
 """
-import os
 import random
 import re
-import subprocess
 import sys
-from collections import Counter
+from collections import Counter, namedtuple
 from functools import lru_cache, reduce
 from itertools import product
 from operator import and_, or_
+
+from harness import drawn_from, individuals, printed_tables, run
 
 P, A = "Person", "Address"
 COLUMNS = {"alive": (P,), "knows": (P, P), "lives_at": (P, A), "moved": (A, P, A)}
@@ -31,7 +31,9 @@ SETUPS = [
     (["alive", "moved"], 3, 2),
 ]
 
-NOTES = Counter()  # How often a note gave each number of people.
+# What the program and brute force agree on: the verdict, or for UNTESTED its reason, and the number
+# of people in the note, if there is one.
+Outcome = namedtuple("Outcome", "verdict noted_people")
 
 
 class State:
@@ -131,6 +133,9 @@ class RandomRules:
         for letter, group, seen in ("c", self.conditions, {}), ("s", self.shared, {}), ("o", self.own, values):
             for n, (_, meaning) in enumerate(group):
                 yield f"{letter}{n}", meaning, seen
+
+    def names(self):
+        return [name for name, _, _ in self.obligations({})]
 
     def variables(self, scope, count):
         kinds = [P, P, A] if self.addresses else [P]
@@ -310,8 +315,8 @@ def most_people(rules):
     )
 
 
-def individuals(text):
-    return tuple(int(number) - 1 for number in re.findall(r"(?:Person|Address)(\d+)", text))
+def numbers(names):
+    return tuple(int(name.removeprefix(P).removeprefix(A)) - 1 for name in names)
 
 
 def replay(rules, block):
@@ -321,14 +326,12 @@ def replay(rules, block):
     sizes = {P: people, A: addresses}
     before = dict.fromkeys(possible_rows(rules.relations, sizes), 0)
     after = dict(before)
-    for name, lines in re.findall(r"^  (\w+).*\n    BEFORE.*\n.*\n((?:    .*\n)+)", block, re.M):
-        for line in lines.splitlines():
-            for facts, side in zip((before, after), line.split("|")):
-                if individuals(side):
-                    assert (name, individuals(side)) in facts, "a row is outside the world"
-                    facts[name, individuals(side)] = 1
+    for facts, rows in zip((before, after), printed_tables(block)):
+        for name, row in rows:
+            assert (name, numbers(row)) in facts, "a row is outside the world"
+            facts[name, numbers(row)] = 1
 
-    values = dict(zip(rules.parameters, individuals(re.search(r"Operation .*", block)[0])))
+    values = dict(zip(rules.parameters, numbers(individuals(re.search(r"Operation .*", block)[0]))))
     state = State(sizes, before, 1)
     assert rules.valid(state) and rules.permitted(state, values), "it starts from a forbidden state"
     assert rules.updated(state, values).facts == after, "AFTER isn't what the operation makes"
@@ -345,38 +348,35 @@ def kept_words(noun, names, left_out):
     return {0: "", 1: f"the {noun}", 2: f"both {noun}s"}.get(kept, f"all {kept} {noun}s")
 
 
-def without_note(rules, report):
-    """Checks that the report ends with a note just if it needs one, and returns the rest."""
-    most = most_people(rules)
+def split_note(rules, report):
+    """Checks that the report ends with a note just if it needs one. Returns the rest of the report,
+    and the note's number of people or None."""
+    most, noted_people = most_people(rules), None
     if " world of up to " in report and most is not None and most < rules.people:
         noun = "person" if most == 1 else "people"
         note = f"NOTE      no valid world within these limits has more than {most} {noun}\n"
         assert report.endswith(note), f"expected {note} after {report}"
-        report = report.removesuffix(note)
-        NOTES[most] += 1
+        report, noted_people = report.removesuffix(note), most
     assert "NOTE" not in report, report
-    return report
+    return report, noted_people
 
 
 def compare(rules, truth, skips=()):
-    """Returns the verdict that the program and brute force agree on, or for UNTESTED its reason."""
-    with open("case.rules", "w") as file:
-        file.write(rules.source())
+    """Checks the program's whole answer against brute force, and returns the Outcome."""
     options = [f"--people={rules.people}", f"--up-to=Address={rules.addresses}"]
-    options += [f"--skip={name}" for name in skips]
-    run = subprocess.run([os.environ["PROGRAM"], "case.rules", *options], capture_output=True, text=True)
-    names = [name for name, _, _ in rules.obligations({})]
+    result = run(rules.source(), *options, *(f"--skip={name}" for name in skips))
+    names = rules.names()
     if set(skips) == set(names):
-        assert (run.returncode, run.stdout) == (2, "") and "`o`" in run.stderr, run
-        return "refused"
+        assert (result.returncode, result.stdout) == (2, "") and "`o`" in result.stderr, result
+        return Outcome("refused", None)
 
     heading = "".join(f"SKIPPED   {name}\n" for name in dict.fromkeys(skips))
-    assert run.stdout.startswith(heading), run
-    report = without_note(rules, run.stdout[len(heading):])
+    assert result.stdout.startswith(heading), result
+    report, noted_people = split_note(rules, result.stdout[len(heading):])
     can_run, can_change, faults = truth
     broken = {name: sizes for name, sizes in faults.items() if name not in skips}
     verdict, code = ("BROKEN", 1) if broken else ("CLEAN", 0) if can_change else ("UNTESTED", 3)
-    assert (run.returncode, run.stderr) == (code, ""), f"expected {verdict}, but got {run}"
+    assert (result.returncode, result.stderr) == (code, ""), f"expected {verdict}, but got {result}"
     assert report.startswith(verdict), report
     shown = [replay(rules, block) for block in report.split("BROKEN    ")[1:]]
     assert shown == [(name, broken[name]) for name in names if name in broken]
@@ -384,38 +384,50 @@ def compare(rules, truth, skips=()):
     if verdict == "UNTESTED":
         reason = "can run, but changes nothing" if can_run else "can't run"
         assert report == f"UNTESTED  o {reason} in any valid world of {size}", report
-        return reason
+        return Outcome(reason, noted_people)
 
     split, left_out = len(rules.conditions), {*broken, *skips}
     kept = [kept_words("condition", names[:split], left_out), kept_words("promise", names[split:], left_out)]
     line = f" o keeps {' and '.join(filter(None, kept))} in every world of {size}"
     assert report.endswith(line) if any(kept) else " keeps " not in report, report
-    return verdict
+    return Outcome(verdict, noted_people)
 
 
-def compare_many(has_promises):
-    verdicts, with_skips = Counter(), Counter()
-    for seed in range(int(sys.argv[1]) if len(sys.argv) > 1 else 400):
-        rules = RandomRules(seed, has_promises)
-        truth = brute_force(rules)
-        try:
-            verdicts[compare(rules, truth)] += 1
-            if has_promises:
-                names = [name for name, _, _ in rules.obligations({})]
-                skips = rules.rng.choices(names, k=rules.rng.randint(1, len(names)))
-                with_skips[compare(rules, truth, skips)] += 1
-        except AssertionError:
-            print(f"seed {seed}:\n{rules.source()}", file=sys.stderr)
-            raise
+def compare_many(count, draw, tries_skips=False):
+    """Compares the rules that are drawn from each seed. Returns the outcomes with nothing skipped,
+    and those with random skips."""
+    plain, with_skips = [], []
+    for seed in range(count):
+        rules = draw(seed)
+        with drawn_from(seed, rules.source()):
+            truth = brute_force(rules)
+            plain.append(compare(rules, truth))
+            if tries_skips:
+                skips = rules.rng.choices(rules.names(), k=rules.rng.randint(1, len(rules.names())))
+                with_skips.append(compare(rules, truth, skips))
+    return plain, with_skips
+
+
+def expect_variety(outcomes, verdict_count, fewest):
+    """Checks that the draws came to that many different verdicts, and to each often enough."""
+    verdicts = Counter(outcome.verdict for outcome in outcomes)
     print(dict(verdicts))
-    assert len(verdicts) == 4 and min(verdicts.values()) >= 20, "too few of some verdict"
-    if has_promises:
-        print("with --skip:", dict(with_skips))
-        assert len(with_skips) == 5 and min(with_skips.values()) >= 20, "too few of some verdict"
+    assert len(verdicts) == verdict_count and min(verdicts.values()) >= fewest, "too few of some verdict"
+
+
+def main(count):
+    without_promises, _ = compare_many(count, lambda seed: RandomRules(seed, has_promises=False))
+    with_promises, with_skips = compare_many(
+        count, lambda seed: RandomRules(seed, has_promises=True), tries_skips=True
+    )
+    expect_variety(without_promises, verdict_count=4, fewest=20)
+    expect_variety(with_promises, verdict_count=4, fewest=20)
+    expect_variety(with_skips, verdict_count=5, fewest=20)
+
+    notes = Counter(outcome.noted_people for outcome in without_promises + with_promises + with_skips)
+    print("notes:", dict(notes))
+    assert all(notes[people] >= 3 for people in range(4)), "too few notes of some number"
 
 
 if __name__ == "__main__":
-    compare_many(has_promises=False)
-    compare_many(has_promises=True)
-    print("notes:", dict(NOTES))
-    assert all(NOTES[people] >= 3 for people in range(4)), "too few notes of some number"
+    main(int(sys.argv[1]) if len(sys.argv) > 1 else 400)

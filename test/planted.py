@@ -1,15 +1,14 @@
-#!/usr/bin/env python3
+#!/usr/bin/env -S python3 -B
 """Plants a fault that needs four to six people, and expects the built program to find just that.
 
 Random rules nearly always break in a world of three people or fewer, where few renamings are
 skipped. Here the condition forbids one randomly drawn world, row for row. So at its size, only the
 renamings of that world break the condition, and no smaller world does.
 """
-import os
 import random
-import re
-import subprocess
 from itertools import combinations, permutations, product
+
+from harness import drawn_from, printed_tables, run
 
 P, A = "Person", "Address"
 COLUMNS = {"alive": (P,), "knows": (P, P), "lives_at": (P, A)}
@@ -50,18 +49,8 @@ def renamings(individuals, rows):
         yield {(name, tuple(names[cell] for cell in row)) for name, row in rows}
 
 
-def printed_after(report):
-    rows = set()
-    for name, lines in re.findall(r"^  (\w+).*\n    BEFORE.*\n.*\n((?:    .*\n)+)", report, re.M):
-        for line in lines.splitlines():
-            rows.add((name, tuple(re.findall(r"(?:Person|Address)\d+", line.split("|")[1]))))
-    return rows
-
-
-def run(people, addresses):
-    options = [f"--people={people}", f"--up-to=Address={addresses}"]
-    command = [os.environ["PROGRAM"], "case.rules", *options]
-    result = subprocess.run(command, capture_output=True, text=True)
+def search(rules, people, addresses):
+    result = run(rules, f"--people={people}", f"--up-to=Address={addresses}")
     assert result.stderr == "", result.stderr
     return result.returncode, result.stdout
 
@@ -72,19 +61,20 @@ def check(seed, people, addresses):
     individuals = {kind: [f"{kind}{n + 1}" for n in range(size)] for kind, size in sizes.items()}
     rows = {row for row in possible_rows(individuals) if rng.random() < 0.4}
     relation, _ = rng.choice(sorted(rows))
-    with open("case.rules", "w") as file:
-        file.write(source(individuals, rows, relation))
+    rules = source(individuals, rows, relation)
 
-    code, report = run(people, addresses)
-    headline = f"BROKEN    record breaks unlike in a world of {people} people and {addresses} Address"
-    assert code == 1 and report.startswith(headline), f"seed {seed}: {report}"
-    assert printed_after(report) in renamings(individuals, rows), f"seed {seed}: {report}"
+    with drawn_from(seed, rules):
+        code, report = search(rules, people, addresses)
+        headline = f"BROKEN    record breaks unlike in a world of {people} people and {addresses} Address"
+        assert code == 1 and report.startswith(headline), report
+        _, after = printed_tables(report)
+        assert after in renamings(individuals, rows), report
 
-    for fewer_people, fewer_addresses in (people - 1, addresses), (people, addresses - 1):
-        code, report = run(fewer_people, fewer_addresses)
-        headline = "CLEAN     record keeps the condition in every world of up to "
-        headline += f"{fewer_people} people and {fewer_addresses} Address"
-        assert code == 0 and report.startswith(headline), f"seed {seed}: {report}"
+        for fewer_people, fewer_addresses in (people - 1, addresses), (people, addresses - 1):
+            code, report = search(rules, fewer_people, fewer_addresses)
+            headline = "CLEAN     record keeps the condition in every world of up to "
+            headline += f"{fewer_people} people and {fewer_addresses} Address"
+            assert code == 0 and report.startswith(headline), report
 
 
 for seed, (people, addresses) in enumerate([(4, 3)] * 30 + [(5, 2)] * 20 + [(6, 1)] * 4):

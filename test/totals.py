@@ -1,12 +1,12 @@
-#!/usr/bin/env python3
+#!/usr/bin/env -S python3 -B
 """Draws large limits on a relation's total, and operations that plainly keep them.
 
 Each has to be CLEAN within seconds, wherever the changed rows are in the relation, and however many
 there are. The counts in test/oracle.py are too small to show how long that takes.
 """
-import os
 import random
-import subprocess
+
+from harness import drawn_from, run
 
 # The kinds of the columns, and the limit for every kind.
 SHAPES = [
@@ -63,10 +63,6 @@ for seed in range(200):
     rng = random.Random(seed)
     kinds, size = rng.choice(SHAPES)
     rules = source(rng, kinds, size)
-    with open("totals.rules", "w") as file:
-        file.write(rules)
-
-    command = ["timeout", "30", os.environ["PROGRAM"], "totals.rules", f"--people={size}"]
-    run = subprocess.run(command, capture_output=True, text=True)
-    assert run.returncode == 0, f"seed {seed} exited with {run.returncode}: {rules}"
-    assert run.stdout.startswith("CLEAN     o keeps the "), f"seed {seed}: {run.stdout}"
+    with drawn_from(seed, rules):
+        result = run(rules, f"--people={size}", seconds=30)
+        assert result.returncode == 0 and result.stdout.startswith("CLEAN     o keeps the "), result
