@@ -1,12 +1,13 @@
 #!/usr/bin/env -S python3 -B
-"""Draws operations with dozens of parameters, and expects the right verdict within seconds.
+"""Checks operations with many parameters, and expects the right verdict within seconds.
 
-Each corrects some people's fields, from an old value to a new one, before witnesses. Its arguments
-can coincide in far too many ways to try in turn, whether it's clean, broken or untested.
+Each drawn one corrects some people's fields, from an old value to a new one, before witnesses. Its
+arguments can coincide in far too many ways to try in turn, whether it's clean, broken or untested.
 """
 import random
+from pathlib import Path
 
-from harness import drawn_from, run
+from harness import drawn_from, expect_clean, run
 
 
 def source(rng, flaw):
@@ -46,11 +47,57 @@ ANSWERS = {
     "changes nothing": (3, "UNTESTED  o can run, but changes nothing "),
 }
 
-for seed, flaw in enumerate(list(ANSWERS) * 8):
-    rules = source(random.Random(seed), flaw)
-    with drawn_from(seed, rules):
-        result = run(rules, seconds=30)
-        code, start = ANSWERS[flaw]
-        assert result.returncode == code and result.stdout.startswith(start), result
-        assert result.stdout.count("BROKEN") == (code == 1), result
-        assert code != 1 or " 2 K0 records" in result.stdout.splitlines()[0], result
+
+def drawn_forms_get_their_verdicts():
+    for seed, flaw in enumerate(list(ANSWERS) * 8):
+        rules = source(random.Random(seed), flaw)
+        with drawn_from(seed, rules):
+            result = run(rules, seconds=30)
+            code, start = ANSWERS[flaw]
+            assert result.returncode == code and result.stdout.startswith(start), result
+            assert result.stdout.count("BROKEN") == (code == 1), result
+            assert code != 1 or " 2 K0 records" in result.stdout.splitlines()[0], result
+
+
+def correcting_14_fields_is_clean():
+    """The old and the new values can coincide in 2^14 ways."""
+    fields = range(1, 15)
+    lines = []
+    for n in fields:
+        lines.append(f"kind K{n} relation r{n}(p: Person, x: K{n})")
+        lines.append(f"condition c{n}: all p: Person | at most 1 x: K{n} | r{n}(p, x)")
+    parameters = "".join(f", old{n}, new{n}: K{n}" for n in fields)
+    lines.append(f"operation correct(p: Person{parameters}) {{")
+    lines += [f"require r{n}(p, old{n})" for n in fields]
+    lines += [f"remove r{n}(p, old{n}) add r{n}(p, new{n})" for n in fields]
+    lines.append("}")
+
+    size = "4 people" + "".join(f", 4 K{n} records" for n in fields[:-1]) + " and 4 K14 records"
+    expect_clean("\n".join(lines), f"correct keeps all 14 conditions in every world of up to {size}")
+
+
+def a_wedding_with_witnesses_is_clean():
+    registry = (Path(__file__).parent / "../examples/registry.rules").read_text()
+    wedding = """
+        kind Surname
+        relation surname(person: Person, name: Surname)
+        condition one_surname: all p: Person | at most 1 n: Surname | surname(p, n)
+        operation wed(a, b, witness1, witness2, official: Person,
+            old_a, old_b, name: Surname, from_a, from_b, home: Address) {
+          require a != b and adult(a) and adult(b) and not married(a, _) and not married(b, _)
+          require not parent+(a, b) and not parent+(b, a) and not guardian(a, _) and not guardian(b, _)
+          require alive(witness1) and alive(witness2) and alive(official)
+          require surname(a, old_a) and surname(b, old_b) and resides(a, from_a) and resides(b, from_b)
+          add married(a, b) add married(b, a)
+          remove surname(a, old_a) remove surname(b, old_b) add surname(a, name) add surname(b, name)
+          remove resides(a, from_a) remove resides(b, from_b) add resides(a, home) add resides(b, home)
+        }
+    """
+    size = "10 people, 10 Address records and 10 Surname records"
+    verdict = f"wed keeps all 12 conditions and the promise in every world of up to {size}"
+    expect_clean(registry + wedding, verdict, "--operation=wed", "--people=10")
+
+
+drawn_forms_get_their_verdicts()
+correcting_14_fields_is_clean()
+a_wedding_with_witnesses_is_clean()

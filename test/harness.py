@@ -17,6 +17,12 @@ def run(source, *options, seconds=None):
     return subprocess.run(command, capture_output=True, text=True, timeout=seconds)
 
 
+def expect_clean(source, line, *options):
+    """Expects that one CLEAN line, within seconds."""
+    result = run(source, *options, seconds=30)
+    assert (result.returncode, result.stdout) == (0, f"CLEAN     {line}\n"), result
+
+
 @contextmanager
 def drawn_from(seed, source):
     """Prints the seed and the rules that were drawn from it, if the block fails."""

@@ -1,12 +1,12 @@
 #!/usr/bin/env -S python3 -B
-"""Draws large limits on a relation's total, and operations that plainly keep them.
+"""Checks large limits on a relation's total, against operations that plainly keep them.
 
 Each has to be CLEAN within seconds, wherever the changed rows are in the relation, and however many
 there are. The counts in test/oracle.py are too small to show how long that takes.
 """
 import random
 
-from harness import drawn_from, run
+from harness import drawn_from, expect_clean, run
 
 # The kinds of the columns, and the limit for every kind.
 SHAPES = [
@@ -59,10 +59,36 @@ def source(rng, kinds, size):
     """
 
 
-for seed in range(200):
-    rng = random.Random(seed)
-    kinds, size = rng.choice(SHAPES)
-    rules = source(rng, kinds, size)
-    with drawn_from(seed, rules):
-        result = run(rules, f"--people={size}", seconds=30)
-        assert result.returncode == 0 and result.stdout.startswith("CLEAN     o keeps the "), result
+def removing_a_right_keeps_a_cap():
+    rules = """
+        kind Right kind Purpose
+        relation may(holder, subject: Person, right: Right, why: Purpose)
+        condition cap: at most 10 h, s: Person, r: Right, w: Purpose | may(h, s, r, w)
+        operation revoke(h, s: Person, r: Right, w: Purpose) { remove may(h, s, r, w) }
+    """
+    size = "4 people, 4 Right records and 4 Purpose records"
+    expect_clean(rules, f"revoke keeps the condition in every world of up to {size}")
+
+
+def releasing_a_ward_keeps_a_cap():
+    rules = """
+        relation guardian(g, w: Person)
+        condition cap: at most 50 g, w: Person | guardian(g, w)
+        operation release(g, w: Person) { remove guardian(g, w) }
+    """
+    expect_clean(rules, "release keeps the condition in every world of up to 10 people", "--people=10")
+
+
+def drawn_operations_keep_their_totals():
+    for seed in range(200):
+        rng = random.Random(seed)
+        kinds, size = rng.choice(SHAPES)
+        rules = source(rng, kinds, size)
+        with drawn_from(seed, rules):
+            result = run(rules, f"--people={size}", seconds=30)
+            assert result.returncode == 0 and result.stdout.startswith("CLEAN     o keeps the "), result
+
+
+removing_a_right_keeps_a_cap()
+releasing_a_ward_keeps_a_cap()
+drawn_operations_keep_their_totals()
