@@ -4,6 +4,8 @@ import ../main { verdict_lines, with_rules }
 
 const registry: [u8] = embed "../../examples/registry.rules"
 const drafts: [u8] = embed "../../examples/drafts.rules"
+const first_example: [u8] = embed "../../examples/homes.rules"
+const readme: [u8] = embed "../../README.md"
 
 test "the example registry is clean" with scenarios {
   with_rules(registry, () => {
@@ -32,5 +34,24 @@ test "each faulty draft is caught at its smallest size, and the run exits with 1
       "BROKEN    appoint_guardian breaks no_guardianship_cycle in a world of 3 people",
       "BROKEN    hand_over breaks handed_over in a world of 3 people",
     ]
+  })
+}
+
+// Whether README.md has these lines, as an indented block.
+fn is_in_readme(text: Str) -> Bool {
+  lines = text.trim_end().lines().map(line => if line.is_empty() { "" } else { "    {line}" })
+  readme.contains("\n\n{lines.join("\n")}\n\n")
+}
+
+test "README.md shows its first example, and what each command prints for it" with scenarios {
+  faulty = first_example.utf8_lossy()
+  expect is_in_readme(faulty)
+
+  mended = faulty.replace("  add ", "  remove resides(p, _)\n  add ")
+  (source, command, exit_code) =
+    each((faulty, "r.rules", 1), (mended, "r.rules", 0), (faulty, "r.rules --skip one_home", 0))
+  with_rules(source, () => {
+    result = run_command(command)
+    expect result.exit_code == exit_code and is_in_readme(result.stdout)
   })
 }
