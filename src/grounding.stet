@@ -5,7 +5,7 @@ part grounding/formulas, grounding/chains, grounding/changes, proofs/grounding, 
 import ./circuit { Circuit, Wire, all_high, count_high }
 import ./clauses { Setting, opposite }
 import ./meaning {
-  Fact, State, admits, bounds_for, chains_join, chains_stay_within, fact_for, link, value_at,
+  Fact, State, admits, bounds_for, chains_join, chains_stay_within, link, value_at,
 }
 import ./population { Population, members_match, optional_members, unknown_population }
 import ./rules {

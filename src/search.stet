@@ -3,14 +3,14 @@
 // solver.
 part proofs/search
 
-import ./arguments { Arguments, distinct_arguments, has_all_lowest }
+import ./arguments { distinct_arguments, has_all_lowest }
 import ./counterexample { Counterexample, is_about, is_as_small, is_no_worse, is_right_for }
 import ./kinds { is_well_kinded, operation_fits }
-import ./meaning { Attempt, bounds_for, obligations_of }
+import ./meaning { Attempt, obligations_of }
 import ./population { has_room_for }
 import ./rules { KindId, Obligation, Operation, Rules, person }
 import ./space { Runs, Space, some_renaming_is_searched }
-import ./tuples { is_below, is_within, one_comes_first, precedes }
+import ./tuples { is_within, one_comes_first, precedes }
 import ./world { Row }
 
 // The ways in which this many parameters can coincide are searched in turn, which is quickest while
@@ -251,8 +251,6 @@ fn check_size(task: Task, people: Size, edit progress: Progress) {
   listed = min(parameters.size, max_listed_parameters)
   argument_lists = distinct_arguments(parameters, space.most, listed)
   for done, first_few in argument_lists {
-    invariant space.extends(start)
-    invariant progress.is_true_of(task, people) and progress.adds_to(old progress)
     invariant every attempt: Attempt {
       if start.searches(attempt) and argument_lists[..done].has(attempt.arguments[..listed]) {
         progress.accounts_for(attempt, task)

@@ -98,8 +98,6 @@ pub fn Space.runs_from(edit self, first_few: [Individual]) -> Runs {
     if @encodes(attempt, @circuit, setting) and begins_with(attempt.arguments, first_few) {
       values_of(arguments, setting) == attempt.arguments
     }
-  } by {
-    prove values_of(with_known([], first_few), setting) == first_few
   }
 
   all_exist = are_lowest_that_exist(edit @circuit, @before.population, parameters, arguments)

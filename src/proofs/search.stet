@@ -82,13 +82,6 @@ proof fn nothing_was_skipped(
   claim progress.accounts_for(attempt, task)
 
   some_renaming_is_searched(space, attempt)
-  prove every each: Attempt {
-    if space.searches(each) { progress.accounts_for(each, task) }
-  } by {
-    row = Arguments { values: each.arguments }
-    prove is_below(row.values, bounds_for(parameters, space.most))
-    prove argument_lists.has(row.values[..listed])
-  }
 }
 
 // One finding's counterexample is among the worlds that the other searched.

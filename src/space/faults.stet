@@ -109,8 +109,6 @@ fn improve(
   }
 
   loop {
-    invariant identical(best, old best)
-      or is_right_for(best, rules, operation, goal.obligation, most)
     invariant circuit.extends(old circuit) and is_no_worse(best, old best)
 
     is_better = would_improve(best, edit circuit, before)
